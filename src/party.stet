@@ -1,0 +1,79 @@
+// Counts who is on the trail, and how many tents, permits or vehicles they need.
+import ./route { Leg }
+import ./trek { Count, Per, Positive, Trek }
+
+pub data Party {
+  clients: Size,
+  guides: Size,
+  cooks: Size,
+  porters: Size,
+  handlers: Size,
+  animals: Size,
+}
+
+// Returns the fewest tents, guides or the like that leave none of `heads` without one.
+fn enough_for(heads: Size, shared_by: Positive) -> Size {
+  claim result * shared_by >= heads
+  claim (result - 1) * shared_by < heads
+
+  heads.ceil_div(shared_by)
+}
+
+// Adds the guides, cooks and handlers that these clients and animals call for.
+pub fn Party.new(trek: Trek, clients: Positive, porters: Count, animals: Count) -> Party {
+  claim result.clients == clients and result.porters == porters and result.animals == animals
+  claim is_staffed(result, trek)
+
+  Party {
+    clients,
+    guides: enough_for(clients, trek.guides.clients_each),
+    cooks: if trek.cooks is some(cooks) { enough_for(clients, cooks.clients_each) } else { 0 },
+    porters,
+    handlers: enough_for(animals, trek.animals.handlers.animals_each),
+    animals,
+  }
+}
+
+pub spec fn is_staffed(party: Party, trek: Trek) -> Bool {
+  party.guides * trek.guides.clients_each >= party.clients
+    and party.handlers * trek.animals.handlers.animals_each >= party.animals
+    and if trek.cooks is some(cooks) { party.cooks * cooks.clients_each >= party.clients }
+}
+
+// Returns those who are still there on `day`, of the party that started the leg.
+pub fn Party.on_day(self, leg: Leg, day: Int) -> Party {
+  if day < leg.animals_until { self } else { Party { ..self, handlers: 0, animals: 0 } }
+}
+
+pub fn Party.crew(self) -> Int { @guides + @cooks + @porters + @handlers }
+
+fn Party.heads(self, per: Per) -> Size {
+  match per {
+    :group => 1
+    :client => @clients
+    :crew => @crew()
+    :person => @clients + @crew()
+    :porter => @porters
+    :animal => @animals
+  }
+}
+
+// Returns how many the party needs of something that's shared.
+pub fn Party.needs(self, per: Per, shared_by: Positive) -> Size {
+  claim result * shared_by >= users(self, per)
+  claim (result - 1) * shared_by < users(self, per)
+
+  enough_for(@heads(per), shared_by)
+}
+
+// How many have to be provided for. Claims use this, so that they don't rely on `heads` or `crew`.
+pub spec fn users(party: Party, per: Per) -> Int {
+  match per {
+    :group => 1
+    :client => party.clients
+    :crew => party.guides + party.cooks + party.porters + party.handlers
+    :person => party.clients + party.guides + party.cooks + party.porters + party.handlers
+    :porter => party.porters
+    :animal => party.animals
+  }
+}
