@@ -11,6 +11,9 @@ pub data Party {
   animals: Size,
 }
 
+// A leg, and the party that starts it.
+pub data Stage { leg: Leg, party: Party }
+
 // Returns the fewest tents, guides or the like that leave none of `heads` without one.
 fn enough_for(heads: Size, shared_by: Positive) -> Size {
   claim result * shared_by >= heads
@@ -43,6 +46,39 @@ pub spec fn is_staffed(party: Party, trek: Trek) -> Bool {
 // Returns those who are still there on `day`, of the party that started the leg.
 pub fn Party.on_day(self, leg: Leg, day: Int) -> Party {
   if day < leg.animals_until { self } else { Party { ..self, handlers: 0, animals: 0 } }
+}
+
+// Returns everyone who takes part in any stage. Someone who goes straight on to the next stage
+// counts once, but a place that's given up and later filled again counts twice.
+pub fn everyone_in(stages: [Stage]) -> Party {
+  require stages.size > 0
+  claim every stage in stages { includes(result, stage.party) }
+
+  var everyone = stages[0].party
+  for at in 1..stages.size {
+    invariant every stage in stages[..at] { includes(everyone, stage.party) }
+
+    before = stages[at - 1]
+    staying = before.party.on_day(before.leg, before.leg.end - 1)
+    next = stages[at].party
+    everyone.clients += max(next.clients - staying.clients, 0)
+    everyone.guides += max(next.guides - staying.guides, 0)
+    everyone.cooks += max(next.cooks - staying.cooks, 0)
+    everyone.porters += max(next.porters - staying.porters, 0)
+    everyone.handlers += max(next.handlers - staying.handlers, 0)
+    everyone.animals += max(next.animals - staying.animals, 0)
+  }
+
+  everyone
+}
+
+spec fn includes(whole: Party, part: Party) -> Bool {
+  whole.clients >= part.clients
+    and whole.guides >= part.guides
+    and whole.cooks >= part.cooks
+    and whole.porters >= part.porters
+    and whole.handlers >= part.handlers
+    and whole.animals >= part.animals
 }
 
 pub fn Party.crew(self) -> Int { @guides + @cooks + @porters + @handlers }

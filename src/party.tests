@@ -21,3 +21,16 @@ test "handlers leave with their animals" {
   expect party.on_day(leg, 1) == party
   expect party.on_day(leg, 2) == Party(samples.simple("aap"), 2, 3, 0)
 }
+
+test "those who join along the way are counted, and those who stay aren't counted again" {
+  trip = samples.simple("aApAa")
+  stages = [
+    Stage { leg: Leg { start: 0, animals_until: 1, end: 1 }, party: Party(trip, 2, 3, 2) },
+    Stage { leg: Leg { start: 1, animals_until: 2, end: 3 }, party: Party(trip, 2, 1, 4) },
+    Stage { leg: Leg { start: 3, animals_until: 5, end: 5 }, party: Party(trip, 2, 2, 1) },
+  ]
+
+  // The second stage's animals turn back, so the third hires its own.
+  expect everyone_in(stages)
+    == Party { clients: 2, guides: 1, cooks: 0, porters: 4, handlers: 3, animals: 5 }
+}

@@ -1,0 +1,93 @@
+// Adds up what a trek costs the outfitter, before any margin or commission.
+import ./party { Party, Stage, everyone_in }
+import ./trek { Fee, Money, Rate, Trek }
+
+// A price may be 10,000 times its cost, and that still has to fit in a Money.
+pub const max_cost: Money = 1_000_000_000_000
+
+pub type Cost = Money where 0 <= it <= max_cost
+
+// The costs add up to more than `max_cost`.
+pub data TooCostly {}
+
+// Each is for the whole group. The food includes fodder.
+pub data Costs { wages: Cost, animal_hire: Cost, food: Cost, permits: Cost, transport: Cost }
+  where wages + animal_hire + food + permits + transport <= max_cost
+
+pub fn Costs.total(self) -> Cost { @wages + @animal_hire + @food + @permits + @transport }
+
+pub fn costs_of(trek: Trek, stages: [Stage]) -> Costs {
+  require stages.size > 0
+  claim if succeeds { result.wages.units == cents_earned(trek, stages) }
+
+  if total_cents(trek, stages) > max_cost.units { fail TooCostly {} }
+
+  everyone = everyone_in(stages)
+  Costs {
+    wages: to_cost(stages.sum(stage => wage_cents(trek, stage))),
+    animal_hire: to_cost(stages.sum(stage => hire_cents(trek, stage))),
+    food: to_cost(stages.sum(stage => food_cents(trek, stage))),
+    permits: to_cost(fee_cents(trek.permits, everyone)),
+    transport: to_cost(fee_cents(trek.transport, everyone)),
+  }
+}
+
+// Unlike `costs_of`, this has an answer for any crew, so it suits comparing them.
+pub fn total_cents(trek: Trek, stages: [Stage]) -> i128 {
+  require stages.size > 0
+
+  everyone = everyone_in(stages)
+  stages.sum(stage => wage_cents(trek, stage) + hire_cents(trek, stage) + food_cents(trek, stage))
+    + fee_cents(trek.permits, everyone)
+    + fee_cents(trek.transport, everyone)
+}
+
+fn wage_cents(trek: Trek, stage: Stage) -> i128 {
+  claim result == cents_earned_in(trek, stage)
+
+  Stage { leg, party } = stage
+  cents(trek.guides.wage_per_day, party.guides * leg.days())
+    + (if trek.cooks is some(cooks) {
+      cents(cooks.wage_per_day, party.cooks * leg.days())
+    } else {
+      0
+    })
+    + cents(trek.porters.wage_per_day, party.porters * leg.days())
+    + cents(trek.animals.handlers.wage_per_day, party.handlers * leg.animal_days())
+}
+
+fn hire_cents(trek: Trek, stage: Stage) -> i128 {
+  cents(trek.animals.hire_per_day, stage.party.animals * stage.leg.animal_days())
+}
+
+fn food_cents(trek: Trek, stage: Stage) -> i128 {
+  Stage { leg, party } = stage
+  crew_days =
+    (party.guides + party.cooks + party.porters) * leg.days() + party.handlers * leg.animal_days()
+  cents(trek.client_food.cost_per_day, party.clients * leg.days())
+    + cents(trek.crew_food.cost_per_day, crew_days)
+    + cents(trek.animals.fodder.cost_per_day, party.animals * leg.animal_days())
+}
+
+fn fee_cents(fees: [Fee], everyone: Party) -> i128 {
+  fees.sum(fee => cents(fee.price, everyone.needs(fee.per, fee.shared_by)))
+}
+
+// Sums are kept in an i128 until they've been compared with `max_cost`.
+fn cents(rate: Rate, times: Int) -> i128 { i128(rate.units) * times }
+
+fn to_cost(amount: i128) -> Cost { Money.units(Int(amount)) }
+
+// The full daily wage of each guide, cook, porter and handler, for each day that they walk.
+pub spec fn cents_earned(trek: Trek, stages: [Stage]) -> Int {
+  stages.sum(stage => cents_earned_in(trek, stage))
+}
+
+spec fn cents_earned_in(trek: Trek, stage: Stage) -> Int {
+  Stage { leg, party } = stage
+  each_day = party.guides * trek.guides.wage_per_day.units
+    + party.cooks * (trek.cooks?.wage_per_day.units else 0)
+    + party.porters * trek.porters.wage_per_day.units
+  each_animal_day = party.handlers * trek.animals.handlers.wage_per_day.units
+  each_day * (leg.end - leg.start) + each_animal_day * (leg.animals_until - leg.start)
+}
