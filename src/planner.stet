@@ -1,0 +1,145 @@
+// Finds a crew for each leg that can carry everything, including its own supplies.
+import ./cargo { Cargo, cargo_on, grams_eaten }
+import ./costs
+import ./impossible
+import ./packing { Load, food_grams, has_a_load_each, is_within_limit, pack, pieces }
+import ./party { Party, Stage, is_staffed, users }
+import ./route { Leg, is_leg_of, leg_from }
+import ./trek { Count, Positive, Trek }
+
+// `days` has the loads for each day of the leg, as they are in the morning.
+pub data LegPlan { stage: Stage, days: List<List<Load>> }
+
+type Attempt = loaded(LegPlan) | left_behind(Cargo)
+
+type Candidate { plan: LegPlan, cents: i128 }
+
+// Returns a plan for each leg, in order, or fails with ImpossibleLoad.
+pub fn plan(trek: Trek, clients: Positive) -> List<LegPlan> {
+  claim if succeeds { is_safe_plan(result, trek, clients) }
+
+  var legs = List<LegPlan>(), start: Size = 0
+  while start < trek.days.size {
+    invariant start <= trek.days.size and covers(legs, start)
+    invariant every each in legs { is_safe(each, trek, clients) }
+
+    leg = leg_from(trek.days, start)
+    legs.push(cheapest_crew(trek, clients, leg) else fail impossible.explain(trek, leg))
+    start = leg.end
+  }
+
+  legs
+}
+
+// Tries each number of animals. Crews are compared as if this leg were the whole trek, and a tie
+// goes to the one with fewer animals.
+fn cheapest_crew(trek: Trek, clients: Positive, leg: Leg) -> LegPlan? {
+  claim if result is some(found) { found.stage.leg == leg and is_loaded(found, trek, clients) }
+
+  most_animals = if leg.animal_days() > 0 { trek.animals.available } else { 0 }
+  var best: Candidate? = none
+  for animals in 0..most_animals + 1 {
+    invariant if best is some(so_far) {
+      so_far.plan.stage.leg == leg and is_loaded(so_far.plan, trek, clients)
+    }
+
+    if add_porters(trek, clients, leg, animals, best?.cents) is some(cheaper) { best = cheaper }
+  }
+
+  best?.plan
+}
+
+// Hires porters for what's left behind, and then more for what those porters need, until
+// everything is loaded. Gives up if they run out, or if the crew costs as much as `to_beat`.
+fn add_porters(
+  trek: Trek,
+  clients: Positive,
+  leg: Leg,
+  animals: Count,
+  to_beat: i128?,
+) -> Candidate? {
+  require animals <= trek.animals.available
+  claim if result is some(found) {
+    found.plan.stage.leg == leg and is_loaded(found.plan, trek, clients)
+  }
+
+  limit = trek.porters.limit_kg
+  var porters: Size = 0
+  while porters <= trek.porters.available {
+    stage = Stage { leg, party: Party(trek, clients, porters, animals) }
+    cents = costs.total_cents(trek, [stage])
+    if to_beat is some(lowest) and cents >= lowest { return none }
+
+    match try_loading(trek, stage) {
+      :loaded(loaded) => return Candidate { plan: loaded, cents }
+      :left_behind(left) => {
+        if left.lots.any(lot => lot.count > 0 and lot.kg_each > limit) { return none }
+        porters += max(left.weight().units.ceil_div(limit.units), 1)
+      }
+    }
+  }
+
+  none
+}
+
+// Packs each day of the leg, and stops at the first on which something is left behind.
+fn try_loading(trek: Trek, stage: Stage) -> Attempt {
+  claim if result is :loaded(loaded) { loaded.stage == stage and carries_every_day(loaded, trek) }
+
+  Stage { leg, party } = stage
+  var days = List<List<Load>>()
+  for day in leg.start..leg.end {
+    invariant days.size == day - leg.start
+    invariant every at, loads in days { carries_everything(loads, trek, stage, leg.start + at) }
+
+    packed = pack(trek, cargo_on(trek, party, leg, day), party.on_day(leg, day))
+    if not packed.left_behind.is_empty() { return :left_behind(packed.left_behind) }
+    days.push(packed.loads)
+  }
+
+  :loaded(LegPlan { stage, days })
+}
+
+pub spec fn is_safe_plan(legs: [LegPlan], trek: Trek, clients: Int) -> Bool {
+  covers(legs, trek.days.size) and every each in legs { is_safe(each, trek, clients) }
+}
+
+// The legs follow one another from the first day up to `end`, with no gap or overlap.
+spec fn covers(legs: [LegPlan], end: Int) -> Bool {
+  if legs.is_empty() { return end == 0 }
+  legs[0].stage.leg.start == 0
+    and legs[legs.size - 1].stage.leg.end == end
+    and every at in 1..legs.size { legs[at].stage.leg.start == legs[at - 1].stage.leg.end }
+}
+
+spec fn is_safe(planned: LegPlan, trek: Trek, clients: Int) -> Bool {
+  is_leg_of(planned.stage.leg, trek.days) and is_loaded(planned, trek, clients)
+}
+
+spec fn is_loaded(planned: LegPlan, trek: Trek, clients: Int) -> Bool {
+  party = planned.stage.party
+  party.clients == clients
+    and is_staffed(party, trek)
+    and party.porters <= trek.porters.available
+    and party.animals <= trek.animals.available
+    and carries_every_day(planned, trek)
+}
+
+spec fn carries_every_day(planned: LegPlan, trek: Trek) -> Bool {
+  leg = planned.stage.leg
+  planned.days.size == leg.end - leg.start and every at, loads in planned.days {
+    carries_everything(loads, trek, planned.stage, leg.start + at)
+  }
+}
+
+// Nobody is overloaded, and the loads have food and equipment for everyone who is there.
+spec fn carries_everything(loads: [Load], trek: Trek, stage: Stage, day: Int) -> Bool {
+  present = stage.party.on_day(stage.leg, day)
+  has_a_load_each(loads, present)
+    and (every load in loads { is_within_limit(load, trek) })
+    and food_grams(loads) == grams_eaten(trek, stage.party, stage.leg, day)
+    and every at, item in trek.equipment {
+      pieces(loads, at) * item.shared_by >= users(present, item.per)
+        and every load in loads { load.cargo.lots.get(at)?.kg_each == item.kg }
+    }
+}

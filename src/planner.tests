@@ -1,0 +1,63 @@
+import ./impossible { ImpossibleLoad }
+import ./samples { salkantay, simple }
+import ./trek { Equipment }
+
+// Returns the porters and the animals on each leg.
+fn crews(trip: Trek, clients: Positive) -> List<(Int, Int)> {
+  plan(trip, clients).map(leg => (leg.stage.party.porters, leg.stage.party.animals))
+}
+
+test "porters are added to carry the porters' own supplies" {
+  // The clients and the guide need 59 kg over seven days, which three porters could take. But
+  // each porter adds 7 kg of food and half a tent, so five would have 102 kg, and it takes six.
+  expect crews(simple("ppppppp"), 2) == [(6, 0)]
+}
+
+test "a load of exactly the limit needs no more porters" {
+  var trip = simple("pp")
+  trip.client_food.kg_per_day = 1
+  expect plan(trip, 1)[0].days.map(loads => loads.map(load => load.cargo.weight())) == [[20], [17]]
+  trip.client_food.kg_per_day = 1.001
+  expect crews(trip, 1) == [(2, 0)]
+}
+
+test "a resupply lightens the loads, and lets the crew change" {
+  expect crews(simple("pppppPpp"), 2) == [(4, 0), (3, 0)]
+  expect crews(salkantay(), 4) == [(0, 3), (8, 0)]
+}
+
+test "animals are hired where they're allowed and cheaper" {
+  var trip = simple("aaa")
+  expect crews(trip, 4) == [(0, 2)]
+  trip.animals.hire_per_day = 500
+  expect crews(trip, 4) == [(5, 0)]
+}
+
+test "animals take the heavy first days, and porters finish the leg" {
+  expect crews(simple("aaaaaap"), 2) == [(2, 2)]
+  expect crews(simple("paaaaaa"), 2) == [(6, 0)]
+}
+
+test "a piece too heavy for a porter needs an animal" {
+  var trip = simple("aA")
+  trip.animals.hire_per_day = 500
+  trip.equipment.push(Equipment { name: "stove", kg: 21, per: :group })
+  expect crews(trip, 1) == [(0, 1), (0, 1)]
+
+  trip.days[1].animals_allowed = false
+  expect plan(trip, 1) fails ImpossibleLoad { day: 1, reason: :too_heavy("stove") }
+}
+
+test "no more are hired than are available" {
+  var trip = simple("ppppppp")
+  trip.porters.available = 6
+  expect crews(trip, 2) == [(6, 0)]
+  trip.porters.available = 5
+  expect plan(trip, 2) fails ImpossibleLoad { day: 0, reason: :too_few }
+}
+
+test "porters who would eat their whole load are reported, however many there are" {
+  var trip = simple("pP" + "p".repeat(17))
+  trip.porters.available = 1_000
+  expect plan(trip, 1) fails ImpossibleLoad { day: 1, reason: :own_supplies }
+}
