@@ -1,0 +1,61 @@
+// The library's main calls: a full quote for one group, and a price list for every group size.
+import ./costs { Costs, cents_earned, costs_of }
+import ./impossible { ImpossibleLoad }
+import ./party { Party, everyone_in }
+import ./planner { LegPlan, is_safe_plan, plan }
+import ./pricing { Price, follows_terms, pays_for }
+import ./trek { Positive, Trek }
+
+pub data Quote { clients: Positive, legs: List<LegPlan>, costs: Costs, price: Price }
+
+pub type Refusal = impossible(ImpossibleLoad) | too_costly
+
+// A quote without its daily loads, which would be a lot to keep for every size.
+pub type Outcome = priced(everyone: Party, price: Price) | refused(Refusal)
+
+pub data Row { clients: Positive, outcome: Outcome }
+
+// Plans and prices the trek for one group, which needn't be one of the trek's listed sizes.
+pub fn quote(trek: Trek, clients: Positive) -> Quote {
+  claim if succeeds {
+    result.clients == clients and is_safe_plan(result.legs, trek, clients)
+  }
+
+  claim if succeeds {
+    result.costs.wages.units == cents_earned(trek, result.legs.map(leg => leg.stage))
+  }
+
+  claim if succeeds { pays_for(result.price, all_cents(result.costs), clients) }
+  claim if succeeds {
+    follows_terms(result.price, all_cents(result.costs), clients, trek.terms)
+  }
+
+  // Neither the plan nor its costs may look at the terms, or a discount could lower the wages.
+  legs = plan(trek, clients) catch load { fail Refusal.impossible(load) }
+  group_costs = costs_of(trek, legs.map(leg => leg.stage)) catch _ { fail Refusal.too_costly }
+  price = pricing.price(group_costs.total(), clients, trek.terms)
+  Quote { clients, legs, costs: group_costs, price }
+}
+
+// Returns a row for each group size, from the smallest. One that's refused doesn't stop the rest.
+pub fn price_list(trek: Trek) -> List<Row> {
+  var rows = List<Row>()
+  for clients in trek.group.smallest..=trek.group.largest {
+    rows.push(Row { clients, outcome: outcome_for(trek, clients) })
+  }
+
+  rows
+}
+
+fn outcome_for(trek: Trek, clients: Positive) -> Outcome {
+  found = quote(trek, clients) catch refusal { return :refused(refusal) }
+  :priced(everyone_in(found.legs.map(leg => leg.stage)), found.price)
+}
+
+spec fn all_cents(group: Costs) -> Int {
+  group.wages.units
+    + group.animal_hire.units
+    + group.food.units
+    + group.permits.units
+    + group.transport.units
+}
