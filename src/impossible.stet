@@ -8,7 +8,7 @@ pub data ImpossibleLoad { day: Size, reason: Reason }
 pub type Reason =
   | too_heavy(Text)  // one piece of this equipment is more than any carrier can take
   | own_supplies     // each carrier's own food and shelter fills their whole load
-  | too_few          // those available weren't enough
+  | too_few          // the packing left something behind, with any crew that's available
 
 pub fn explain(trek: Trek, leg: Leg) -> ImpossibleLoad {
   for day in leg.start..leg.end {

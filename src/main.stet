@@ -3,6 +3,8 @@
 // The command that drives the library.
 import cli
 import io
+import ./quotes
+import ./report
 import ./trek { Trek }
 
 // Prices a guided trek, which is read as JSON from FILE or standard input.
@@ -10,6 +12,7 @@ data Options { file: cli.File? }
 
 Options is cli.Cli { file as "FILE" }
 
+const exit_refused: u8 = 1
 const exit_bad_input: u8 = 2
 const exit_lost_output: u8 = 3
 
@@ -18,12 +21,22 @@ fn read_trek(file: cli.File?) -> Trek {
   trek.read(reader.read_all())
 }
 
-fn main() -> u8 {
-  options = cli.read<Options>("trek-price") catch e { return cli.report(e) }
-  entered = read_trek(options.file) catch e { return io.report(exit_bad_input, "trek-price: {e}") }
-  io.write_stdout("{entered.name}, {entered.days.size.with_noun("day", "days")}\n") catch e {
+fn print(text: Str, exit_code: u8) -> u8 {
+  io.write_stdout(text) catch e {
     return io.report(exit_lost_output, "trek-price: the output is incomplete: {e}")
   }
 
-  0
+  exit_code
+}
+
+fn print_price_list(entered: Trek) -> u8 {
+  rows = quotes.price_list(entered)
+  any_refused = rows.any(row => row.outcome is :refused(_))
+  print(report.price_list(entered, rows), if any_refused { exit_refused } else { 0 })
+}
+
+fn main() -> u8 {
+  options = cli.read<Options>("trek-price") catch e { return cli.report(e) }
+  entered = read_trek(options.file) catch e { return io.report(exit_bad_input, "trek-price: {e}") }
+  print_price_list(entered)
 }

@@ -2,13 +2,15 @@
 import server/scenarios { CommandResult, run_command }
 import ./samples { salkantay_json }
 
+const salkantay_prices: Str = embed "../examples/salkantay.prices.txt"
+
 fn with_tool(scene: fn()) {
   scenarios.run(main, autostart: false, files: [("salkantay.json", salkantay_json)], scene)
 }
 
-test "a trek is read from a file or from standard input" with scenarios {
+test "a price list is printed, from a file or from standard input" with scenarios {
   with_tool(() => {
-    expected = CommandResult { stdout: "Salkantay and the Inca Trail, 6 days\n" }
+    expected = CommandResult { stdout: salkantay_prices }
     expect run_command("salkantay.json") == expected
     expect run_command("", input: salkantay_json) == expected
   })
@@ -22,5 +24,20 @@ test "input that can't be used exits with 2" with scenarios {
       exit_code: 2,
       stderr: "trek-price: \"equipment[0].kg\": must be 0 to 1000\n",
     }
+  })
+}
+
+test "a size that can't be carried has no price, and exits with 1" with scenarios {
+  input = salkantay_json.replace(`"available": 40`, `"available": 16`)
+  listing = salkantay_prices.lines().first_items(13).join("\n")
+  rest = """
+         12        -        -           -           -         -    no price
+
+    12 clients: impossible load on day 4 (Dead Woman's Pass): no way was found to carry it with the porters and animals available
+    """
+
+  with_tool(() => {
+    expect run_command("", input: input)
+      == CommandResult { exit_code: 1, stdout: "{listing}\n{rest}\n" }
   })
 }

@@ -1,0 +1,57 @@
+// Lays out the library's answers as text for the outfitter.
+import printf
+import unicode { Align }
+import ./costs { max_cost }
+import ./quotes { Refusal, Row }
+import ./trek { Money, Trek }
+
+pub fn price_list(trek: Trek, rows: [Row]) -> Text {
+  var cells: List<List<Text>> = [
+    ["Clients", "Porters", "Animals", "Total crew", "List price", "Discount", "Per person"],
+  ]
+
+  var notes = ""
+  for Row { clients, outcome } in rows {
+    group = clients.with_noun("client", "clients")
+    match outcome {
+      :priced(everyone, price) => {
+        counts = [clients, everyone.porters, everyone.animals, everyone.crew()].map(n => "{n}")
+        cells.push(counts + [price.list, price.discount, price.per_person].map(n => money(n)))
+        if price.discount_withheld > 0 { notes += "{group}: {withheld(price.discount_withheld)}\n" }
+      }
+      :refused(refusal) => {
+        cells.push(["{clients}", "-", "-", "-", "-", "-", "no price"])
+        notes += "{group}: {refusal_text(trek, refusal)}\n"
+      }
+    }
+  }
+
+  listing =
+    "{title(trek)}\n\n{unicode.format_table(cells, List.filled(cells[0].size, Align.right))}"
+  if notes.is_empty() { listing } else { "{listing}\n{notes}" }
+}
+
+pub fn refusal_text(trek: Trek, refusal: Refusal) -> Text {
+  :impossible(load) = refusal else return "the costs are over {money(max_cost)}, too large to price"
+
+  reason = match load.reason {
+    :too_heavy(item) => "one {safe(item)} weighs more than anyone there can carry"
+    :own_supplies => "each carrier's own food and shelter would fill their load"
+    :too_few => "no way was found to carry it with the porters and animals available"
+  }
+
+  "impossible load on day {load.day + 1} ({safe(trek.days[load.day].name)}): {reason}"
+}
+
+fn title(trek: Trek) -> Text {
+  "{safe(trek.name)}, {trek.days.size.with_noun("day", "days")}, in {safe(trek.currency)}"
+}
+
+fn withheld(amount: Money) -> Text {
+  "the discount was cut by {money(amount)} per person, because the margin ran out"
+}
+
+fn money(amount: Money) -> Text { amount.text().with_commas() }
+
+// Names come from the trek's file, so they mustn't be able to control the terminal.
+fn safe(name: Str) -> Text { printf.replace_control_chars(name) }
