@@ -1,14 +1,18 @@
-// trek-price [FILE]
+// trek-price [FILE] [--clients N]
 //
 // The command that drives the library.
 import cli
 import io
+import system
 import ./quotes
 import ./report
-import ./trek { Trek }
+import ./trek { Positive, Trek }
 
 // Prices a guided trek, which is read as JSON from FILE or standard input.
-data Options { file: cli.File? }
+data Options {
+  file: cli.File?,
+  clients: Positive?,  // show the daily loads and the costs for a group of this size
+}
 
 Options is cli.Cli { file as "FILE" }
 
@@ -35,8 +39,21 @@ fn print_price_list(entered: Trek) -> u8 {
   print(report.price_list(entered, rows), if any_refused { exit_refused } else { 0 })
 }
 
+fn print_breakdown(entered: Trek, clients: Positive) -> u8 {
+  quote = quotes.quote(entered, clients) catch refusal {
+    message = report.refusal_text(entered, refusal)
+    return io.report(exit_refused, "trek-price: {system.unquoted_line(message)}")
+  }
+
+  print(report.breakdown(entered, quote), 0)
+}
+
 fn main() -> u8 {
   options = cli.read<Options>("trek-price") catch e { return cli.report(e) }
   entered = read_trek(options.file) catch e { return io.report(exit_bad_input, "trek-price: {e}") }
-  print_price_list(entered)
+  if options.clients is some(clients) {
+    print_breakdown(entered, clients)
+  } else {
+    print_price_list(entered)
+  }
 }

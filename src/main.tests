@@ -3,6 +3,7 @@ import server/scenarios { CommandResult, run_command }
 import ./samples { salkantay_json }
 
 const salkantay_prices: Str = embed "../examples/salkantay.prices.txt"
+const salkantay_for_six: Str = embed "../examples/salkantay.6-clients.txt"
 
 fn with_tool(scene: fn()) {
   scenarios.run(main, autostart: false, files: [("salkantay.json", salkantay_json)], scene)
@@ -39,5 +40,21 @@ test "a size that can't be carried has no price, and exits with 1" with scenario
   with_tool(() => {
     expect run_command("", input: input)
       == CommandResult { exit_code: 1, stdout: "{listing}\n{rest}\n" }
+  })
+}
+
+test "--clients shows one group's days and costs, or why it has no price" with scenarios {
+  with_tool(() => {
+    expect run_command("salkantay.json --clients 6") == CommandResult { stdout: salkantay_for_six }
+    expect run_command("--clients 6", input: salkantay_json.replace(`"kg": 18`, `"kg": 26`))
+      == CommandResult {
+        exit_code: 1,
+        stderr: "trek-price: impossible load on day 4 (Dead Woman's Pass): one kitchen weighs more than anyone there can carry\n",
+      }
+
+    expect run_command("salkantay.json --clients 0") == CommandResult {
+      exit_code: 2,
+      stderr: "trek-price: --clients must be 1 to 1000 (see --help)\n",
+    }
   })
 }

@@ -2,7 +2,9 @@
 import printf
 import unicode { Align }
 import ./costs { max_cost }
-import ./quotes { Refusal, Row }
+import ./packing { Carrier, Load }
+import ./planner { LegPlan }
+import ./quotes { Quote, Refusal, Row }
 import ./trek { Money, Trek }
 
 pub fn price_list(trek: Trek, rows: [Row]) -> Text {
@@ -29,6 +31,67 @@ pub fn price_list(trek: Trek, rows: [Row]) -> Text {
   listing =
     "{title(trek)}\n\n{unicode.format_table(cells, List.filled(cells[0].size, Align.right))}"
   if notes.is_empty() { listing } else { "{listing}\n{notes}" }
+}
+
+// Shows how one group's price comes about: who walks each day, and where the money goes.
+pub fn breakdown(trek: Trek, quote: Quote) -> Text {
+  group = quote.clients.with_noun("client", "clients")
+  cut = quote.price.discount_withheld
+  note = if cut > 0 { "\nNote: {withheld(cut)}\n" } else { "" }
+  "{title(trek)}, for {group}\n\n{day_table(trek, quote.legs)}\n{money_table(quote)}{note}"
+}
+
+fn day_table(trek: Trek, legs: [LegPlan]) -> Text {
+  var cells: List<List<Text>> = [
+    [
+      "Day", "", "Total crew", "Porters", "Animals", "Cargo kg", "Heaviest porter",
+      "Heaviest animal",
+    ],
+  ]
+
+  for LegPlan { stage, days } in legs {
+    for at, loads in days {
+      day = stage.leg.start + at
+      present = stage.party.on_day(stage.leg, day)
+      cells.push([
+        "{day + 1}",
+        trek.days[day].name,
+        "{present.crew()}",
+        "{present.porters}",
+        "{present.animals}",
+        "{loads.sum(load => load.cargo.weight())}",
+        heaviest(loads, :porter),
+        heaviest(loads, :animal),
+      ])
+    }
+  }
+
+  unicode.format_table(cells, [:right, :left, :right, :right, :right, :right, :right, :right])
+}
+
+fn heaviest(loads: [Load], carrier: Carrier) -> Text {
+  weights = loads.filter(load => load.carrier == carrier).map(load => load.cargo.weight())
+  if weights.max() is some(kg) { "{kg}" } else { "-" }
+}
+
+fn money_table(quote: Quote) -> Text {
+  Quote { clients, costs: spent, price, .. } = quote
+  cells: List<List<Text>> = [
+    ["Wages", money(spent.wages)],
+    ["Animal hire", money(spent.animal_hire)],
+    ["Food and fodder", money(spent.food)],
+    ["Permits", money(spent.permits)],
+    ["Transport", money(spent.transport)],
+    ["Agent commission", money(price.commission * clients)],
+    ["Margin, after any discount", money(price.group_margin)],
+    ["Group total", money(price.per_person * clients)],
+    [],
+    ["List price per person", money(price.list)],
+    ["Discount", money(price.discount)],
+    ["Price per person", money(price.per_person)],
+  ]
+
+  unicode.format_table(cells, [:left, :right])
 }
 
 pub fn refusal_text(trek: Trek, refusal: Refusal) -> Text {

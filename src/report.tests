@@ -14,6 +14,8 @@ test "a discount that was cut is pointed out" {
     "",
     "2 clients: the discount was cut by 25.70 per person, because the margin ran out",
   ]
+  expect breakdown(trip, quotes.quote(trip, 2)).lines().last()
+    == "Note: the discount was cut by 25.70 per person, because the margin ran out"
 }
 
 test "each refusal says what's wrong" {
