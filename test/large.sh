@@ -1,0 +1,21 @@
+#!/bin/sh
+# Prices the largest groups, with the most porters and animals that can be made available.
+set -eu
+
+sed -e 's/"available": [0-9]*/"available": 1000/' \
+  -e 's/"smallest": 2, "largest": 12/"smallest": 991, "largest": 1000/' \
+  -e 's/"limit_kg": 25/"limit_kg": 30/' \
+  "$(dirname "$0")/../examples/salkantay.json" > large.json
+
+"$PROGRAM" large.json > prices
+[ "$(grep -cE '^ +(99[1-9]|1000) .*[0-9]$' prices)" = 10 ]
+
+"$PROGRAM" large.json --clients 1000 > breakdown
+grep -q '^Price per person' breakdown
+
+# These porters have a gram to spare after their own supplies, so the crew never catches up.
+sed 's/"limit_kg": 30/"limit_kg": 9.151/; s/"kg": 1[048],/"kg": 9,/' large.json > hopeless.json
+code=0
+"$PROGRAM" hopeless.json > refusals || code=$?
+[ "$code" = 1 ]
+[ "$(grep -c 'impossible load on day 4' refusals)" = 10 ]
