@@ -45,6 +45,9 @@ pub spec fn is_staffed(party: Party, trek: Trek) -> Bool {
 
 // Returns those who are still there on `day`, of the party that started the leg.
 pub fn Party.on_day(self, leg: Leg, day: Int) -> Party {
+  claim result == Party { ..self, handlers: result.handlers, animals: result.animals }
+  claim if day < leg.animals_until { result == self } else { result.handlers + result.animals == 0 }
+
   if day < leg.animals_until { self } else { Party { ..self, handlers: 0, animals: 0 } }
 }
 

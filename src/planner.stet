@@ -113,7 +113,17 @@ spec fn covers(legs: [LegPlan], end: Int) -> Bool {
 }
 
 spec fn is_safe(planned: LegPlan, trek: Trek, clients: Int) -> Bool {
-  is_leg_of(planned.stage.leg, trek.days) and is_loaded(planned, trek, clients)
+  is_leg_of(planned.stage.leg, trek.days)
+    and is_loaded(planned, trek, clients)
+    and keeps_to_bans(planned, trek)
+}
+
+// This goes straight from the loads to the itinerary, whatever the leg says about its animals.
+spec fn keeps_to_bans(planned: LegPlan, trek: Trek) -> Bool {
+  every at, loads in planned.days {
+    trek.days.get(planned.stage.leg.start + at)?.animals_allowed == true
+      or loads.count(load => load.carrier == :animal) == 0
+  }
 }
 
 spec fn is_loaded(planned: LegPlan, trek: Trek, clients: Int) -> Bool {
