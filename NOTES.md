@@ -20,3 +20,23 @@
 5. A load that can't be carried is reported, and never priced.
 6. Everyone in the crew is paid in full for each day, and the price always covers that.
 7. A discount comes out of the margin and nothing else.
+
+## Other rules
+- A leg runs from the first day, or a resupply, up to the next resupply. Its porters walk all of it.
+- Each morning's load includes that day's food. Equipment is carried every day.
+- Food can be split between loads, but a piece of equipment can't. The heaviest pieces are packed
+  first, each on the first carrier with room. A cleverer packing might sometimes save a carrier, and
+  loads aren't evened out.
+- Clients, guides, cooks and handlers carry nothing that's listed.
+- Each leg gets the mix of porters and animals that would be cheapest if it were the whole trek,
+  counting permits and transport. A tie goes to fewer animals.
+- Permits, transport and the price list's crew numbers count everyone who takes part. A porter's or
+  an animal's place that's given up and later filled again counts twice.
+- A group gets the best discount that it's large enough for. Discounts don't add up.
+- The list price is rounded up to a cent. The commission and the discount are rounded down, for each
+  client, and the odd cents go to the margin.
+- A group size that has no price doesn't stop the others from being priced.
+- `--clients` may be outside the trek's range of group sizes.
+- An unknown field is refused, and so is a weight finer than a gram or an amount finer than a cent.
+- So that sums can't overflow, a count that's entered is at most 1,000, a weight 1,000 kg and a rate
+  1,000,000. A group whose costs are over a trillion is refused as too large to price.
