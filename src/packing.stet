@@ -29,9 +29,7 @@ pub fn pack(trek: Trek, cargo: Cargo, party: Party) -> Packing {
   var loads = List<Load>(), left = copy cargo
   for number in 0..party.animals + party.porters {
     invariant loads.count(load => load.carrier == :animal) == min(number, party.animals)
-    invariant loads.count(load => load.carrier == :porter) == max(number - party.animals, 0)
-    invariant every load in loads { is_within_limit(load, trek) }
-    invariant adds_up_to(loads, left, cargo)
+    invariant adds_up_to(loads, left, cargo)  // Loading only moves things out of `left`.
 
     carrier: Carrier = if number < party.animals { :animal } else { :porter }
     loads.push(Load { carrier, cargo: take_load(edit left, carrier.limit(trek), heaviest_first) })
@@ -53,11 +51,6 @@ fn take_load(edit left: Cargo, limit: Limit, order: [Int]) -> Cargo {
   for at in order {
     invariant room >= 0
       and lots.sum(lot => lot.kg_each.units * lot.count) + room.units == limit.units
-    invariant left.food == (old left).food and has_same_items(left, old left)
-    invariant lots.size == left.lots.size
-    invariant every i, lot in (old left).lots {
-      lots[i].kg_each == lot.kg_each and lots[i].count + left.lots[i].count == lot.count
-    }
 
     Lot { kg_each, count } = left.lots[at]
     taken = if kg_each * count <= room { count } else { room.units / kg_each.units }

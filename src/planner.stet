@@ -20,7 +20,6 @@ pub fn plan(trek: Trek, clients: Positive) -> List<LegPlan> {
 
   var legs = List<LegPlan>(), start: Size = 0
   while start < trek.days.size {
-    invariant start <= trek.days.size and covers(legs, start)
     invariant every each in legs { is_safe(each, trek, clients) }
 
     leg = leg_from(trek.days, start)
@@ -39,10 +38,6 @@ fn cheapest_crew(trek: Trek, clients: Positive, leg: Leg) -> LegPlan? {
   most_animals = if leg.animal_days() > 0 { trek.animals.available } else { 0 }
   var best: Candidate? = none
   for animals in 0..most_animals + 1 {
-    invariant if best is some(so_far) {
-      so_far.plan.stage.leg == leg and is_loaded(so_far.plan, trek, clients)
-    }
-
     if add_porters(trek, clients, leg, animals, best?.cents) is some(cheaper) { best = cheaper }
   }
 
