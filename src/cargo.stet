@@ -1,5 +1,5 @@
 // Works out what has to be carried on each day, including what the crew and the animals use.
-import ./party { Party, users }
+import ./party { Party, fewest_for, users }
 import ./route { Leg }
 import ./trek { Kg, Trek, Weight }
 
@@ -42,13 +42,14 @@ fn food_from(trek: Trek, party: Party, leg: Leg, day: Size) -> Kg {
   staying * (leg.end - day) + leaving * max(leg.animals_until - day, 0)
 }
 
-// The cargo has food for everyone until the leg ends, and enough of each item for all its users.
+// The cargo has food for everyone until the leg ends, and just enough of each item.
 pub spec fn provides_for(cargo: Cargo, trek: Trek, party: Party, leg: Leg, day: Int) -> Bool {
   cargo.food.units == grams_eaten(trek, party, leg, day)
     and cargo.lots.size == trek.equipment.size
     and every at, item in trek.equipment {
       cargo.lots[at].kg_each == item.kg
-        and cargo.lots[at].count * item.shared_by >= users(party.on_day(leg, day), item.per)
+        and cargo.lots[at].count
+          == fewest_for(users(party.on_day(leg, day), item.per), item.shared_by)
     }
 }
 

@@ -16,10 +16,17 @@ pub data Stage { leg: Leg, party: Party }
 
 // Returns the fewest tents, guides or the like that leave none of `heads` without one.
 fn enough_for(heads: Size, shared_by: Positive) -> Size {
+  claim result == fewest_for(heads, shared_by)
+
+  heads.ceil_div(shared_by)
+}
+
+// Nobody goes without, and one fewer wouldn't do.
+pub spec fn fewest_for(heads: Int, shared_by: Positive) -> Int {
   claim result * shared_by >= heads
   claim (result - 1) * shared_by < heads
 
-  heads.ceil_div(shared_by)
+  (heads + shared_by - 1).floor_div(shared_by)
 }
 
 // Adds the guides, cooks and handlers that these clients and animals call for.
@@ -37,10 +44,12 @@ pub fn Party.new(trek: Trek, clients: Positive, porters: Count, animals: Count) 
   }
 }
 
+// There are enough guides, cooks and handlers, and no spare one for the clients to pay for.
 pub spec fn is_staffed(party: Party, trek: Trek) -> Bool {
-  party.guides * trek.guides.clients_each >= party.clients
-    and party.handlers * trek.animals.handlers.animals_each >= party.animals
-    and if trek.cooks is some(cooks) { party.cooks * cooks.clients_each >= party.clients }
+  cooks = if trek.cooks is some(staff) { fewest_for(party.clients, staff.clients_each) } else { 0 }
+  party.guides == fewest_for(party.clients, trek.guides.clients_each)
+    and party.cooks == cooks
+    and party.handlers == fewest_for(party.animals, trek.animals.handlers.animals_each)
 }
 
 // Returns those who are still there on `day`, of the party that started the leg.
@@ -97,8 +106,7 @@ fn Party.heads(self, per: Per) -> Size {
 
 // Returns how many the party needs of something that's shared.
 pub fn Party.needs(self, per: Per, shared_by: Positive) -> Size {
-  claim result * shared_by >= users(self, per)
-  claim (result - 1) * shared_by < users(self, per)
+  claim result == fewest_for(users(self, per), shared_by)
 
   enough_for(@heads(per), shared_by)
 }

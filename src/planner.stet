@@ -3,7 +3,7 @@ import ./cargo { Cargo, cargo_on, grams_eaten }
 import ./costs
 import ./impossible
 import ./packing { Load, food_grams, has_a_load_each, is_within_limit, pack, pieces }
-import ./party { Party, Stage, is_staffed, users }
+import ./party { Party, Stage, fewest_for, is_staffed, users }
 import ./route { Leg, is_leg_of, leg_from }
 import ./trek { Count, Positive, Trek }
 
@@ -53,7 +53,7 @@ fn add_porters(
   animals: Count,
   to_beat: i128?,
 ) -> Candidate? {
-  require animals <= trek.animals.available
+  require animals <= trek.animals.available and (animals == 0 or leg.animal_days() > 0)
   claim if result is some(found) {
     found.plan.stage.leg == leg and is_loaded(found.plan, trek, clients)
   }
@@ -127,6 +127,7 @@ spec fn is_loaded(planned: LegPlan, trek: Trek, clients: Int) -> Bool {
     and is_staffed(party, trek)
     and party.porters <= trek.porters.available
     and party.animals <= trek.animals.available
+    and (party.animals == 0 or planned.stage.leg.animals_until > planned.stage.leg.start)
     and carries_every_day(planned, trek)
 }
 
@@ -137,14 +138,15 @@ spec fn carries_every_day(planned: LegPlan, trek: Trek) -> Bool {
   }
 }
 
-// Nobody is overloaded, and the loads have food and equipment for everyone who is there.
+// Nobody is overloaded, and the loads have just the food and equipment for those who are there.
 spec fn carries_everything(loads: [Load], trek: Trek, stage: Stage, day: Int) -> Bool {
   present = stage.party.on_day(stage.leg, day)
   has_a_load_each(loads, present)
     and (every load in loads { is_within_limit(load, trek) })
+    and (every load in loads { load.cargo.lots.size == trek.equipment.size })
     and food_grams(loads) == grams_eaten(trek, stage.party, stage.leg, day)
     and every at, item in trek.equipment {
-      pieces(loads, at) * item.shared_by >= users(present, item.per)
+      pieces(loads, at) == fewest_for(users(present, item.per), item.shared_by)
         and every load in loads { load.cargo.lots.get(at)?.kg_each == item.kg }
     }
 }

@@ -14,8 +14,6 @@ pub fn Leg.animal_days(self) -> Int { @animals_until - @start }
 pub fn leg_from(days: [Day], start: Size) -> Leg {
   require start < days.size
   claim result.start == start and is_leg_of(result, days)
-  claim every day in start + 1..result.end { not days[day].resupply }
-  claim result.animals_until == result.end or not days[result.animals_until].animals_allowed
 
   var end = start + 1
   while end < days.size and not days[end].resupply { end += 1 }
@@ -26,9 +24,11 @@ pub fn leg_from(days: [Day], start: Size) -> Leg {
   Leg { start, animals_until, end }
 }
 
-// The leg ends where there's food again, and its animals are allowed on each day that they walk.
+// The leg ends as soon as there's food again, and its animals walk just until a day bans them.
 pub spec fn is_leg_of(leg: Leg, days: [Day]) -> Bool {
   leg.end <= days.size
     and (leg.end == days.size or days[leg.end].resupply)
+    and (every day in leg.start + 1..leg.end { not days[day].resupply })
+    and (leg.animals_until == leg.end or not days[leg.animals_until].animals_allowed)
     and every day in leg.start..leg.animals_until { days[day].animals_allowed }
 }
