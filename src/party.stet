@@ -64,10 +64,13 @@ pub fn Party.on_day(self, leg: Leg, day: Int) -> Party {
 // counts once, but a place that's given up and later filled again counts twice.
 pub fn everyone_in(stages: [Stage]) -> Party {
   require stages.size > 0
+  claim is_everyone(result, stages)
   claim every stage in stages { includes(result, stage.party) }
 
   var everyone = stages[0].party
   for at in 1..stages.size {
+    invariant is_everyone(everyone, stages[..at])
+
     before = stages[at - 1]
     staying = before.party.on_day(before.leg, before.leg.end - 1)
     next = stages[at].party
@@ -80,6 +83,49 @@ pub fn everyone_in(stages: [Stage]) -> Party {
   }
 
   everyone
+}
+
+pub type Role = client | guide | cook | porter | handler | animal
+
+pub spec fn is_everyone(everyone: Party, stages: [Stage]) -> Bool {
+  every role: Role { filling(everyone, role) == taking_part(stages, role) }
+}
+
+// Those who start the first stage, and those who have to be added at each later one.
+pub spec fn taking_part(stages: [Stage], role: Role) -> Int {
+  claim result >= 0
+
+  last = stages.last() else return 0
+  earlier = stages[..stages.size - 1]
+  staying = if earlier.last() is some(before) { finishing(before, role) } else { 0 }
+  taking_part(earlier, role) + max(filling(last.party, role) - staying, 0)
+}
+
+spec fn finishing(stage: Stage, role: Role) -> Int {
+  turns_back = role is :handler | :animal and stage.leg.animals_until < stage.leg.end
+  if turns_back { 0 } else { filling(stage.party, role) }
+}
+
+spec fn filling(party: Party, role: Role) -> Int {
+  match role {
+    :client => party.clients
+    :guide => party.guides
+    :cook => party.cooks
+    :porter => party.porters
+    :handler => party.handlers
+    :animal => party.animals
+  }
+}
+
+// However the rest of the crew changes, those who go all the way are counted once.
+pub proof fn those_who_stay_count_once(stages: [Stage], role: Role, heads: Int) {
+  require stages.size > 0 and role is :client | :guide | :cook | :porter
+  require every stage in stages { filling(stage.party, role) == heads }
+  claim taking_part(stages, role) == heads
+}
+
+pub proof fn nobody_counts_more_than_once_a_stage(stages: [Stage], role: Role) {
+  claim taking_part(stages, role) <= stages.sum(stage => filling(stage.party, role))
 }
 
 spec fn includes(whole: Party, part: Party) -> Bool {
