@@ -1,6 +1,6 @@
 // Adds up what a trek costs the outfitter, before any margin or commission.
-import ./party { Party, Stage, everyone_in }
-import ./trek { Fee, Money, Rate, Trek }
+import ./party { Party, Stage, everyone_in, fewest_for, users }
+import ./trek { Fee, Money, Per, Rate, Trek }
 
 // A price may be 10,000 times its cost, and that still has to fit in a Money.
 pub const max_cost: Money = 1_000_000_000_000
@@ -18,7 +18,8 @@ pub fn Costs.total(self) -> Cost { @wages + @animal_hire + @food + @permits + @t
 
 pub fn costs_of(trek: Trek, stages: [Stage]) -> Costs {
   require stages.size > 0
-  claim if succeeds { result.wages.units == cents_earned(trek, stages) }
+  claim if succeeds { is_costed(result, trek, stages, everyone_in(stages)) }
+  claim fails == (cents_spent(trek, stages, everyone_in(stages)) > max_cost.units)
 
   if total_cents(trek, stages) > max_cost.units { fail TooCostly {} }
 
@@ -35,11 +36,16 @@ pub fn costs_of(trek: Trek, stages: [Stage]) -> Costs {
 // Unlike `costs_of`, this has an answer for any crew, so it suits comparing them.
 pub fn total_cents(trek: Trek, stages: [Stage]) -> i128 {
   require stages.size > 0
+  claim result == cents_spent(trek, stages, everyone_in(stages))
 
   everyone = everyone_in(stages)
-  stages.sum(stage => wage_cents(trek, stage) + hire_cents(trek, stage) + food_cents(trek, stage))
-    + fee_cents(trek.permits, everyone)
-    + fee_cents(trek.transport, everyone)
+  wages = stages.sum(stage => wage_cents(trek, stage))
+  hire = stages.sum(stage => hire_cents(trek, stage))
+  food = stages.sum(stage => food_cents(trek, stage))
+  prove wages == cents_earned(trek, stages)
+  prove hire == stages.sum(stage => cents_for_hire(trek, stage))
+  prove food == stages.sum(stage => cents_for_food(trek, stage))
+  wages + hire + food + fee_cents(trek.permits, everyone) + fee_cents(trek.transport, everyone)
 }
 
 fn wage_cents(trek: Trek, stage: Stage) -> i128 {
@@ -57,10 +63,18 @@ fn wage_cents(trek: Trek, stage: Stage) -> i128 {
 }
 
 fn hire_cents(trek: Trek, stage: Stage) -> i128 {
+  claim result == cents_for_hire(trek, stage)
+
+  proof days_in_closed_form(stage, :animal, stage.leg.start)
   cents(trek.animals.hire_per_day, stage.party.animals * stage.leg.animal_days())
 }
 
 fn food_cents(trek: Trek, stage: Stage) -> i128 {
+  claim result == cents_for_food(trek, stage)
+
+  proof days_in_closed_form(stage, :client, stage.leg.start)
+  proof days_in_closed_form(stage, :crew, stage.leg.start)
+  proof days_in_closed_form(stage, :animal, stage.leg.start)
   Stage { leg, party } = stage
   crew_days =
     (party.guides + party.cooks + party.porters) * leg.days() + party.handlers * leg.animal_days()
@@ -70,6 +84,8 @@ fn food_cents(trek: Trek, stage: Stage) -> i128 {
 }
 
 fn fee_cents(fees: [Fee], everyone: Party) -> i128 {
+  claim result == cents_for_fees(fees, everyone)
+
   fees.sum(fee => cents(fee.price, everyone.needs(fee.per, fee.shared_by)))
 }
 
@@ -78,16 +94,75 @@ fn cents(rate: Rate, times: Int) -> i128 { i128(rate.units) * times }
 
 fn to_cost(amount: i128) -> Cost { Money.units(Int(amount)) }
 
+// No heading is short or padded. `everyone` is those who take part in any of the stages.
+pub spec fn is_costed(costs: Costs, trek: Trek, stages: [Stage], everyone: Party) -> Bool {
+  costs.wages.units == cents_earned(trek, stages)
+    and costs.animal_hire.units == stages.sum(stage => cents_for_hire(trek, stage))
+    and costs.food.units == stages.sum(stage => cents_for_food(trek, stage))
+    and costs.permits.units == cents_for_fees(trek.permits, everyone)
+    and costs.transport.units == cents_for_fees(trek.transport, everyone)
+}
+
+// All that the outfitter has to pay out, worked out from the rates and not from a `Costs`.
+pub spec fn cents_spent(trek: Trek, stages: [Stage], everyone: Party) -> Int {
+  cents_earned(trek, stages)
+    + stages.sum(stage => cents_for_hire(trek, stage))
+    + stages.sum(stage => cents_for_food(trek, stage))
+    + cents_for_fees(trek.permits, everyone)
+    + cents_for_fees(trek.transport, everyone)
+}
+
 // The full daily wage of each guide, cook, porter and handler, for each day that they walk.
-pub spec fn cents_earned(trek: Trek, stages: [Stage]) -> Int {
+spec fn cents_earned(trek: Trek, stages: [Stage]) -> Int {
   stages.sum(stage => cents_earned_in(trek, stage))
 }
 
 spec fn cents_earned_in(trek: Trek, stage: Stage) -> Int {
+  opaque
+
   Stage { leg, party } = stage
   each_day = party.guides * trek.guides.wage_per_day.units
     + party.cooks * (trek.cooks?.wage_per_day.units else 0)
     + party.porters * trek.porters.wage_per_day.units
   each_animal_day = party.handlers * trek.animals.handlers.wage_per_day.units
   each_day * (leg.end - leg.start) + each_animal_day * (leg.animals_until - leg.start)
+}
+
+spec fn cents_for_hire(trek: Trek, stage: Stage) -> Int {
+  opaque
+
+  days_on_trail(stage, :animal, stage.leg.start) * trek.animals.hire_per_day.units
+}
+
+spec fn cents_for_food(trek: Trek, stage: Stage) -> Int {
+  opaque
+
+  days_on_trail(stage, :client, stage.leg.start) * trek.client_food.cost_per_day.units
+    + days_on_trail(stage, :crew, stage.leg.start) * trek.crew_food.cost_per_day.units
+    + days_on_trail(stage, :animal, stage.leg.start) * trek.animals.fodder.cost_per_day.units
+}
+
+spec fn cents_for_fees(fees: [Fee], everyone: Party) -> Int {
+  fees.sum(fee => fee.price.units * fewest_for(users(everyone, fee.per), fee.shared_by))
+}
+
+// Counts the heads of one kind on each day, from `day` to the end of the stage.
+spec fn days_on_trail(stage: Stage, per: Per, day: Int) -> Int {
+  decreases stage.leg.end - day
+
+  if day >= stage.leg.end { return 0 }
+  users(stage.party.on_day(stage.leg, day), per) + days_on_trail(stage, per, day + 1)
+}
+
+proof fn days_in_closed_form(stage: Stage, per: Per, day: Int) {
+  require 0 <= day <= stage.leg.end
+  decreases stage.leg.end - day
+
+  spec leg = stage.leg
+  spec animal_days = max(leg.animals_until - day, 0)
+  claim days_on_trail(stage, per, day)
+    == users(stage.party, per) * animal_days
+      + users(stage.party.on_day(leg, leg.end), per) * (leg.end - day - animal_days)
+
+  if day < leg.end { days_in_closed_form(stage, per, day + 1) }
 }

@@ -1,5 +1,5 @@
 // The library's main calls: a full quote for one group, and a price list for every group size.
-import ./costs { Costs, cents_earned, costs_of }
+import ./costs { Costs, cents_spent, costs_of, is_costed }
 import ./impossible { ImpossibleLoad }
 import ./party { Party, everyone_in }
 import ./planner { LegPlan, is_safe_plan, plan }
@@ -22,7 +22,15 @@ pub fn quote(trek: Trek, clients: Positive) -> Quote {
   }
 
   claim if succeeds {
-    result.costs.wages.units == cents_earned(trek, result.legs.map(leg => leg.stage))
+    stages = result.legs.map(leg => leg.stage)
+    is_costed(result.costs, trek, stages, everyone_in(stages))
+  }
+
+  // The outfitter is never out of pocket, whatever the headings say.
+  claim if succeeds {
+    stages = result.legs.map(leg => leg.stage)
+    (result.price.per_person.units - result.price.commission.units) * clients
+      >= cents_spent(trek, stages, everyone_in(stages))
   }
 
   claim if succeeds { pays_for(result.price, all_cents(result.costs), clients) }
