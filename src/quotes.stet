@@ -4,7 +4,7 @@ import ./impossible { ImpossibleLoad }
 import ./party { Party, everyone_in }
 import ./planner { LegPlan, is_safe_plan, plan }
 import ./pricing { Price, follows_terms, pays_for }
-import ./trek { Positive, Trek }
+import ./trek { Positive, Terms, Trek }
 
 pub data Quote { clients: Positive, legs: List<LegPlan>, costs: Costs, price: Price }
 
@@ -38,7 +38,6 @@ pub fn quote(trek: Trek, clients: Positive) -> Quote {
     follows_terms(result.price, all_cents(result.costs), clients, trek.terms)
   }
 
-  // Neither the plan nor its costs may look at the terms, or a discount could lower the wages.
   legs = plan(trek, clients) catch load { fail Refusal.impossible(load) }
   group_costs = costs_of(trek, legs.map(leg => leg.stage)) catch _ { fail Refusal.too_costly }
   price = pricing.price(group_costs.total(), clients, trek.terms)
@@ -66,4 +65,29 @@ spec fn all_cents(group: Costs) -> Int {
     + group.food.units
     + group.permits.units
     + group.transport.units
+}
+
+// No margin, commission or discount can change who is hired, what they carry or what they're paid.
+pub proof fn terms_change_only_the_price(trek: Trek, clients: Positive, terms: Terms) {
+  spec other = Trek { ..trek, terms }
+  claim if quote(trek, clients) returns first {
+    quote(other, clients) returns second
+      and second.legs == first.legs
+      and second.costs == first.costs
+  }
+
+  claim if quote(trek, clients) fails refusal { quote(other, clients) fails refusal }
+}
+
+// Each cent that a discount saves the clients is a cent off the margin, and nothing else moves.
+pub proof fn discounts_come_out_of_the_margin(trek: Trek, clients: Positive) {
+  spec undiscounted = Trek { ..trek, terms: Terms { ..trek.terms, discounts: [] } }
+  claim if quote(trek, clients) returns cut and quote(undiscounted, clients) returns full {
+    cut.costs == full.costs
+      and cut.price.list == full.price.list
+      and cut.price.commission == full.price.commission
+      and full.price.per_person.units - cut.price.per_person.units == cut.price.discount.units
+      and full.price.group_margin.units - cut.price.group_margin.units
+        == cut.price.discount.units * clients
+  }
 }
