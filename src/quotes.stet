@@ -1,7 +1,7 @@
 // The library's main calls: a full quote for one group, and a price list for every group size.
 import ./costs { Costs, cents_spent, costs_of, is_costed }
 import ./impossible { ImpossibleLoad }
-import ./party { Party, everyone_in }
+import ./party { Party, everyone_in, is_everyone }
 import ./planner { LegPlan, is_safe_plan, plan }
 import ./pricing { Price, follows_terms, pays_for }
 import ./trek { Positive, Terms, Trek }
@@ -46,6 +46,16 @@ pub fn quote(trek: Trek, clients: Positive) -> Quote {
 
 // Returns a row for each group size, from the smallest. One that's refused doesn't stop the rest.
 pub fn price_list(trek: Trek) -> List<Row> {
+  claim result.size == trek.group.largest - trek.group.smallest + 1
+  claim every at, row in result { row.clients == trek.group.smallest + at }
+  claim every row in result {
+    if quote(trek, row.clients) returns found { summarizes(row.outcome, found) }
+  }
+
+  claim every row in result {
+    if quote(trek, row.clients) fails refusal { row.outcome == :refused(refusal) }
+  }
+
   var rows = List<Row>()
   for clients in trek.group.smallest..=trek.group.largest {
     rows.push(Row { clients, outcome: outcome_for(trek, clients) })
@@ -57,6 +67,12 @@ pub fn price_list(trek: Trek) -> List<Row> {
 fn outcome_for(trek: Trek, clients: Positive) -> Outcome {
   found = quote(trek, clients) catch refusal { return :refused(refusal) }
   :priced(everyone_in(found.legs.map(leg => leg.stage)), found.price)
+}
+
+spec fn summarizes(outcome: Outcome, found: Quote) -> Bool {
+  outcome is :priced(everyone, price)
+    and price == found.price
+    and is_everyone(everyone, found.legs.map(leg => leg.stage))
 }
 
 spec fn all_cents(group: Costs) -> Int {
