@@ -1,39 +1,110 @@
-// Compares the planner with a slow model that tries every crew, one piece and one day at a time.
-import ./planner
+// Compares whole quotes with a slow model that tries every crew, one piece and one day at a time.
+// The model reads the trek and calls none of the library, so that they can't share a mistake.
+import ./party
+import ./quotes { Quote }
 import ./samples
-import ./trek { Equipment, Fee, Kg, Per, Trek }
-
-type Few = u8 where 1 <= it <= 4
-type Light = u8 where it <= 12
-type Letter = animals | porters
-
-data Sketch {
-  clients: Few,
-  days: [Letter?; 5],
-  items: [(Light, Per, Few); 3],
-  porter_limit: Light,
-  animal_hire: u8,
-  permit: (u8, Per, Few),
+import ./trek {
+  Animals, Day, Discount, Equipment, Fee, Handlers, Kg, Money, Per, Percent, Porters, Ration, Staff,
+  Terms, Trek,
 }
 
-// Makes a trek with a single leg, and few enough carriers that some loads are impossible.
+type Few = u8 where 1 <= it <= 4
+type Clients = u8 where 1 <= it <= 6
+type Light = u8 where it <= 12
+type Tiny = u8 where it <= 3
+type Cut = u8 where it <= 45
+
+// Whole numbers make exact fits and ties, and the odd grams and cents try the rounding.
+type Odd = u16 where it <= 999
+
+fn weight(kg: Int, grams: Odd?) -> Kg { Kg.units(1_000 * kg + Int(grams else 0)) }
+
+data Amount { dollars: u8, cents: Odd? }
+
+fn Amount.money(self) -> Money { Money.units(100 * Int(@dollars) + Int(@cents else 0)) }
+
+data Meal { kg: Tiny, grams: Odd?, cost: Amount }
+
+fn Meal.ration(self) -> Ration {
+  Ration { kg_per_day: weight(@kg, @grams), cost_per_day: @cost.money() }
+}
+
+data Job { each: Few, wage: Amount }
+
+fn Job.staff(self) -> Staff { Staff { clients_each: @each, wage_per_day: @wage.money() } }
+
+data Charge { price: Amount, per: Per, shared_by: Few }
+
+fn Charge.fee(self) -> Fee {
+  Fee { name: "fee", price: @price.money(), per: @per, shared_by: @shared_by }
+}
+
+data Carriers { spare_kg: Light, grams: Odd?, rate: Amount, missing: Light? }
+
+type Letter = a | p
+
+data Sketch {
+  clients: Clients,
+  days: [(Letter, Few)?; 6],
+  items: [(Light, Odd?, Per, Few); 3],
+  meals: [Meal; 3],
+  guides: Job,
+  cooks: Job?,
+  handlers: Job,
+  porters: Carriers,
+  animals: Carriers,
+  permits: [Charge?; 2],
+  transport: [Charge?; 2],
+  margin: (Cut, Odd?),
+  commission: Cut,
+  discounts: [(Clients, Cut)?; 2],
+}
+
+// Makes a trek with few enough carriers that some loads are impossible.
 fn Sketch.to_trek(self) -> Trek {
-  letters = @days.filter_map(day => day.map(letter => if letter == :animals { "a" } else { "p" }))
-  var trip = samples.simple(if letters.is_empty() { "a" } else { letters.join("") })
-  for (kg, per, shared_by) in @items {
-    trip.equipment.push(Equipment { name: "item", kg: Kg(kg), per, shared_by })
+  var trip = samples.simple("a")
+  days = @days.filter_map(day => day.map(((letter, stop)) => {
+    Day { name: "camp", animals_allowed: letter == :a, resupply: stop == 1 }
+  }))
+
+  if not days.is_empty() { trip.days = days }
+  for at, (kg, grams, per, shared_by) in @items {
+    trip.equipment.push(Equipment { name: "item {at}", kg: weight(kg, grams), per, shared_by })
   }
 
-  (price, per, shared_by) = @permit
-  trip.permits.push(Fee { name: "permit", price: trek.Money(price), per, shared_by })
-  trip.porters.limit_kg = Kg(9 + 2 * Int(@porter_limit))
-  trip.porters.available = 12
-  trip.animals.hire_per_day = trek.Money(@animal_hire)
-  trip.animals.available = 4
+  trip.client_food = @meals[0].ration()
+  trip.crew_food = @meals[1].ration()
+  trip.guides = @guides.staff()
+  trip.cooks = @cooks.map(job => job.staff())
+  trip.porters = Porters {
+    available: 12 - Int(@porters.missing else 0),
+    limit_kg: weight(33 - 2 * Int(@porters.spare_kg), @porters.grams),
+    wage_per_day: @porters.rate.money(),
+  }
+
+  trip.animals = Animals {
+    available: 4 - Int(@animals.missing else 0) / 3,
+    limit_kg: weight(50 - 3 * Int(@animals.spare_kg), @animals.grams),
+    hire_per_day: @animals.rate.money(),
+    fodder: @meals[2].ration(),
+    handlers: Handlers { animals_each: @handlers.each, wage_per_day: @handlers.wage.money() },
+  }
+
+  trip.permits = @permits.filter_map(charge => charge.map(each => each.fee()))
+  trip.transport = @transport.filter_map(charge => charge.map(each => each.fee()))
+  trip.terms = Terms {
+    margin_percent: Percent.units(100 * Int(@margin.0) + Int(@margin.1 else 0)),
+    commission_percent: Percent(@commission),
+    discounts: @discounts.filter_map(offer => offer.map(((from_clients, percent)) => {
+      Discount { from_clients, percent: Percent(percent) }
+    })),
+  }
+
   trip
 }
 
-data Walkers { clients: Int, porters: Int, animals: Int }
+// Those who are on the trail on one day.
+data Walkers { clients: Int, guides: Int, cooks: Int, porters: Int, handlers: Int, animals: Int }
 
 fn groups_of(heads: Int, size: Int) -> Int {
   var groups = 0
@@ -41,94 +112,221 @@ fn groups_of(heads: Int, size: Int) -> Int {
   groups
 }
 
-fn Walkers.handlers(self) -> Int { groups_of(@animals, 3) }
-
-// A group this small has one guide.
-fn Walkers.crew(self) -> Int { 1 + @porters + @handlers() }
-
 fn Walkers.heads(self, per: Per) -> Int {
+  crew = @guides + @cooks + @porters + @handlers
   match per {
     :group => 1
     :client => @clients
-    :crew => @crew()
-    :person => @crew() + @clients
+    :crew => crew
+    :person => crew + @clients
     :porter => @porters
     :animal => @animals
   }
 }
 
-fn each_day(trip: Trek, take walkers: Walkers) -> List<Walkers> {
+fn each_day(
+  trip: Trek,
+  leg: [Day],
+  clients: Int,
+  porters: Int,
+  take animals: Int,
+) -> List<Walkers> {
   var days = List<Walkers>()
-  for day in trip.days {
-    if not day.animals_allowed { walkers.animals = 0 }
-    days.push(walkers)
+  for day in leg {
+    if not day.animals_allowed { animals = 0 }
+    days.push(Walkers {
+      clients,
+      guides: groups_of(clients, trip.guides.clients_each),
+      cooks: trip.cooks.map(cooks => groups_of(clients, cooks.clients_each)) else 0,
+      porters,
+      handlers: groups_of(animals, trip.animals.handlers.animals_each),
+      animals,
+    })
   }
 
   days
 }
 
+// Returns the grams of each piece of equipment.
+fn pieces_for(trip: Trek, today: Walkers) -> List<Int> {
+  trip.equipment.flat_map(
+    item => List.filled(groups_of(today.heads(item.per), item.shared_by), item.kg.units)
+  )
+}
+
+fn food_for(trip: Trek, days: [Walkers]) -> Int {
+  days.sum(day => {
+    day.clients * trip.client_food.kg_per_day.units
+      + day.heads(:crew) * trip.crew_food.kg_per_day.units
+      + day.animals * trip.animals.fodder.kg_per_day.units
+  })
+}
+
 // Says whether those on the first of these days can carry what's needed for them all.
 fn can_carry(trip: Trek, days: [Walkers]) -> Bool {
   today = days[0]
-  var rooms =
-    List.filled(today.animals, 50_000) + List.filled(today.porters, trip.porters.limit_kg.units)
+  var rooms = List.filled(today.animals, trip.animals.limit_kg.units)
+    + List.filled(today.porters, trip.porters.limit_kg.units)
 
-  var pieces = List<Int>()
-  for item in trip.equipment {
-    pieces.grow_by(groups_of(today.heads(item.per), item.shared_by), item.kg.units)
-  }
-
-  for piece in reverse pieces.sorted() {
+  for piece in reverse pieces_for(trip, today).sorted() {
     at = rooms.find_where(room => room >= piece) else return false
     rooms[at] -= piece
   }
 
-  1_000 * days.sum(day => 2 * day.clients + day.crew() + 3 * day.animals) <= rooms.sum()
+  food_for(trip, days) <= rooms.sum()
 }
 
-fn dollars(trip: Trek, days: [Walkers]) -> Int {
-  permit = trip.permits[0]
-  wages = days.sum(day => 50 + 30 * day.porters + 25 * day.handlers())
-  hire = days.sum(day => trip.animals.hire_per_day.units / 100 * day.animals)
-  food = days.sum(day => 10 * day.clients + 5 * day.crew() + 2 * day.animals)
-  wages
-    + hire
-    + food
-    + permit.price.units / 100 * groups_of(days[0].heads(permit.per), permit.shared_by)
+// Counts each of them on the day that they turn up.
+fn arrivals(days: [Walkers], count: fn(Walkers) -> Int) -> Int {
+  var total = 0, yesterday = 0
+  for day in days {
+    total += max(count(day) - yesterday, 0)
+    yesterday = count(day)
+  }
+
+  total
 }
 
-fn cheapest(trip: Trek, clients: Int) -> Walkers? {
+fn everyone(days: [Walkers]) -> Walkers {
+  Walkers {
+    clients: days[0].clients,
+    guides: days[0].guides,
+    cooks: days[0].cooks,
+    porters: arrivals(days, day => day.porters),
+    handlers: arrivals(days, day => day.handlers),
+    animals: arrivals(days, day => day.animals),
+  }
+}
+
+// Returns the cents for wages, hire, food, permits and transport.
+fn bills(trip: Trek, days: [Walkers]) -> List<Int> {
+  wages = days.sum(day => {
+    day.guides * trip.guides.wage_per_day.units
+      + day.cooks * (trip.cooks?.wage_per_day.units else 0)
+      + day.porters * trip.porters.wage_per_day.units
+      + day.handlers * trip.animals.handlers.wage_per_day.units
+  })
+
+  hire = days.sum(day => day.animals * trip.animals.hire_per_day.units)
+  food = days.sum(day => {
+    day.clients * trip.client_food.cost_per_day.units
+      + day.heads(:crew) * trip.crew_food.cost_per_day.units
+      + day.animals * trip.animals.fodder.cost_per_day.units
+  })
+
+  [wages, hire, food, fees(trip.permits, everyone(days)), fees(trip.transport, everyone(days))]
+}
+
+fn fees(charged: [Fee], all: Walkers) -> Int {
+  charged.sum(fee => fee.price.units * groups_of(all.heads(fee.per), fee.shared_by))
+}
+
+fn legs_of(trip: Trek) -> List<List<Day>> {
+  var legs = List<List<Day>>()
+  for at, day in trip.days {
+    if at == 0 or day.resupply { legs.push([]) }
+    legs[legs.size - 1].push(day)
+  }
+
+  legs
+}
+
+fn cheapest(trip: Trek, leg: [Day], clients: Int) -> List<Walkers>? {
   var able = List<List<Walkers>>()
   for animals in 0..=trip.animals.available {
     for porters in 0..=trip.porters.available {
-      days = each_day(trip, Walkers { clients, porters, animals })
+      days = each_day(trip, leg, clients, porters, animals)
       if List.filled_by(days.size, day => can_carry(trip, days[day..])).all(can => can) {
         able.push(days)
       }
     }
   }
 
-  able.min_by(days => dollars(trip, days)).map(days => days[0])
+  able.min_by(days => bills(trip, days).sum())
 }
 
-test "the planner finds the cheapest crew that works, or else none does" (sketch: Sketch) {
-  trip = sketch.to_trek()
-  expected = cheapest(trip, sketch.clients)
-  legs = planner.plan(trip, sketch.clients) catch impossible {
-    expect expected is none
+// Returns the cents of the list price, the commission, the price paid and the group's margin.
+fn prices(terms: Terms, cost: Int, clients: Int) -> List<Int> {
+  kept = 10_000 - terms.margin_percent.units - terms.commission_percent.units
+  var list = cost * 10_000 / kept / clients
+  while list * clients * kept < cost * 10_000 { list += 1 }
 
-    // Any other reason says that more carriers wouldn't help.
-    if impossible.reason != :too_few {
-      var plenty = copy trip
-      plenty.porters.available = 60
-      plenty.animals.available = 20
-      expect planner.plan(plenty, sketch.clients) fails _
-    }
+  commission = list * terms.commission_percent.units / 10_000
+  offers = terms.discounts.filter(offer => offer.from_clients <= clients)
+  offered = offers.map(offer => list * offer.percent.units / 10_000).max() else 0
+  paid = max(list - offered, commission + cost.ceil_div(clients))
+  [list, commission, paid, (paid - commission) * clients - cost]
+}
 
-    return
+fn as_walkers(found: party.Party) -> Walkers {
+  party.Party { clients, guides, cooks, porters, handlers, animals } = found
+  Walkers { clients, guides, cooks, porters, handlers, animals }
+}
+
+fn listed(trip: Trek, clients: Clients) -> quotes.Outcome {
+  one_size = Trek { ..trip, group: trek.GroupSizes { smallest: clients, largest: clients } }
+  quotes.price_list(one_size)[0].outcome
+}
+
+fn expect_priced(trip: Trek, clients: Clients, legs: [List<Walkers>]) {
+  found = quotes.quote(trip, clients)
+  expect found.legs.map(leg => as_walkers(leg.stage.party)) == legs.map(days => days[0])
+  for at, days in legs {
+    expect found.legs[at].days.map(loads => loads.sum(load => load.cargo.weight().units))
+      == List.filled_by(
+        days.size,
+        day => pieces_for(trip, days[day]).sum() + food_for(trip, days[day..]),
+      )
   }
 
-  party = legs[0].stage.party
-  expect expected
-    == Walkers { clients: party.clients, porters: party.porters, animals: party.animals }
+  days = legs.flat_map(leg => leg)
+  Quote { costs: spent, price, .. } = found
+  expect [spent.wages, spent.animal_hire, spent.food, spent.permits, spent.transport].map(
+    each => each.units
+  ) == bills(trip, days)
+  expect [price.list, price.commission, price.per_person, price.group_margin].map(
+    each => each.units
+  ) == prices(trip.terms, bills(trip, days).sum(), clients)
+
+  expect listed(trip, clients) is :priced(all, each)
+    and as_walkers(all) == everyone(days)
+    and each == price
+}
+
+// The leg that can't be carried is start..end.
+fn expect_refused(trip: Trek, clients: Clients, start: Int, end: Int) {
+  :refused(:impossible(load)) = listed(trip, clients) else panic("no crew can carry this")
+  expect quotes.quote(trip, clients) fails :impossible(_)
+  expect start <= load.day < end
+
+  // Any other reason says that more of the same carriers wouldn't help.
+  if load.reason != :too_few {
+    var plenty = copy trip
+    plenty.days = trip.days[start..end]
+    plenty.porters.available = 60
+    plenty.animals.available = if trip.animals.available > 0 { 20 } else { 0 }
+    expect quotes.quote(plenty, clients) fails :impossible(_)
+  }
+}
+
+fn expect_as_modeled(trip: Trek, clients: Clients) {
+  var legs = List<List<Walkers>>(), start = 0
+  for leg in legs_of(trip) {
+    legs.push(cheapest(trip, leg, clients) else {
+      expect_refused(trip, clients, start, start + leg.size)
+      return
+    })
+
+    start += leg.size
+  }
+
+  expect_priced(trip, clients, legs)
+}
+
+test "a quote has the model's crews, costs and price, or else no crew works" (sketch: Sketch) {
+  expect_as_modeled(sketch.to_trek(), sketch.clients)
+}
+
+test "the example is priced as the model prices it" {
+  expect_as_modeled(samples.salkantay(), each(2, 6))
 }
