@@ -1,5 +1,5 @@
 // Works out what has to be carried on each day, including what the crew and the animals use.
-import ./party { Party, fewest_for, users }
+import ./party { Party, adds_porters, fewest_for, users }
 import ./route { Leg }
 import ./trek { Kg, Trek, Weight }
 
@@ -77,4 +77,12 @@ proof fn eaten_in_closed_form(trek: Trek, party: Party, leg: Leg, day: Int) {
       + daily_grams(trek, party.on_day(leg, leg.end)) * (leg.end - day - animal_days)
 
   if day < leg.end { eaten_in_closed_form(trek, party, leg, day + 1) }
+}
+
+pub proof fn more_porters_eat_more(more: Party, party: Party, trek: Trek, leg: Leg, day: Int) {
+  require adds_porters(more, party)
+  decreases leg.end - day
+  claim grams_eaten(trek, party, leg, day) <= grams_eaten(trek, more, leg, day)
+
+  if day < leg.end { more_porters_eat_more(more, party, trek, leg, day + 1) }
 }

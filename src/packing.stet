@@ -172,7 +172,7 @@ pub spec fn sure_capacity(trek: Trek, porters: Int, animals: Int, piece: Int) ->
 }
 
 // A carrier who can lift such a piece takes at least one, and stops less than a piece short.
-spec fn sure_grams(limit: Int, piece: Int) -> Int {
+pub spec fn sure_grams(limit: Int, piece: Int) -> Int {
   if piece > limit { 0 } else { max(piece, limit - piece) }
 }
 
@@ -232,12 +232,12 @@ proof fn one_more_share(
   }
 }
 
-spec fn has_same_items(part: Cargo, whole: Cargo) -> Bool {
+pub spec fn has_same_items(part: Cargo, whole: Cargo) -> Bool {
   part.lots.size == whole.lots.size
     and every at, lot in whole.lots { part.lots[at].kg_each == lot.kg_each }
 }
 
-spec fn grams(cargo: Cargo) -> Int {
+pub spec fn grams(cargo: Cargo) -> Int {
   cargo.lots.sum(lot => lot.kg_each.units * lot.count) + cargo.food.units
 }
 

@@ -168,3 +168,13 @@ pub spec fn users(party: Party, per: Per) -> Int {
     :animal => party.animals
   }
 }
+
+// The parties are the same, but that `more` may have more porters.
+pub spec fn adds_porters(more: Party, party: Party) -> Bool {
+  more.porters >= party.porters and more == Party { ..party, porters: more.porters }
+}
+
+pub proof fn more_porters_need_more(more: Party, party: Party, per: Per, shared_by: Positive) {
+  require adds_porters(more, party)
+  claim 0 <= fewest_for(users(party, per), shared_by) <= fewest_for(users(more, per), shared_by)
+}

@@ -3,7 +3,8 @@ import ./cargo { Cargo, cargo_on, grams_eaten }
 import ./costs
 import ./impossible
 import ./packing { Load, food_grams, has_a_load_each, is_within_limit, pack, pieces }
-import ./party { Party, Stage, fewest_for, is_staffed, users }
+import ./party { Party, Stage, adds_porters, fewest_for, is_staffed, users }
+import ./room { extra_porters_would_take_what_is_left, has_room, would_take }
 import ./route { Leg, is_leg_of, leg_from }
 import ./trek { Count, Positive, Trek }
 
@@ -80,6 +81,13 @@ fn add_porters(
 // Packs each day of the leg, and stops at the first on which something is left behind.
 fn try_loading(trek: Trek, stage: Stage) -> Attempt {
   claim if result is :loaded(loaded) { loaded.stage == stage and carries_every_day(loaded, trek) }
+  claim if result is :left_behind(left) {
+    every roomy: Party {
+      if adds_porters(roomy, stage.party) and has_room(roomy, trek, stage.leg) {
+        would_take(roomy, stage.party, left, trek)
+      }
+    }
+  }
 
   Stage { leg, party } = stage
   var days = List<List<Load>>()
@@ -88,7 +96,28 @@ fn try_loading(trek: Trek, stage: Stage) -> Attempt {
     invariant every at, loads in days { carries_everything(loads, trek, stage, leg.start + at) }
 
     packed = pack(trek, cargo_on(trek, party, leg, day), party.on_day(leg, day))
-    if not packed.left_behind.is_empty() { return :left_behind(packed.left_behind) }
+    if not packed.left_behind.is_empty() {
+      prove every roomy: Party {
+        if adds_porters(roomy, party) and has_room(roomy, trek, leg) {
+          would_take(roomy, party, packed.left_behind, trek)
+        }
+      } by {
+        if adds_porters(roomy, party) and has_room(roomy, trek, leg) {
+          extra_porters_would_take_what_is_left(
+            roomy,
+            party,
+            trek,
+            leg,
+            day,
+            cargo_on(trek, party, leg, day),
+            packed.left_behind,
+          )
+        }
+      }
+
+      return :left_behind(packed.left_behind)
+    }
+
     days.push(packed.loads)
   }
 

@@ -1,0 +1,125 @@
+// Says when a crew plainly has room for its load, however the pieces fall. The planner claims never
+// to overlook such a crew, so that it can't keep its other claims by refusing every trek.
+import ./cargo { Cargo, Lot, grams_eaten, more_porters_eat_more, provides_for }
+import ./packing {
+  all_are_heavy, capacity, did_their_share, grams, grams_from, has_same_items, sure_capacity,
+  sure_grams,
+}
+import ./party { Party, adds_porters, fewest_for, more_porters_need_more, users }
+import ./route { Leg }
+import ./trek { Equipment, Trek }
+
+pub spec fn has_room(party: Party, trek: Trek, leg: Leg) -> Bool {
+  every day in leg.start..leg.end { has_room_on(party, trek, leg, day) }
+}
+
+// The limits add up to the whole load. And the pieces of each weight, with all that are heavier,
+// would still fit if every carrier stopped a whole such piece short.
+spec fn has_room_on(party: Party, trek: Trek, leg: Leg, day: Int) -> Bool {
+  present = party.on_day(leg, day)
+  present.porters + present.animals > 0
+    and equipment_grams(trek.equipment, present, 0) + grams_eaten(trek, party, leg, day)
+      <= capacity(trek, present.porters, present.animals)
+    and every item in trek.equipment {
+      users(present, item.per) == 0
+        or equipment_grams(trek.equipment, present, item.kg.units)
+          <= sure_capacity(trek, present.porters, present.animals, item.kg.units)
+    }
+}
+
+// The weight of the party's pieces that weigh `piece` grams or more.
+spec fn equipment_grams(equipment: [Equipment], party: Party, piece: Int) -> Int {
+  equipment.sum(item => {
+    if item.kg.units >= piece {
+      item.kg.units * fewest_for(users(party, item.per), item.shared_by)
+    } else {
+      0
+    }
+  })
+}
+
+// `roomy` has more porters than `party`, and the extra ones could lift and carry all of `left`.
+pub spec fn would_take(roomy: Party, party: Party, left: Cargo, trek: Trek) -> Bool {
+  limit = trek.porters.limit_kg.units
+  roomy.porters > party.porters
+    and grams(left) <= (roomy.porters - party.porters) * limit
+    and every lot in left.lots { lot.count == 0 or lot.kg_each.units <= limit }
+}
+
+// So hiring porters for what's left behind never goes past a crew that has room.
+pub proof fn extra_porters_would_take_what_is_left(
+  roomy: Party,
+  party: Party,
+  trek: Trek,
+  leg: Leg,
+  day: Int,
+  whole: Cargo,
+  left: Cargo,
+) {
+  spec present = party.on_day(leg, day)
+
+  require leg.start <= day < leg.end
+  require adds_porters(roomy, party) and has_room(roomy, trek, leg)
+  require provides_for(whole, trek, party, leg, day)
+  require has_same_items(left, whole) and not left.is_empty()
+  require every at, lot in whole.lots { left.lots[at].count <= lot.count }
+  require did_their_share(left, whole, trek, present.porters, present.animals)
+
+  claim would_take(roomy, party, left, trek)
+
+  spec more = roomy.on_day(leg, day)
+  spec extra = roomy.porters - party.porters
+  spec limit = trek.porters.limit_kg.units
+  prove has_room_on(roomy, trek, leg, day)
+  prove every piece: Int {
+    grams_from(whole.lots, piece) <= equipment_grams(trek.equipment, more, piece)
+  } by {
+    more_porters_bring_more(trek.equipment, whole.lots, present, more, piece)
+  }
+
+  prove every at, lot in left.lots {
+    if lot.count > 0 {
+      lot.kg_each.units
+        <= grams_from(left.lots, lot.kg_each.units)
+        <= extra * sure_grams(limit, lot.kg_each.units)
+    }
+  } by {
+    holds_its_own(left.lots, at)
+    prove if lot.count > 0 { users(more, trek.equipment[at].per) > 0 }
+  }
+
+  all_are_heavy(whole.lots, 0)
+  more_porters_eat_more(roomy, party, trek, leg, day)
+  if left.food == 0 {
+    if left.lots.filter(lot => lot.count > 0).min_by(lot => lot.kg_each.units) is some(lightest) {
+      all_are_heavy(left.lots, lightest.kg_each.units)
+    }
+  }
+}
+
+proof fn holds_its_own(lots: [Lot], at: Int) {
+  require 0 <= at < lots.size
+  claim lots[at].count == 0 or grams_from(lots, lots[at].kg_each.units) >= lots[at].kg_each.units
+}
+
+proof fn more_porters_bring_more(
+  equipment: [Equipment],
+  lots: [Lot],
+  party: Party,
+  more: Party,
+  piece: Int,
+) {
+  require adds_porters(more, party) and lots.size == equipment.size
+  require every at, item in equipment {
+    lots[at].kg_each == item.kg
+      and lots[at].count == fewest_for(users(party, item.per), item.shared_by)
+  }
+
+  claim grams_from(lots, piece) <= equipment_grams(equipment, more, piece)
+
+  if lots.size > 0 {
+    last = lots.size - 1
+    more_porters_bring_more(equipment[..last], lots[..last], party, more, piece)
+    more_porters_need_more(more, party, equipment[last].per, equipment[last].shared_by)
+  }
+}
