@@ -1,5 +1,8 @@
 // Adds up what a trek costs the outfitter, before any margin or commission.
-import ./party { Party, Stage, everyone_in, fewest_for, users }
+import ./party {
+  Party, Stage, adds_porters, everyone_in, fewest_for, more_porters_need_more, users,
+}
+import ./route { Leg }
 import ./trek { Fee, Money, Per, Rate, Trek }
 
 // A price may be 10,000 times its cost, and that still has to fit in a Money.
@@ -37,8 +40,10 @@ pub fn costs_of(trek: Trek, stages: [Stage]) -> Costs {
 pub fn total_cents(trek: Trek, stages: [Stage]) -> i128 {
   require stages.size > 0
   claim result == cents_spent(trek, stages, everyone_in(stages))
+  claim if stages.size == 1 { result == cents_alone(trek, stages[0]) }
 
   everyone = everyone_in(stages)
+  prove if stages.size == 1 { everyone == stages[0].party and stages == [stages[0]] }
   wages = stages.sum(stage => wage_cents(trek, stage))
   hire = stages.sum(stage => hire_cents(trek, stage))
   food = stages.sum(stage => food_cents(trek, stage))
@@ -165,4 +170,47 @@ proof fn days_in_closed_form(stage: Stage, per: Per, day: Int) {
       + users(stage.party.on_day(leg, leg.end), per) * (leg.end - day - animal_days)
 
   if day < leg.end { days_in_closed_form(stage, per, day + 1) }
+}
+
+// What a stage would cost if it were the whole trek, which is how crews are compared.
+pub spec fn cents_alone(trek: Trek, stage: Stage) -> Int {
+  opaque
+
+  cents_spent(trek, [stage], stage.party)
+}
+
+pub proof fn more_porters_cost_more(more: Party, party: Party, trek: Trek, leg: Leg) {
+  require adds_porters(more, party)
+
+  spec smaller = Stage { leg, party }
+  spec larger = Stage { leg, party: more }
+  claim cents_alone(trek, smaller) <= cents_alone(trek, larger)
+
+  spec extra_days = (more.porters - party.porters) * (leg.end - leg.start)
+  prove extra_days >= 0
+  prove every per: Per {
+    days_on_trail(larger, per, leg.start) - days_on_trail(smaller, per, leg.start)
+      == if per is :crew | :person | :porter { extra_days } else { 0 }
+  } by {
+    days_in_closed_form(smaller, per, leg.start)
+    days_in_closed_form(larger, per, leg.start)
+  }
+
+  prove cents_earned_in(trek, larger)
+    == cents_earned_in(trek, smaller) + extra_days * trek.porters.wage_per_day.units
+  prove cents_for_hire(trek, larger) == cents_for_hire(trek, smaller)
+  prove cents_for_food(trek, larger)
+    == cents_for_food(trek, smaller) + extra_days * trek.crew_food.cost_per_day.units
+  more_porters_pay_more_fees(more, party, trek.permits)
+  more_porters_pay_more_fees(more, party, trek.transport)
+}
+
+proof fn more_porters_pay_more_fees(more: Party, party: Party, fees: [Fee]) {
+  require adds_porters(more, party)
+  claim cents_for_fees(fees, party) <= cents_for_fees(fees, more)
+
+  if fees.last() is some(fee) {
+    more_porters_pay_more_fees(more, party, fees[..fees.size - 1])
+    more_porters_need_more(more, party, fee.per, fee.shared_by)
+  }
 }

@@ -1,6 +1,6 @@
 // Finds a crew for each leg that can carry everything, including its own supplies.
 import ./cargo { Cargo, cargo_on, grams_eaten }
-import ./costs
+import ./costs { cents_alone, more_porters_cost_more }
 import ./impossible
 import ./packing { Load, food_grams, has_a_load_each, is_within_limit, pack, pieces }
 import ./party { Party, Stage, adds_porters, fewest_for, is_staffed, users }
@@ -35,10 +35,23 @@ pub fn plan(trek: Trek, clients: Positive) -> List<LegPlan> {
 // goes to the one with fewer animals.
 fn cheapest_crew(trek: Trek, clients: Positive, leg: Leg) -> LegPlan? {
   claim if result is some(found) { found.stage.leg == leg and is_loaded(found, trek, clients) }
+  claim every other: Party {
+    if would_do(other, trek, clients, leg) {
+      result is some(found)
+        and cents_alone(trek, found.stage) <= cents_alone(trek, Stage { leg, party: other })
+    }
+  }
 
   most_animals = if leg.animal_days() > 0 { trek.animals.available } else { 0 }
   var best: Candidate? = none
   for animals in 0..most_animals + 1 {
+    invariant if best is some(found) { found.cents == cents_alone(trek, found.plan.stage) }
+    invariant every other: Party {
+      if other.animals < animals and would_do(other, trek, clients, leg) {
+        best is some(found) and found.cents <= cents_alone(trek, Stage { leg, party: other })
+      }
+    }
+
     if add_porters(trek, clients, leg, animals, best?.cents) is some(cheaper) { best = cheaper }
   }
 
@@ -59,11 +72,37 @@ fn add_porters(
     found.plan.stage.leg == leg and is_loaded(found.plan, trek, clients)
   }
 
+  claim if result is some(found) {
+    found.cents == cents_alone(trek, found.plan.stage)
+      and if to_beat is some(lowest) { found.cents < lowest }
+  }
+
+  claim every other: Party {
+    if other.animals == animals and would_do(other, trek, clients, leg) {
+      (result?.cents else to_beat) is some(lowest)
+        and lowest <= cents_alone(trek, Stage { leg, party: other })
+    }
+  }
+
   limit = trek.porters.limit_kg
   var porters: Size = 0
   while porters <= trek.porters.available {
+    invariant every other: Party {
+      if other.animals == animals and would_do(other, trek, clients, leg) {
+        porters <= other.porters
+      }
+    }
+
     stage = Stage { leg, party: Party(trek, clients, porters, animals) }
     cents = costs.total_cents(trek, [stage])
+    prove every other: Party {
+      if other.animals == animals and would_do(other, trek, clients, leg) {
+        adds_porters(other, stage.party) and cents <= cents_alone(trek, Stage { leg, party: other })
+      }
+    } by {
+      if adds_porters(other, stage.party) { more_porters_cost_more(other, stage.party, trek, leg) }
+    }
+
     if to_beat is some(lowest) and cents >= lowest { return none }
 
     match try_loading(trek, stage) {
@@ -151,13 +190,20 @@ spec fn keeps_to_bans(planned: LegPlan, trek: Trek) -> Bool {
 }
 
 spec fn is_loaded(planned: LegPlan, trek: Trek, clients: Int) -> Bool {
-  party = planned.stage.party
+  can_be_hired(planned.stage.party, trek, clients, planned.stage.leg)
+    and carries_every_day(planned, trek)
+}
+
+spec fn can_be_hired(party: Party, trek: Trek, clients: Int, leg: Leg) -> Bool {
   party.clients == clients
     and is_staffed(party, trek)
     and party.porters <= trek.porters.available
     and party.animals <= trek.animals.available
-    and (party.animals == 0 or planned.stage.leg.animals_until > planned.stage.leg.start)
-    and carries_every_day(planned, trek)
+    and (party.animals == 0 or leg.animals_until > leg.start)
+}
+
+spec fn would_do(party: Party, trek: Trek, clients: Int, leg: Leg) -> Bool {
+  can_be_hired(party, trek, clients, leg) and has_room(party, trek, leg)
 }
 
 spec fn carries_every_day(planned: LegPlan, trek: Trek) -> Bool {

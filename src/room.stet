@@ -10,6 +10,8 @@ import ./route { Leg }
 import ./trek { Equipment, Trek }
 
 pub spec fn has_room(party: Party, trek: Trek, leg: Leg) -> Bool {
+  opaque
+
   every day in leg.start..leg.end { has_room_on(party, trek, leg, day) }
 }
 
