@@ -18,10 +18,17 @@ type Candidate { plan: LegPlan, cents: i128 }
 // Returns a plan for each leg, in order, or fails with ImpossibleLoad.
 pub fn plan(trek: Trek, clients: Positive) -> List<LegPlan> {
   claim if succeeds { is_safe_plan(result, trek, clients) }
+  claim if succeeds {
+    every each in result { is_thrifty(each.stage, trek, clients) }
+  }
+
+  claim if fails { lacks_a_crew(trek, clients) }
 
   var legs = List<LegPlan>(), start: Size = 0
   while start < trek.days.size {
     invariant every each in legs { is_safe(each, trek, clients) }
+    invariant every each in legs { is_thrifty(each.stage, trek, clients) }
+    invariant start == 0 or start >= trek.days.size or trek.days[start].resupply
 
     leg = leg_from(trek.days, start)
     legs.push(cheapest_crew(trek, clients, leg) else fail impossible.explain(trek, leg))
@@ -35,11 +42,10 @@ pub fn plan(trek: Trek, clients: Positive) -> List<LegPlan> {
 // goes to the one with fewer animals.
 fn cheapest_crew(trek: Trek, clients: Positive, leg: Leg) -> LegPlan? {
   claim if result is some(found) { found.stage.leg == leg and is_loaded(found, trek, clients) }
-  claim every other: Party {
-    if would_do(other, trek, clients, leg) {
-      result is some(found)
-        and cents_alone(trek, found.stage) <= cents_alone(trek, Stage { leg, party: other })
-    }
+  claim if result is some(found) {
+    is_thrifty(found.stage, trek, clients)
+  } else {
+    none_would_do(trek, clients, leg)
   }
 
   most_animals = if leg.animal_days() > 0 { trek.animals.available } else { 0 }
@@ -200,6 +206,32 @@ spec fn can_be_hired(party: Party, trek: Trek, clients: Int, leg: Leg) -> Bool {
     and party.porters <= trek.porters.available
     and party.animals <= trek.animals.available
     and (party.animals == 0 or leg.animals_until > leg.start)
+}
+
+// Some leg of the trek has no crew that can be hired and that plainly has room.
+pub spec fn lacks_a_crew(trek: Trek, clients: Int) -> Bool {
+  any leg: Leg {
+    is_leg_of(leg, trek.days)
+      and (leg.start == 0 or trek.days[leg.start].resupply)
+      and none_would_do(trek, clients, leg)
+  }
+}
+
+spec fn none_would_do(trek: Trek, clients: Int, leg: Leg) -> Bool {
+  opaque
+
+  every party: Party { not would_do(party, trek, clients, leg) }
+}
+
+// No crew that can be hired, and that plainly has room, would be cheaper for this leg.
+pub spec fn is_thrifty(stage: Stage, trek: Trek, clients: Int) -> Bool {
+  opaque
+
+  every party: Party {
+    if would_do(party, trek, clients, stage.leg) {
+      cents_alone(trek, stage) <= cents_alone(trek, Stage { leg: stage.leg, party })
+    }
+  }
 }
 
 spec fn would_do(party: Party, trek: Trek, clients: Int, leg: Leg) -> Bool {

@@ -2,7 +2,7 @@
 import ./costs { Costs, cents_spent, costs_of, is_costed }
 import ./impossible { ImpossibleLoad }
 import ./party { Party, everyone_in, is_everyone }
-import ./planner { LegPlan, is_safe_plan, plan }
+import ./planner { LegPlan, is_safe_plan, is_thrifty, lacks_a_crew, plan }
 import ./pricing { Price, follows_terms, pays_for }
 import ./trek { Positive, Terms, Trek }
 
@@ -38,6 +38,14 @@ pub fn quote(trek: Trek, clients: Positive) -> Quote {
     follows_terms(result.price, all_cents(result.costs), clients, trek.terms)
   }
 
+  // A trek isn't refused, or given a dearer crew, when there's one that plainly has room.
+  claim if succeeds {
+    every leg in result.legs { is_thrifty(leg.stage, trek, clients) }
+  }
+
+  claim if fails Refusal.impossible(_) { lacks_a_crew(trek, clients) }
+  claim if fails Refusal.too_costly { is_too_costly(trek, clients) }
+
   legs = plan(trek, clients) catch load { fail Refusal.impossible(load) }
   group_costs = costs_of(trek, legs.map(leg => leg.stage)) catch _ { fail Refusal.too_costly }
   price = pricing.price(group_costs.total(), clients, trek.terms)
@@ -67,6 +75,15 @@ pub fn price_list(trek: Trek) -> List<Row> {
 fn outcome_for(trek: Trek, clients: Positive) -> Outcome {
   found = quote(trek, clients) catch refusal { return :refused(refusal) }
   :priced(everyone_in(found.legs.map(leg => leg.stage)), found.price)
+}
+
+spec fn is_too_costly(trek: Trek, clients: Positive) -> Bool {
+  if plan(trek, clients) returns legs {
+    stages = legs.map(leg => leg.stage)
+    cents_spent(trek, stages, everyone_in(stages)) > 100_000_000_000_000
+  } else {
+    false
+  }
 }
 
 spec fn summarizes(outcome: Outcome, found: Quote) -> Bool {
