@@ -7,7 +7,7 @@ import ./packing {
 }
 import ./party { Party, adds_porters, fewest_for, more_porters_need_more, users }
 import ./route { Leg }
-import ./trek { Equipment, Trek }
+import ./trek { Equipment, Trek, Weight }
 
 pub spec fn has_room(party: Party, trek: Trek, leg: Leg) -> Bool {
   opaque
@@ -38,6 +38,38 @@ spec fn equipment_grams(equipment: [Equipment], party: Party, piece: Int) -> Int
       0
     }
   })
+}
+
+// `has_room` doesn't ask too much: it's enough that each carrier has the heaviest piece to spare.
+pub proof fn a_piece_to_spare_is_room(party: Party, trek: Trek, leg: Leg, heaviest: Weight) {
+  require every item in trek.equipment { item.kg <= heaviest }
+  require every day in leg.start..leg.end { has_to_spare(party, trek, leg, day, heaviest.units) }
+  claim has_room(party, trek, leg)
+
+  prove every day in leg.start..leg.end { has_room_on(party, trek, leg, day) } by {
+    present = party.on_day(leg, day)
+    prove has_to_spare(party, trek, leg, day, heaviest.units)
+    prove grams_eaten(trek, party, leg, day) >= 0
+    prove every item in trek.equipment {
+      equipment_grams(trek.equipment, present, item.kg.units)
+        <= equipment_grams(trek.equipment, present, 0)
+    }
+
+    prove every item in trek.equipment {
+      sure_capacity(trek, present.porters, present.animals, item.kg.units)
+        >= capacity(trek, present.porters, present.animals)
+          - (present.porters + present.animals) * heaviest.units
+    }
+  }
+}
+
+spec fn has_to_spare(party: Party, trek: Trek, leg: Leg, day: Int, spare: Int) -> Bool {
+  present = party.on_day(leg, day)
+  load = equipment_grams(trek.equipment, present, 0) + grams_eaten(trek, party, leg, day)
+  present.porters + present.animals > 0
+    and load
+      <= present.porters * (trek.porters.limit_kg.units - spare)
+        + present.animals * (trek.animals.limit_kg.units - spare)
 }
 
 // `roomy` has more porters than `party`, and the extra ones could lift and carry all of `left`.
