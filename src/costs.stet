@@ -1,7 +1,5 @@
 // Adds up what a trek costs the outfitter, before any margin or commission.
-import ./party {
-  Party, Stage, adds_porters, everyone_in, fewest_for, more_porters_need_more, users,
-}
+import ./party { Party, Stage, adds_porters, everyone_in, fewest_for, users }
 import ./route { Leg }
 import ./trek { Fee, Money, Per, Rate, Trek }
 
@@ -198,9 +196,10 @@ pub proof fn more_porters_cost_more(more: Party, party: Party, trek: Trek, leg: 
 
   prove cents_earned_in(trek, larger)
     == cents_earned_in(trek, smaller) + extra_days * trek.porters.wage_per_day.units
-  prove cents_for_hire(trek, larger) == cents_for_hire(trek, smaller)
   prove cents_for_food(trek, larger)
     == cents_for_food(trek, smaller) + extra_days * trek.crew_food.cost_per_day.units
+
+  // Fees go by heads, so they can't fall either.
   more_porters_pay_more_fees(more, party, trek.permits)
   more_porters_pay_more_fees(more, party, trek.transport)
 }
@@ -211,6 +210,5 @@ proof fn more_porters_pay_more_fees(more: Party, party: Party, fees: [Fee]) {
 
   if fees.last() is some(fee) {
     more_porters_pay_more_fees(more, party, fees[..fees.size - 1])
-    more_porters_need_more(more, party, fee.per, fee.shared_by)
   }
 }

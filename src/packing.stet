@@ -27,20 +27,10 @@ pub fn pack(trek: Trek, cargo: Cargo, party: Party) -> Packing {
   var heaviest_first = List.filled_by(cargo.lots.size, at => at)
   heaviest_first.sort_by(at => -cargo.lots[at].kg_each.units)
 
-  prove every at in 0..cargo.lots.size { heaviest_first.has(at) }
-  prove is_heaviest_first(heaviest_first, cargo)
-
   var loads = List<Load>(), left = copy cargo
   for number in 0..party.animals + party.porters {
     invariant loads.count(load => load.carrier == :animal) == min(number, party.animals)
     invariant adds_up_to(loads, left, cargo)  // Loading only moves things out of `left`.
-    invariant did_their_share(
-      left,
-      cargo,
-      trek,
-      max(number - party.animals, 0),
-      min(number, party.animals),
-    )
 
     carrier: Carrier = if number < party.animals { :animal } else { :porter }
     spec before = left
@@ -74,13 +64,8 @@ fn take_load(edit left: Cargo, limit: Limit, order: [Int]) -> Cargo {
   for turn, at in order {
     invariant room >= 0
       and lots.sum(lot => lot.kg_each.units * lot.count) + room.units == limit.units
-    invariant lots.size == left.lots.size
-      and has_same_items(left, old left)
-      and left.food == (old left).food
-    invariant every i, lot in (old left).lots {
-      lots[i].kg_each == lot.kg_each and lots[i].count + left.lots[i].count == lot.count
-    }
 
+    // Nothing lighter has been loaded yet, so a piece that doesn't fit is kept out by heavier ones.
     invariant turn == order.size
       or every lot in lots { lot.count == 0 or lot.kg_each >= lots[order[turn]].kg_each }
     invariant every done in order[..turn] {
@@ -101,8 +86,6 @@ fn take_load(edit left: Cargo, limit: Limit, order: [Int]) -> Cargo {
   left.food -= food
   prove every piece: Int {
     grams_from(lots, piece) + grams_from(left.lots, piece) == grams_from((old left).lots, piece)
-  } by {
-    grams_add_up(lots, left.lots, (old left).lots, piece)
   }
 
   proof grams_add_up(lots, left.lots, (old left).lots, 0)

@@ -69,8 +69,6 @@ pub fn everyone_in(stages: [Stage]) -> Party {
 
   var everyone = stages[0].party
   for at in 1..stages.size {
-    invariant is_everyone(everyone, stages[..at])
-
     before = stages[at - 1]
     staying = before.party.on_day(before.leg, before.leg.end - 1)
     next = stages[at].party

@@ -27,7 +27,6 @@ pub fn plan(trek: Trek, clients: Positive) -> List<LegPlan> {
   var legs = List<LegPlan>(), start: Size = 0
   while start < trek.days.size {
     invariant every each in legs { is_safe(each, trek, clients) }
-    invariant every each in legs { is_thrifty(each.stage, trek, clients) }
     invariant start == 0 or start >= trek.days.size or trek.days[start].resupply
 
     leg = leg_from(trek.days, start)

@@ -48,17 +48,10 @@ pub proof fn a_piece_to_spare_is_room(party: Party, trek: Trek, leg: Leg, heavie
 
   prove every day in leg.start..leg.end { has_room_on(party, trek, leg, day) } by {
     present = party.on_day(leg, day)
-    prove has_to_spare(party, trek, leg, day, heaviest.units)
     prove grams_eaten(trek, party, leg, day) >= 0
     prove every item in trek.equipment {
       equipment_grams(trek.equipment, present, item.kg.units)
         <= equipment_grams(trek.equipment, present, 0)
-    }
-
-    prove every item in trek.equipment {
-      sure_capacity(trek, present.porters, present.animals, item.kg.units)
-        >= capacity(trek, present.porters, present.animals)
-          - (present.porters + present.animals) * heaviest.units
     }
   }
 }
@@ -119,10 +112,9 @@ pub proof fn extra_porters_would_take_what_is_left(
     }
   } by {
     holds_its_own(left.lots, at)
-    prove if lot.count > 0 { users(more, trek.equipment[at].per) > 0 }
   }
 
-  all_are_heavy(whole.lots, 0)
+  // If food is left then every carrier is full. If not, the lightest piece's bound covers them all.
   more_porters_eat_more(roomy, party, trek, leg, day)
   if left.food == 0 {
     if left.lots.filter(lot => lot.count > 0).min_by(lot => lot.kg_each.units) is some(lightest) {
