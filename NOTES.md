@@ -16,10 +16,12 @@
 1. No porter or animal carries more than the limit, on any day.
 2. Everything is carried, including the food and shelter of the crew and the animals' fodder.
 3. No animal is planned on a day when animals aren't allowed.
-4. People, animals, tents and vehicles come in whole numbers, and there are always enough of them.
+4. People, animals, tents and vehicles come in whole numbers, and there are always enough of them,
+   with no spare guide, cook, handler, tent or vehicle.
 5. A load that can't be carried is reported, and never priced.
 6. Everyone in the crew is paid in full for each day, and the price always covers that.
-7. A discount comes out of the margin and nothing else.
+7. A discount comes out of the margin and nothing else. No terms change the plan or its costs.
+8. A load isn't called impossible if each leg has an available crew with room to spare for it.
 
 ## Other rules
 - A leg runs from the first day, or a resupply, up to the next resupply. Its porters walk all of it.
@@ -30,6 +32,9 @@
 - Clients, guides, cooks and handlers carry nothing that's listed.
 - Each leg gets the mix of porters and animals that would be cheapest if it were the whole trek,
   counting permits and transport. A tie goes to fewer animals.
+- Porters are hired only for what's left behind. Very rarely, a porter's own gear changes how the
+  pieces fall so that a tight load fits. Such a crew can be passed over, and the trek then gets a
+  dearer crew or is refused.
 - Permits, transport and the price list's crew numbers count everyone who takes part. A porter's or
   an animal's place that's given up and later filled again counts twice.
 - A group gets the best discount that it's large enough for. Discounts don't add up.

@@ -62,25 +62,54 @@ fn main() {
 For every quote that `quotes.quote` returns:
 
 - Every day has a load for each porter and animal, and none is above the limit.
-- Those loads hold the food and fodder for everyone until the next resupply, and enough whole pieces
-  of each item of equipment for everyone who's there, the crew included.
-- No animal is used on a day that bans them, there are enough guides, cooks and handlers, and no leg
-  has more porters or animals than are available.
-- The wages are each crew member's full rate for each day that they walk.
-- What the clients pay is exactly the costs, the commission and a margin that's never negative.
+- Those loads hold the food and fodder for everyone until the next resupply, and the whole pieces of
+  equipment that are needed by everyone who's there, the crew included. No piece is short or spare.
+- There are just enough guides, cooks and handlers. No animal is used on a day that bans them, and
+  no leg has more porters or animals than are available.
+- The wages are each crew member's full rate for each day that they walk. Animal hire, food and
+  fodder are exactly the rates for those who are there on each day.
+- Permits and transport are exactly what's needed for everyone who takes part, counting those who
+  start and those who have to be added at each later leg.
+- What the clients pay is exactly those costs, the commission and a margin that's never negative.
 - The list price is the lowest, in cents, that covers the costs at the given percentages.
+- No margin, commission or discount changes the crew, their loads, their wages or any other cost,
+  or whether the trek is refused.
 - A discount lowers the margin by exactly its amount, and leaves the list price and the commission
   as they were. It's cut only when the margin runs out.
 
+About refusals and the choice of crew:
+
+- A load is called impossible only if there's a leg on which no available crew plainly has room.
+- No available crew that plainly has room would be cheaper for a leg, taken as a trek by itself.
+- A group is refused as too large to price only if its plan costs over a trillion.
+
+A crew *plainly has room* if it has a carrier on each day, and their limits add up to that day's
+load with the weight of the heaviest piece to spare for each of them. The proofs also cover some
+tighter fits, as `has_room` in src/room.stet says.
+
+`quotes.price_list` has one row for each group size, in order. A row has the price and the head
+count of that size's quote, or else the same refusal.
+
 Crew numbers are whole because their type is.
+
+## Where the proofs stop
+
+- They start from a `Trek` and end at a `Quote` or a `Row`, so they don't cover reading or printing.
+- They cover the calls that return. They don't rule out a panic, or a call that never ends.
+- They don't say that a tight fit is found, and it isn't always. Nor do they say that the legs'
+  crews are the cheapest when taken together. See [NOTES.md](NOTES.md) for how crews are chosen.
 
 ## What's only tested
 
-- That a trek which can be carried gets a price, and that a leg's crew is the cheapest that the
-  packing allows. Both are compared with a model that tries every crew on small treks.
-- The reason that's given for an impossible load.
-- The amounts for animal hire, food, permits and transport, and that discounts don't affect the crew.
-- That the price list matches the quotes, reading JSON, and all that the command prints.
+- Which crew is chosen when the fit is tight or two cost the same, and which carrier takes what.
+  On small treks, the crews, costs and prices are compared with a model that tries every crew.
+- The day and the reason that are given for an impossible load.
+- That any trek is priced or refused, with no panic, and that the largest groups finish.
+- Reading JSON, all that the command prints, and its exit codes.
 
-Each number's range is checked when the trek is read, and overflow is checked at run time.
+## What's checked at run time
+
+Each number's range is checked when the trek is read or built, as are the crew's shelter and that
+the margin and commission are under 100 percent. Overflow is checked wherever it could happen.
+
 [NOTES.md](NOTES.md) has the choices that were made where the spec is silent.
