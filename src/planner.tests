@@ -48,6 +48,20 @@ test "a piece too heavy for a porter needs an animal" {
   expect plan(trip, 1) fails ImpossibleLoad { day: 1, reason: :too_heavy("stove") }
 }
 
+test "nobody is hired to carry nothing" {
+  // Everyone sleeps and eats at lodges, so a porter's only load would be their own kit.
+  var trip = simple(each("pp", "aa", "ap"))
+  trip.client_food.kg_per_day = 0
+  trip.crew_food.kg_per_day = 0
+  trip.equipment = [
+    Equipment { name: "bed in a lodge", kg: 0, per: :crew },
+    Equipment { name: "porter's kit", kg: 4, per: :porter },
+  ]
+
+  trip.porters.available = each(100, 0)
+  expect crews(trip, 2) == [(0, 0)]
+}
+
 test "no more are hired than are available" {
   var trip = simple("ppppppp")
   trip.porters.available = 6
