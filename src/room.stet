@@ -19,8 +19,7 @@ pub spec fn has_room(party: Party, trek: Trek, leg: Leg) -> Bool {
 // would still fit if every carrier stopped a whole such piece short.
 spec fn has_room_on(party: Party, trek: Trek, leg: Leg, day: Int) -> Bool {
   present = party.on_day(leg, day)
-  present.porters + present.animals > 0
-    and equipment_grams(trek.equipment, present, 0) + grams_eaten(trek, party, leg, day)
+  equipment_grams(trek.equipment, present, 0) + grams_eaten(trek, party, leg, day)
       <= capacity(trek, present.porters, present.animals)
     and every item in trek.equipment {
       users(present, item.per) == 0
@@ -59,10 +58,9 @@ pub proof fn a_piece_to_spare_is_room(party: Party, trek: Trek, leg: Leg, heavie
 spec fn has_to_spare(party: Party, trek: Trek, leg: Leg, day: Int, spare: Int) -> Bool {
   present = party.on_day(leg, day)
   load = equipment_grams(trek.equipment, present, 0) + grams_eaten(trek, party, leg, day)
-  present.porters + present.animals > 0
-    and load
-      <= present.porters * (trek.porters.limit_kg.units - spare)
-        + present.animals * (trek.animals.limit_kg.units - spare)
+  load
+    <= present.porters * (trek.porters.limit_kg.units - spare)
+      + present.animals * (trek.animals.limit_kg.units - spare)
 }
 
 // `roomy` has more porters than `party`, and the extra ones could lift and carry all of `left`.
