@@ -29,6 +29,7 @@
 - Food can be split between loads, but a piece of equipment can't. The heaviest pieces are packed
   first, each on the first carrier with room. A cleverer packing might sometimes save a carrier, and
   loads aren't evened out.
+- A trek with nothing to carry gets no porters or animals.
 - Clients, guides, cooks and handlers carry nothing that's listed.
 - Each leg gets the mix of porters and animals that would be cheapest if it were the whole trek,
   counting permits and transport. A tie goes to fewer animals.

@@ -63,7 +63,8 @@ For every quote that `quotes.quote` returns:
 
 - Every day has a load for each porter and animal, and none is above the limit.
 - Those loads hold the food and fodder for everyone until the next resupply, and the whole pieces of
-  equipment that are needed by everyone who's there, the crew included. No piece is short or spare.
+  equipment that are needed by everyone who's there, the crew included. No piece is short or spare,
+  though one that weighs nothing needs no carrier.
 - There are just enough guides, cooks and handlers. No animal is used on a day that bans them, and
   no leg has more porters or animals than are available.
 - The wages are each crew member's full rate for each day that they walk. Animal hire, food and
@@ -83,9 +84,9 @@ About refusals and the choice of crew:
 - No available crew that plainly has room would be cheaper for a leg, taken as a trek by itself.
 - A group is refused as too large to price only if its plan costs over a trillion.
 
-A crew *plainly has room* if it has a carrier on each day, and their limits add up to that day's
-load with the weight of the heaviest piece to spare for each of them. The proofs also cover some
-tighter fits, as `has_room` in src/room.stet says.
+A crew *plainly has room* if its carriers' limits add up to each day's load, with the weight of the
+heaviest piece to spare for each of them. The proofs also cover some tighter fits, as `has_room` in
+src/room.stet says.
 
 `quotes.price_list` has one row for each group size, in order. A row has the price and the head
 count of that size's quote, or else the same refusal.

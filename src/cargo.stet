@@ -12,8 +12,6 @@ pub data Cargo { lots: List<Lot>, food: Kg } where food >= 0
 
 pub fn Cargo.weight(self) -> Kg { @lots.sum(lot => lot.kg_each * lot.count) + @food }
 
-pub fn Cargo.is_empty(self) -> Bool { @food == 0 and @lots.all(lot => lot.count == 0) }
-
 // Returns the cargo on the morning of `day`, which is when it's heaviest. `party` is those who
 // started the leg.
 pub fn cargo_on(trek: Trek, party: Party, leg: Leg, day: Size) -> Cargo {
@@ -85,4 +83,9 @@ pub proof fn more_porters_eat_more(more: Party, party: Party, trek: Trek, leg: L
   claim grams_eaten(trek, party, leg, day) <= grams_eaten(trek, more, leg, day)
 
   if day < leg.end { more_porters_eat_more(more, party, trek, leg, day + 1) }
+}
+
+pub proof fn nothing_weighs_anything(cargo: Cargo) {
+  require cargo.weight() <= 0
+  claim cargo.food == 0 and every lot in cargo.lots { lot.count == 0 or lot.kg_each == 0 }
 }

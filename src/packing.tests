@@ -7,6 +7,10 @@ fn packed(lots: List<Lot>, food: Weight, porters: u8, animals: u8) -> Packing {
   pack(trip, Cargo { lots, food }, Party(trip, 1, porters, animals))
 }
 
+fn Packing.took_all(self) -> Bool {
+  @left_behind.food == 0 and @left_behind.lots.all(lot => lot.count == 0)
+}
+
 fn Packing.weights(self) -> List<Kg> { @loads.map(load => load.cargo.weight()) }
 
 test "a piece is never split" {
@@ -17,7 +21,7 @@ test "a piece is never split" {
 
 test "food fills the gaps, right up to the limit" {
   bags: List<Lot> = [Lot { kg_each: 12, count: 2 }]
-  expect packed(bags, food: 16, porters: 2, animals: 0).left_behind.is_empty()
+  expect packed(bags, food: 16, porters: 2, animals: 0).took_all()
   expect packed(bags, food: 16.001, porters: 2, animals: 0).left_behind.weight() == 0.001
 }
 
@@ -26,12 +30,12 @@ test "heavy pieces go first, and animals are loaded before porters" {
   packing = packed(lots, food: 0, porters: 1, animals: 1)
   expect packing.loads.map(load => load.carrier) == [:animal, :porter]
   expect packing.weights() == [50, 20]
-  expect packing.left_behind.is_empty()
+  expect packing.took_all()
 }
 
 test "pieces that weigh nothing fit on a full load" {
   lots: List<Lot> = [Lot { kg_each: 0, count: 9 }, Lot { kg_each: 20, count: 1 }]
-  expect packed(lots, food: 0, porters: 1, animals: 0).left_behind.is_empty()
+  expect packed(lots, food: 0, porters: 1, animals: 0).took_all()
 }
 
 type Small = u8 where it <= 30

@@ -1,5 +1,5 @@
 // Finds a crew for each leg that can carry everything, including its own supplies.
-import ./cargo { Cargo, cargo_on, grams_eaten }
+import ./cargo { Cargo, cargo_on, grams_eaten, nothing_weighs_anything }
 import ./costs { cents_alone, more_porters_cost_more }
 import ./impossible
 import ./packing { Load, food_grams, has_a_load_each, is_within_limit, pack, pieces }
@@ -114,7 +114,7 @@ fn add_porters(
       :loaded(loaded) => return Candidate { plan: loaded, cents }
       :left_behind(left) => {
         if left.lots.any(lot => lot.count > 0 and lot.kg_each > limit) { return none }
-        porters += max(left.weight().units.ceil_div(limit.units), 1)
+        porters += left.weight().units.ceil_div(limit.units)
       }
     }
   }
@@ -122,7 +122,7 @@ fn add_porters(
   none
 }
 
-// Packs each day of the leg, and stops at the first on which something is left behind.
+// Packs each day of the leg, and stops at the first on which any weight is left behind.
 fn try_loading(trek: Trek, stage: Stage) -> Attempt {
   claim if result is :loaded(loaded) { loaded.stage == stage and carries_every_day(loaded, trek) }
   claim if result is :left_behind(left) {
@@ -140,7 +140,7 @@ fn try_loading(trek: Trek, stage: Stage) -> Attempt {
     invariant every at, loads in days { carries_everything(loads, trek, stage, leg.start + at) }
 
     packed = pack(trek, cargo_on(trek, party, leg, day), party.on_day(leg, day))
-    if not packed.left_behind.is_empty() {
+    if packed.left_behind.weight() > 0 {
       prove every roomy: Party {
         if adds_porters(roomy, party) and has_room(roomy, trek, leg) {
           would_take(roomy, party, packed.left_behind, trek)
@@ -162,6 +162,7 @@ fn try_loading(trek: Trek, stage: Stage) -> Attempt {
       return :left_behind(packed.left_behind)
     }
 
+    proof nothing_weighs_anything(packed.left_behind)
     days.push(packed.loads)
   }
 
@@ -245,6 +246,7 @@ spec fn carries_every_day(planned: LegPlan, trek: Trek) -> Bool {
 }
 
 // Nobody is overloaded, and the loads have just the food and equipment for those who are there.
+// What weighs nothing needs no carrier, though it's in the loads if there are any.
 spec fn carries_everything(loads: [Load], trek: Trek, stage: Stage, day: Int) -> Bool {
   present = stage.party.on_day(stage.leg, day)
   has_a_load_each(loads, present)
@@ -252,7 +254,8 @@ spec fn carries_everything(loads: [Load], trek: Trek, stage: Stage, day: Int) ->
     and (every load in loads { load.cargo.lots.size == trek.equipment.size })
     and food_grams(loads) == grams_eaten(trek, stage.party, stage.leg, day)
     and every at, item in trek.equipment {
-      pieces(loads, at) == fewest_for(users(present, item.per), item.shared_by)
+      (pieces(loads, at) == fewest_for(users(present, item.per), item.shared_by)
+          or (item.kg == 0 and loads.is_empty()))
         and every load in loads { load.cargo.lots.get(at)?.kg_each == item.kg }
     }
 }

@@ -86,7 +86,7 @@ pub proof fn extra_porters_would_take_what_is_left(
   require leg.start <= day < leg.end
   require adds_porters(roomy, party) and has_room(roomy, trek, leg)
   require provides_for(whole, trek, party, leg, day)
-  require has_same_items(left, whole) and not left.is_empty()
+  require has_same_items(left, whole) and grams(left) > 0
   require every at, lot in whole.lots { left.lots[at].count <= lot.count }
   require did_their_share(left, whole, trek, present.porters, present.animals)
 
