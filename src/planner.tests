@@ -70,6 +70,18 @@ test "no more are hired than are available" {
   expect plan(trip, 2) fails ImpossibleLoad { day: 0, reason: :too_few }
 }
 
+test "too few porters are reported where the animals turn back" {
+  // The animals could carry the first two days, but the last needs two porters.
+  var trip = simple("aap")
+  trip.porters.available = 1
+  expect plan(trip, 2) fails ImpossibleLoad { day: 2, reason: :too_few }
+
+  // With two porters and no animals, it's the first day that's too heavy.
+  trip.porters.available = 2
+  trip.animals.available = 0
+  expect plan(trip, 2) fails ImpossibleLoad { day: 0, reason: :too_few }
+}
+
 test "porters who would eat their whole load are reported, however many there are" {
   var trip = simple("pP" + "p".repeat(17))
   trip.porters.available = 1_000
