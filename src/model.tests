@@ -231,16 +231,21 @@ fn legs_of(trip: Trek) -> List<List<Day>> {
   legs
 }
 
-fn cheapest(trip: Trek, leg: [Day], clients: Int) -> List<Walkers>? {
-  var able = List<List<Walkers>>()
+fn every_crew(trip: Trek, leg: [Day], clients: Int) -> List<List<Walkers>> {
+  var crews = List<List<Walkers>>()
   for animals in 0..=trip.animals.available {
     for porters in 0..=trip.porters.available {
-      days = each_day(trip, leg, clients, porters, animals)
-      if List.filled_by(days.size, day => can_carry(trip, days[day..])).all(can => can) {
-        able.push(days)
-      }
+      crews.push(each_day(trip, leg, clients, porters, animals))
     }
   }
+
+  crews
+}
+
+fn cheapest(trip: Trek, leg: [Day], clients: Int) -> List<Walkers>? {
+  able = every_crew(trip, leg, clients).filter(days => {
+    List.filled_by(days.size, day => can_carry(trip, days[day..])).all(can => can)
+  })
 
   able.min_by(days => bills(trip, days).sum())
 }
@@ -297,7 +302,15 @@ fn expect_priced(trip: Trek, clients: Clients, legs: [List<Walkers>]) {
 fn expect_refused(trip: Trek, clients: Clients, start: Int, end: Int) {
   :refused(:impossible(load)) = listed(trip, clients) else panic("no crew can carry this")
   expect quotes.quote(trip, clients) fails :impossible(_)
-  expect start <= load.day < end
+
+  // The day that's named is one that no crew can carry. If each day has some crew that can, then
+  // the porters for the later days are too many to feed on the first.
+  crews = every_crew(trip, trip.days[start..end], clients)
+  hopeless = List
+    .filled_by(end - start, at => start + at)
+    .filter(day => { not crews.any(days => can_carry(trip, days[day - start..])) })
+
+  expect if hopeless.is_empty() { load.day == start } else { hopeless.has(load.day) }
 
   // Any other reason says that more of the same carriers wouldn't help.
   if load.reason != :too_few {
