@@ -41,6 +41,8 @@
 - A group gets the best discount that it's large enough for. Discounts don't add up.
 - The list price is rounded up to a cent. The commission and the discount are rounded down, for each
   client, and the odd cents go to the margin.
+- Where there are too few carriers, the refusal names the first day without animals if the porters
+  can't carry that one, and otherwise the leg's first day.
 - A group size that has no price doesn't stop the others from being priced.
 - `--clients` may be outside the trek's range of group sizes.
 - An unknown field is refused, and so is a weight finer than a gram or an amount finer than a cent.

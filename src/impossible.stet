@@ -10,12 +10,14 @@ pub type Reason =
   | own_supplies     // each carrier's own food and shelter fills their whole load
   | too_few          // the packing left something behind, with any crew that's available
 
-pub fn explain(trek: Trek, leg: Leg) -> ImpossibleLoad {
+// `stuck_on` is the day that the planner couldn't get past, which is blamed if there's no plainer
+// cause.
+pub fn explain(trek: Trek, leg: Leg, stuck_on: Size) -> ImpossibleLoad {
   for day in leg.start..leg.end {
     if obstacle(trek, leg, day) is some(reason) { return ImpossibleLoad { day, reason } }
   }
 
-  ImpossibleLoad { day: leg.start, reason: :too_few }
+  ImpossibleLoad { day: stuck_on, reason: :too_few }
 }
 
 // Returns a reason that hiring more wouldn't remove, if there's one on this day.

@@ -3,7 +3,7 @@ import ./samples { simple }
 import ./trek { Equipment }
 
 fn why(trip: Trek) -> (Int, Reason) {
-  ImpossibleLoad { day, reason } = explain(trip, leg_from(trip.days, 0))
+  ImpossibleLoad { day, reason } = explain(trip, leg_from(trip.days, 0), stuck_on: 0)
   (day, reason)
 }
 

@@ -4,7 +4,9 @@ import ./costs { cents_alone, more_porters_cost_more }
 import ./impossible
 import ./packing { Load, food_grams, has_a_load_each, is_within_limit, pack, pieces }
 import ./party { Party, Stage, adds_porters, fewest_for, is_staffed, users }
-import ./room { extra_porters_would_take_what_is_left, has_room, would_take }
+import ./room {
+  extra_porters_would_take_what_is_left, has_room, those_who_stay_have_room, would_take,
+}
 import ./route { Leg, is_leg_of, leg_from }
 import ./trek { Count, Positive, Trek }
 
@@ -30,11 +32,25 @@ pub fn plan(trek: Trek, clients: Positive) -> List<LegPlan> {
     invariant start == 0 or start >= trek.days.size or trek.days[start].resupply
 
     leg = leg_from(trek.days, start)
-    legs.push(cheapest_crew(trek, clients, leg) else fail impossible.explain(trek, leg))
+    legs.push(plan_leg(trek, clients, leg))
     start = leg.end
   }
 
   legs
+}
+
+fn plan_leg(trek: Trek, clients: Positive, leg: Leg) -> LegPlan {
+  claim if succeeds { result.stage.leg == leg and is_loaded(result, trek, clients) }
+  claim if succeeds { is_thrifty(result.stage, trek, clients) }
+  claim if fails { none_would_do(trek, clients, leg) }
+
+  // No number of animals can help once they've turned back, so those days are tried first.
+  if leg.after_animals() is some(rest) and cheapest_crew(trek, clients, rest) is none {
+    proof none_would_do_the_whole_leg(trek, clients, leg, rest)
+    fail impossible.explain(trek, leg, stuck_on: rest.start)
+  }
+
+  cheapest_crew(trek, clients, leg) else fail impossible.explain(trek, leg, stuck_on: leg.start)
 }
 
 // Tries each number of animals. Crews are compared as if this leg were the whole trek, and a tie
@@ -221,6 +237,18 @@ spec fn none_would_do(trek: Trek, clients: Int, leg: Leg) -> Bool {
   opaque
 
   every party: Party { not would_do(party, trek, clients, leg) }
+}
+
+proof fn none_would_do_the_whole_leg(trek: Trek, clients: Int, leg: Leg, rest: Leg) {
+  require leg.after_animals() == rest and none_would_do(trek, clients, rest)
+  claim none_would_do(trek, clients, leg)
+
+  prove every party: Party { not would_do(party, trek, clients, leg) } by {
+    if would_do(party, trek, clients, leg) {
+      those_who_stay_have_room(party, trek, leg, rest)
+      prove would_do(party.on_day(leg, rest.start), trek, clients, rest)
+    }
+  }
 }
 
 // No crew that can be hired, and that plainly has room, would be cheaper for this leg.

@@ -1,6 +1,6 @@
 // Says when a crew plainly has room for its load, however the pieces fall. The planner claims never
 // to overlook such a crew, so that it can't keep its other claims by refusing every trek.
-import ./cargo { Cargo, Lot, grams_eaten, more_porters_eat_more, provides_for }
+import ./cargo { Cargo, Lot, eaten_after_animals, grams_eaten, more_porters_eat_more, provides_for }
 import ./packing {
   all_are_heavy, capacity, did_their_share, grams, grams_from, has_same_items, sure_capacity,
   sure_grams,
@@ -61,6 +61,20 @@ spec fn has_to_spare(party: Party, trek: Trek, leg: Leg, day: Int, spare: Int) -
   load
     <= present.porters * (trek.porters.limit_kg.units - spare)
       + present.animals * (trek.animals.limit_kg.units - spare)
+}
+
+pub proof fn those_who_stay_have_room(party: Party, trek: Trek, leg: Leg, rest: Leg) {
+  spec staying = party.on_day(leg, rest.start)
+
+  require leg.after_animals() == rest and has_room(party, trek, leg)
+
+  claim has_room(staying, trek, rest)
+
+  prove every day in rest.start..rest.end { has_room_on(staying, trek, rest, day) } by {
+    prove has_room_on(party, trek, leg, day)
+    prove staying.on_day(rest, day) == party.on_day(leg, day)
+    eaten_after_animals(trek, party, leg, rest, day)
+  }
 }
 
 // `roomy` has more porters than `party`, and the extra ones could lift and carry all of `left`.

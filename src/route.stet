@@ -9,6 +9,11 @@ pub fn Leg.days(self) -> Int { @end - @start }
 
 pub fn Leg.animal_days(self) -> Int { @animals_until - @start }
 
+// Returns the days that are left once the animals have turned back, if they do so partway.
+pub fn Leg.after_animals(self) -> Leg? {
+  if @start < @animals_until < @end { Leg { ..self, start: @animals_until } } else { none }
+}
+
 // Animals turn back at the first day that bans them. They'd be no use later in the leg, because
 // the porters who got through that day can manage the lighter days after it.
 pub fn leg_from(days: [Day], start: Size) -> Leg {
