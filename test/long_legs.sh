@@ -1,0 +1,32 @@
+#!/bin/sh
+# Prices the example over legs so long that each carrier eats nearly all that they can take, with the
+# most porters and animals that can be made available. That's where the search for a crew is longest.
+set -eu
+
+# Prints the example, with $1 days that allow animals and then $2 that don't, and no resupply.
+one_leg() {
+  days=$({
+    seq "$1" | sed 's/.*/{ "name": "valley", "animals_allowed": true }/'
+    seq "$2" | sed 's/.*/{ "name": "pass" }/'
+  } | paste -s -d , -)
+
+  sed -e "/\"days\"/,/]/c\\
+\"days\": [$days]," \
+    -e 's/"available": [0-9]*/"available": 1000/' \
+    "$(dirname "$0")/../examples/salkantay.json"
+}
+
+# Every size has to be priced or refused in good time.
+expect_answers() {
+  one_leg "$1" "$2" > trek.json
+  code=0
+  timeout 20 "$PROGRAM" trek.json > prices || code=$?
+  rows=$(grep -cE '^ +[0-9]+ ' prices || true)
+  refused=$(grep -c 'no price$' prices || true)
+  if [ "$rows" != 11 ] || [ "$code" != $((refused > 0)) ]; then
+    echo "$1 days with animals and $2 without: exit code $code, with $rows of 11 rows"
+    exit 1
+  fi
+}
+
+expect_answers 8 17
