@@ -29,4 +29,9 @@ expect_answers() {
   fi
 }
 
-expect_answers 8 17
+# A porter's own supplies fill their load after 18 days, and an animal's after 22.
+for with_animals in 1 8 16 19 21 22; do
+  for without in 0 1 8 16 17 18; do
+    expect_answers "$with_animals" "$without"
+  done
+done
