@@ -2,13 +2,16 @@
 import ./cargo { Cargo, cargo_on, grams_eaten, nothing_weighs_anything }
 import ./costs { cents_alone, more_porters_cost_more }
 import ./impossible
-import ./packing { Load, food_grams, has_a_load_each, is_within_limit, pack, pieces }
+import ./packing {
+  Load, capacity, food_grams, grams, has_a_load_each, is_within_limit, pack, pieces,
+}
 import ./party { Party, Stage, adds_porters, fewest_for, is_staffed, users }
 import ./room {
-  extra_porters_would_take_what_is_left, has_room, those_who_stay_have_room, would_take,
+  extra_porters_would_take_what_is_left, has_room, more_porters_could_lift_it,
+  those_who_stay_have_room, would_take,
 }
 import ./route { Leg, is_leg_of, leg_from }
-import ./trek { Count, Positive, Trek }
+import ./trek { Count, Kg, Positive, Trek }
 
 // `days` has the loads for each day of the leg, as they are in the morning.
 pub data LegPlan { stage: Stage, days: List<List<Load>> }
@@ -126,6 +129,13 @@ fn add_porters(
 
     if to_beat is some(lowest) and cents >= lowest { return none }
 
+    // Packing is slow, so it waits until the limits add up to the load.
+    excess = excess_weight(trek, stage)
+    if excess > 0 {
+      porters += excess.units.ceil_div(limit.units)
+      continue
+    }
+
     match try_loading(trek, stage) {
       :loaded(loaded) => return Candidate { plan: loaded, cents }
       :left_behind(left) => {
@@ -136,6 +146,38 @@ fn add_porters(
   }
 
   none
+}
+
+// Loads get lighter as food is eaten, so the worst day is the first, or the first without animals.
+fn excess_weight(trek: Trek, stage: Stage) -> Kg {
+  at_start = excess_on(trek, stage, stage.leg.start)
+  rest = stage.leg.after_animals() else return at_start
+  max(at_start, excess_on(trek, stage, rest.start))
+}
+
+// Returns how far the day's cargo is above its carriers' limits, which is negative if it's below.
+fn excess_on(trek: Trek, stage: Stage, day: Size) -> Kg {
+  require stage.leg.start <= day < stage.leg.end
+  claim every roomy: Party {
+    if adds_porters(roomy, stage.party) and has_room(roomy, trek, stage.leg) {
+      result.units <= (roomy.porters - stage.party.porters) * trek.porters.limit_kg.units
+    }
+  }
+
+  Stage { leg, party } = stage
+  present = party.on_day(leg, day)
+  cargo = cargo_on(trek, party, leg, day)
+  prove every roomy: Party {
+    if adds_porters(roomy, party) and has_room(roomy, trek, leg) {
+      grams(cargo) <= capacity(trek, roomy.porters, present.animals)
+    }
+  } by {
+    if adds_porters(roomy, party) and has_room(roomy, trek, leg) {
+      more_porters_could_lift_it(roomy, party, trek, leg, day, cargo)
+    }
+  }
+
+  cargo.weight() - trek.porters.limit_kg * present.porters - trek.animals.limit_kg * present.animals
 }
 
 // Packs each day of the leg, and stops at the first on which any weight is left behind.

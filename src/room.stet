@@ -77,6 +77,29 @@ pub proof fn those_who_stay_have_room(party: Party, trek: Trek, leg: Leg, rest: 
   }
 }
 
+// A crew that has room could lift the cargo of one with fewer porters.
+pub proof fn more_porters_could_lift_it(
+  roomy: Party,
+  party: Party,
+  trek: Trek,
+  leg: Leg,
+  day: Int,
+  whole: Cargo,
+) {
+  spec present = party.on_day(leg, day)
+
+  require leg.start <= day < leg.end
+  require adds_porters(roomy, party) and has_room(roomy, trek, leg)
+  require provides_for(whole, trek, party, leg, day)
+
+  claim grams(whole) <= capacity(trek, roomy.porters, present.animals)
+
+  prove has_room_on(roomy, trek, leg, day)
+  more_porters_bring_more(trek.equipment, whole.lots, present, roomy.on_day(leg, day), 0)
+  more_porters_eat_more(roomy, party, trek, leg, day)
+  all_are_heavy(whole.lots, 0)
+}
+
 // `roomy` has more porters than `party`, and the extra ones could lift and carry all of `left`.
 pub spec fn would_take(roomy: Party, party: Party, left: Cargo, trek: Trek) -> Bool {
   limit = trek.porters.limit_kg.units
