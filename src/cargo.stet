@@ -77,15 +77,6 @@ proof fn eaten_in_closed_form(trek: Trek, party: Party, leg: Leg, day: Int) {
   if day < leg.end { eaten_in_closed_form(trek, party, leg, day + 1) }
 }
 
-pub proof fn eaten_after_animals(trek: Trek, party: Party, leg: Leg, rest: Leg, day: Int) {
-  require leg.after_animals() == rest and day >= rest.start
-  decreases leg.end - day
-  claim grams_eaten(trek, party, leg, day)
-    == grams_eaten(trek, party.on_day(leg, rest.start), rest, day)
-
-  if day < leg.end { eaten_after_animals(trek, party, leg, rest, day + 1) }
-}
-
 pub proof fn more_porters_eat_more(more: Party, party: Party, trek: Trek, leg: Leg, day: Int) {
   require adds_porters(more, party)
   decreases leg.end - day

@@ -286,10 +286,7 @@ proof fn none_would_do_the_whole_leg(trek: Trek, clients: Int, leg: Leg, rest: L
   claim none_would_do(trek, clients, leg)
 
   prove every party: Party { not would_do(party, trek, clients, leg) } by {
-    if would_do(party, trek, clients, leg) {
-      those_who_stay_have_room(party, trek, leg, rest)
-      prove would_do(party.on_day(leg, rest.start), trek, clients, rest)
-    }
+    if would_do(party, trek, clients, leg) { those_who_stay_have_room(party, trek, leg, rest) }
   }
 }
 

@@ -1,6 +1,6 @@
 // Says when a crew plainly has room for its load, however the pieces fall. The planner claims never
 // to overlook such a crew, so that it can't keep its other claims by refusing every trek.
-import ./cargo { Cargo, Lot, eaten_after_animals, grams_eaten, more_porters_eat_more, provides_for }
+import ./cargo { Cargo, Lot, grams_eaten, more_porters_eat_more, provides_for }
 import ./packing {
   all_are_heavy, capacity, did_their_share, grams, grams_from, has_same_items, sure_capacity,
   sure_grams,
@@ -69,12 +69,6 @@ pub proof fn those_who_stay_have_room(party: Party, trek: Trek, leg: Leg, rest: 
   require leg.after_animals() == rest and has_room(party, trek, leg)
 
   claim has_room(staying, trek, rest)
-
-  prove every day in rest.start..rest.end { has_room_on(staying, trek, rest, day) } by {
-    prove has_room_on(party, trek, leg, day)
-    prove staying.on_day(rest, day) == party.on_day(leg, day)
-    eaten_after_animals(trek, party, leg, rest, day)
-  }
 }
 
 // A crew that has room could lift the cargo of one with fewer porters.
@@ -94,10 +88,8 @@ pub proof fn more_porters_could_lift_it(
 
   claim grams(whole) <= capacity(trek, roomy.porters, present.animals)
 
-  prove has_room_on(roomy, trek, leg, day)
   more_porters_bring_more(trek.equipment, whole.lots, present, roomy.on_day(leg, day), 0)
   more_porters_eat_more(roomy, party, trek, leg, day)
-  all_are_heavy(whole.lots, 0)
 }
 
 // `roomy` has more porters than `party`, and the extra ones could lift and carry all of `left`.
@@ -132,11 +124,8 @@ pub proof fn extra_porters_would_take_what_is_left(
   spec more = roomy.on_day(leg, day)
   spec extra = roomy.porters - party.porters
   spec limit = trek.porters.limit_kg.units
-  prove has_room_on(roomy, trek, leg, day)
   prove every piece: Int {
     grams_from(whole.lots, piece) <= equipment_grams(trek.equipment, more, piece)
-  } by {
-    more_porters_bring_more(trek.equipment, whole.lots, present, more, piece)
   }
 
   prove every at, lot in left.lots {
