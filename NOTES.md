@@ -11,6 +11,18 @@
   home is paid or fed, so an outfitter who owes that has to enter it under transport.
 - **How large can a crew grow?** The spec gives no end to it, so the outfitter enters how many
   porters and animals can be hired.
+- **Is packing the heaviest pieces first good enough?** It misses some tight fits, and the trek then
+  gets a dearer crew or is refused. Two porters who take 20 kg could each carry 8 + 6 + 6 kg, but
+  it puts both 8s on one and asks for a third. Searching for the best packing could be very slow.
+- **Should the legs' crews be chosen together?** Each is chosen by itself, though keeping porters on
+  can save permits and transport. With the example's rates, 4 clients on four days with animals
+  allowed only on the second, and resupplies on the second and third, cost 2,982.50 and could cost
+  2,917.50.
+- **Are the porters on a later leg new people?** If places were given up in between, they're taken
+  to be, and get their own permits and transport. So a price list can show 18 porters where 10 are
+  available, since that limit is for one leg.
+- **Will other projects call the library?** It can be called only from this project's src/. For
+  `stet add` to take it, it would have to be laid out as a package.
 
 ## Rules that must always hold
 1. No porter or animal carries more than the limit, on any day.

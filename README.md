@@ -2,8 +2,8 @@
 
 A Stet library that prices a guided trek, and a small command that drives it. Every porter also
 needs food and shelter, so it keeps adding crew until everything can be carried, with pack animals
-where they're allowed and cheaper. It then adds wages, food, permits, transport, margin and agent
-commission, and gives a price per person for each group size.
+where they're allowed and make that leg cheaper. It then adds wages, food, permits, transport,
+margin and agent commission, and gives a price per person for each group size.
 
 ## Running it
 
@@ -104,8 +104,10 @@ Crew numbers are whole because their type is.
 
 - Which crew is chosen when the fit is tight or two cost the same, and which carrier takes what.
   On small treks, the crews, costs and prices are compared with a model that tries every crew.
-- The day and the reason that are given for an impossible load.
-- That any trek is priced or refused, with no panic, and that the largest groups finish.
+- The day and the reason that are given for an impossible load. The same model checks that no crew
+  could carry that day, if the leg has such a day.
+- That any trek is priced or refused, with no panic, and that the largest groups and very long legs
+  finish in good time.
 - Reading JSON, all that the command prints, and its exit codes.
 
 ## What's checked at run time
