@@ -37,18 +37,18 @@ crew), `porter` or `animal`. So `"per": "crew", "shared_by": 4` is one for every
 
 ## Using the library
 
-Build a `Trek` (src/trek.stet) or read one from JSON. Then `quotes.price_list(trek)` returns a row
-for each group size, and `quotes.quote(trek, clients)` returns one group's costs, price and every
+Build a `Trek` (src/trek.stet) or read one from JSON. Then `trek_price.price_list(trek)` returns a row
+for each group size, and `trek_price.quote(trek, clients)` returns one group's costs, price and every
 carrier's load on every day, or fails with the reason. From a file in src/:
 
 ```stet
 import io
-import ./quotes
+import ./trek_price
 import ./trek
 
 fn main() {
   salkantay = trek.read(io.read("examples/salkantay.json"))
-  for row in quotes.price_list(salkantay) {
+  for row in trek_price.price_list(salkantay) {
     match row.outcome {
       :priced(_, price) => Console.print("{row.clients} clients pay {price.per_person} each")
       :refused(why) => Console.print("{row.clients} clients have no price: {why}")
@@ -59,7 +59,7 @@ fn main() {
 
 ## What's proved
 
-For every quote that `quotes.quote` returns:
+For every quote that `trek_price.quote` returns:
 
 - Every day has a load for each porter and animal, and none is above the limit.
 - Those loads hold the food and fodder for everyone until the next resupply, and the whole pieces of
@@ -88,7 +88,7 @@ A crew *plainly has room* if its carriers' limits add up to each day's load, wit
 heaviest piece to spare for each of them. The proofs also cover some tighter fits, as `has_room` in
 src/room.stet says.
 
-`quotes.price_list` has one row for each group size, in order. A row has the price and the head
+`trek_price.price_list` has one row for each group size, in order. A row has the price and the head
 count of that size's quote, or else the same refusal.
 
 Crew numbers are whole because their type is.

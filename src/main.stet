@@ -4,7 +4,7 @@
 import cli
 import io
 import system
-import ./quotes
+import ./trek_price
 import ./report
 import ./trek { Positive, Trek }
 
@@ -34,14 +34,14 @@ fn print(text: Str, exit_code: u8) -> u8 {
 }
 
 fn print_price_list(entered: Trek) -> u8 {
-  rows = quotes.price_list(entered)
+  rows = trek_price.price_list(entered)
   any_refused = rows.any(row => row.outcome is :refused(_))
   print(report.price_list(entered, rows), if any_refused { exit_refused } else { 0 })
 }
 
 fn print_breakdown(entered: Trek, clients: Positive) -> u8 {
-  quote = quotes.quote(entered, clients) catch refusal {
-    message = report.refusal_text(entered, refusal)
+  quote = trek_price.quote(entered, clients) catch refusal {
+    message = trek_price.refusal_text(entered, refusal)
     return io.report(exit_refused, "trek-price: {system.unquoted_line(message)}")
   }
 

@@ -1,7 +1,7 @@
 // Compares whole quotes with a slow model that tries every crew, one piece and one day at a time.
 // The model reads the trek and calls none of the library, so that they can't share a mistake.
 import ./party
-import ./quotes { Quote }
+import ./trek_price { Quote }
 import ./samples
 import ./trek {
   Animals, Day, Discount, Equipment, Fee, Handlers, Kg, Money, Per, Percent, Porters, Ration, Staff,
@@ -268,13 +268,13 @@ fn as_walkers(found: party.Party) -> Walkers {
   Walkers { clients, guides, cooks, porters, handlers, animals }
 }
 
-fn listed(trip: Trek, clients: Clients) -> quotes.Outcome {
+fn listed(trip: Trek, clients: Clients) -> trek_price.Outcome {
   one_size = Trek { ..trip, group: trek.GroupSizes { smallest: clients, largest: clients } }
-  quotes.price_list(one_size)[0].outcome
+  trek_price.price_list(one_size)[0].outcome
 }
 
 fn expect_priced(trip: Trek, clients: Clients, legs: [List<Walkers>]) {
-  found = quotes.quote(trip, clients)
+  found = trek_price.quote(trip, clients)
   expect found.legs.map(leg => as_walkers(leg.stage.party)) == legs.map(days => days[0])
   for at, days in legs {
     expect found.legs[at].days.map(loads => loads.sum(load => load.cargo.weight().units))
@@ -301,7 +301,7 @@ fn expect_priced(trip: Trek, clients: Clients, legs: [List<Walkers>]) {
 // The leg that can't be carried is start..end.
 fn expect_refused(trip: Trek, clients: Clients, start: Int, end: Int) {
   :refused(:impossible(load)) = listed(trip, clients) else panic("no crew can carry this")
-  expect quotes.quote(trip, clients) fails :impossible(_)
+  expect trek_price.quote(trip, clients) fails :impossible(_)
 
   // The day that's named is one that no crew can carry. If each day has some crew that can, then
   // the porters for the later days are too many to feed on the first.
@@ -318,7 +318,7 @@ fn expect_refused(trip: Trek, clients: Clients, start: Int, end: Int) {
     plenty.days = trip.days[start..end]
     plenty.porters.available = 60
     plenty.animals.available = if trip.animals.available > 0 { 20 } else { 0 }
-    expect quotes.quote(plenty, clients) fails :impossible(_)
+    expect trek_price.quote(plenty, clients) fails :impossible(_)
   }
 }
 

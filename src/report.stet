@@ -1,10 +1,9 @@
 // Lays out the library's answers as text for the outfitter.
 import printf
 import unicode { Align }
-import ./costs { max_cost }
 import ./packing { Carrier, Load }
 import ./planner { LegPlan }
-import ./quotes { Quote, Refusal, Row }
+import ./trek_price { Quote, Row, refusal_text }
 import ./trek { Money, Trek }
 
 pub fn price_list(trek: Trek, rows: [Row]) -> Text {
@@ -92,18 +91,6 @@ fn money_table(quote: Quote) -> Text {
   ]
 
   unicode.format_table(cells, [:left, :right])
-}
-
-pub fn refusal_text(trek: Trek, refusal: Refusal) -> Text {
-  :impossible(load) = refusal else return "the costs are over {money(max_cost)}, too large to price"
-
-  reason = match load.reason {
-    :too_heavy(item) => "one {safe(item)} weighs more than anyone there can carry"
-    :own_supplies => "each carrier's own food and shelter would fill their load"
-    :too_few => "no way was found to carry it with the porters and animals available"
-  }
-
-  "impossible load on day {load.day + 1} ({safe(trek.days[load.day].name)}): {reason}"
 }
 
 fn title(trek: Trek) -> Text {

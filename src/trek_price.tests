@@ -48,3 +48,16 @@ test "any trek is priced or refused" (trip: Trek, clients: Positive) {
   one_size = Trek { ..trip, group: GroupSizes { smallest: clients, largest: clients } }
   expect price_list(one_size).size == 1
 }
+
+test "each refusal says what's wrong" {
+  trip = simple("pp")
+  expect refusal_text(trip, :impossible(ImpossibleLoad {
+    day: 1,
+    reason: :too_heavy("big\nstove"),
+  }))
+    == "impossible load on day 2 (camp): one big\u{FFFD}stove weighs more than anyone there can carry"
+  expect refusal_text(trip, :impossible(ImpossibleLoad { day: 0, reason: :own_supplies }))
+    == "impossible load on day 1 (camp): each carrier's own food and shelter would fill their load"
+  expect refusal_text(trip, :too_costly)
+    == "the costs are over 1,000,000,000,000.00, too large to price"
+}

@@ -1,5 +1,6 @@
 // The library's main calls: a full quote for one group, and a price list for every group size.
-import ./costs { Costs, cents_spent, costs_of, is_costed }
+import printf
+import ./costs { Costs, cents_spent, costs_of, is_costed, max_cost }
 import ./impossible { ImpossibleLoad }
 import ./party { Party, everyone_in, is_everyone }
 import ./planner { LegPlan, is_safe_plan, is_thrifty, lacks_a_crew, plan }
@@ -75,6 +76,22 @@ pub fn price_list(trek: Trek) -> List<Row> {
 fn outcome_for(trek: Trek, clients: Positive) -> Outcome {
   found = quote(trek, clients) catch refusal { return :refused(refusal) }
   :priced(everyone_in(found.legs.map(leg => leg.stage)), found.price)
+}
+
+// Says why `trek` was refused, in words for the outfitter, which count the days from 1.
+pub fn refusal_text(trek: Trek, refusal: Refusal) -> Text {
+  :impossible(load) =
+    refusal else return "the costs are over {max_cost.text().with_commas()}, too large to price"
+
+  reason = match load.reason {
+    :too_heavy(item) => "one {item} weighs more than anyone there can carry"
+    :own_supplies => "each carrier's own food and shelter would fill their load"
+    :too_few => "no way was found to carry it with the porters and animals available"
+  }
+
+  // Names come from the trek's file, so they mustn't be able to control a terminal.
+  place = trek.days[load.day].name
+  printf.replace_control_chars("impossible load on day {load.day + 1} ({place}): {reason}")
 }
 
 spec fn is_too_costly(trek: Trek, clients: Positive) -> Bool {
