@@ -5,9 +5,9 @@ needs food and shelter, so it keeps adding crew until everything can be carried,
 where they're allowed and make that leg cheaper. It then adds wages, food, permits, transport,
 margin and agent commission, and gives a price per person for each group size.
 
-## Running it
+## Running the command
 
-    stet build -o tmp/trek-price
+    stet build src/trek-price/main.stet -o tmp/trek-price
     tmp/trek-price examples/salkantay.json              # a price for each group size
     tmp/trek-price examples/salkantay.json --clients 6  # one group's daily loads and costs
 
@@ -37,25 +37,31 @@ crew), `porter` or `animal`. So `"per": "crew", "shared_by": 4` is one for every
 
 ## Using the library
 
-Build a `Trek` (src/trek.stet) or read one from JSON. Then `trek_price.price_list(trek)` returns a row
-for each group size, and `trek_price.quote(trek, clients)` returns one group's costs, price and every
-carrier's load on every day, or fails with the reason. From a file in src/:
+In your own project, add the package from this folder. It needs no grants.
+
+    stet add PATH/TO/THIS/FOLDER local/trek_price
+
+`trek_price.price_list(trek)` returns a row for each group size. `trek_price.quote(trek, clients)`
+returns one group's costs, price and every carrier's load on every day, or fails with a `Refusal`.
+This src/main.stet prices the trek on its standard input:
 
 ```stet
 import io
-import ./trek_price
-import ./trek
+import local/trek_price
+import local/trek_price/trek
 
 fn main() {
-  salkantay = trek.read(io.read("examples/salkantay.json"))
-  for row in trek_price.price_list(salkantay) {
+  trip = trek.read(io.read_stdin())
+  for row in trek_price.price_list(trip) {
     match row.outcome {
       :priced(_, price) => Console.print("{row.clients} clients pay {price.per_person} each")
-      :refused(why) => Console.print("{row.clients} clients have no price: {why}")
+      :refused(why) => Console.print("{row.clients} clients: {trek_price.refusal_text(trip, why)}")
     }
   }
 }
 ```
+
+    stet run < PATH/TO/THIS/FOLDER/examples/salkantay.json
 
 ## What's proved
 

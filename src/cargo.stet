@@ -1,7 +1,7 @@
 // Works out what has to be carried on each day, including what the crew and the animals use.
 import ./party { Party, adds_porters, fewest_for, users }
 import ./route { Leg }
-import ./trek { Kg, Trek, Weight }
+import ../trek { Kg, Trek, Weight }
 
 // Some pieces of one item of equipment.
 pub data Lot { kg_each: Weight, count: Size }

@@ -1,7 +1,7 @@
 // Adds up what a trek costs the outfitter, before any margin or commission.
 import ./party { Party, Stage, adds_porters, everyone_in, fewest_for, users }
 import ./route { Leg }
-import ./trek { Fee, Money, Per, Rate, Trek }
+import ../trek { Fee, Money, Per, Rate, Trek }
 
 // A price may be 10,000 times its cost, and that still has to fit in a Money.
 pub const max_cost: Money = 1_000_000_000_000

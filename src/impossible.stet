@@ -1,6 +1,6 @@
 // Explains why no crew was found for a leg, so that the outfitter knows what to change.
 import ./route { Leg }
-import ./trek { Per, Trek }
+import ../trek { Per, Trek }
 
 // `day` is counted from 0.
 pub data ImpossibleLoad { day: Size, reason: Reason }

@@ -1,6 +1,6 @@
 import ./route { leg_from }
 import ./samples { simple }
-import ./trek { Equipment }
+import ../trek { Equipment }
 
 fn why(trip: Trek) -> (Int, Reason) {
   ImpossibleLoad { day, reason } = explain(trip, leg_from(trip.days, 0), stuck_on: 0)

@@ -1,12 +1,11 @@
 // Compares whole quotes with a slow model that tries every crew, one piece and one day at a time.
 // The model reads the trek and calls none of the library, so that they can't share a mistake.
-import ./party
-import ./trek_price { Quote }
-import ./samples
-import ./trek {
+import trek_price { Party, Quote }
+import trek_price/trek {
   Animals, Day, Discount, Equipment, Fee, Handlers, Kg, Money, Per, Percent, Porters, Ration, Staff,
   Terms, Trek,
 }
+import ./samples
 
 type Few = u8 where 1 <= it <= 4
 type Clients = u8 where 1 <= it <= 6
@@ -263,8 +262,8 @@ fn prices(terms: Terms, cost: Int, clients: Int) -> List<Int> {
   [list, commission, paid, (paid - commission) * clients - cost]
 }
 
-fn as_walkers(found: party.Party) -> Walkers {
-  party.Party { clients, guides, cooks, porters, handlers, animals } = found
+fn as_walkers(found: Party) -> Walkers {
+  Party { clients, guides, cooks, porters, handlers, animals } = found
   Walkers { clients, guides, cooks, porters, handlers, animals }
 }
 

@@ -1,7 +1,7 @@
 // Shares a day's cargo among the porters and animals, one load each.
 import ./cargo { Cargo, Lot }
 import ./party { Party }
-import ./trek { Kg, Limit, Trek }
+import ../trek { Kg, Limit, Trek }
 
 pub type Carrier = porter | animal
 

@@ -1,5 +1,5 @@
 import ./samples { simple }
-import ./trek { Weight }
+import ../trek { Weight }
 
 // Packs onto porters who take 20 kg and animals that take 50.
 fn packed(lots: List<Lot>, food: Weight, porters: u8, animals: u8) -> Packing {

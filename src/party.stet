@@ -1,6 +1,6 @@
 // Counts who is on the trail, and how many tents, permits or vehicles they need.
 import ./route { Leg }
-import ./trek { Count, Per, Positive, Trek }
+import ../trek { Count, Per, Positive, Trek }
 
 pub data Party {
   clients: Size,
@@ -30,7 +30,7 @@ pub spec fn fewest_for(heads: Int, shared_by: Positive) -> Int {
 }
 
 // Adds the guides, cooks and handlers that these clients and animals call for.
-pub fn Party.new(trek: Trek, clients: Positive, porters: Count, animals: Count) -> Party {
+internal fn Party.new(trek: Trek, clients: Positive, porters: Count, animals: Count) -> Party {
   claim result.clients == clients and result.porters == porters and result.animals == animals
   claim is_staffed(result, trek)
 
@@ -149,7 +149,7 @@ fn Party.heads(self, per: Per) -> Size {
 }
 
 // Returns how many the party needs of something that's shared.
-pub fn Party.needs(self, per: Per, shared_by: Positive) -> Size {
+internal fn Party.needs(self, per: Per, shared_by: Positive) -> Size {
   claim result == fewest_for(users(self, per), shared_by)
 
   enough_for(@heads(per), shared_by)

@@ -11,7 +11,7 @@ import ./room {
   those_who_stay_have_room, would_take,
 }
 import ./route { Leg, is_leg_of, leg_from }
-import ./trek { Count, Kg, Positive, Trek }
+import ../trek { Count, Kg, Positive, Trek }
 
 // `days` has the loads for each day of the leg, as they are in the morning.
 pub data LegPlan { stage: Stage, days: List<List<Load>> }

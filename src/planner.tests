@@ -1,6 +1,6 @@
 import ./impossible { ImpossibleLoad }
 import ./samples { salkantay, simple }
-import ./trek { Equipment }
+import ../trek { Equipment }
 
 // Returns the porters and the animals on each leg.
 fn crews(trip: Trek, clients: Positive) -> List<(Int, Int)> {

@@ -1,6 +1,6 @@
 // Turns a group's costs into a price per person, with the margin, the commission and a discount.
 import ./costs { Cost }
-import ./trek { Money, Positive, Share, Terms }
+import ../trek { Money, Positive, Share, Terms }
 
 // A Percent counts in hundredths, so this many make the whole.
 const whole = 10_000

@@ -1,5 +1,5 @@
 import ./costs { max_cost }
-import ./trek { Discount }
+import ../trek { Discount }
 
 fn terms_with(discounts: List<Discount>) -> Terms {
   Terms { margin_percent: 20, commission_percent: 10, discounts }

@@ -7,7 +7,7 @@ import ./packing {
 }
 import ./party { Party, adds_porters, fewest_for, more_porters_need_more, users }
 import ./route { Leg }
-import ./trek { Equipment, Trek, Weight }
+import ../trek { Equipment, Trek, Weight }
 
 pub spec fn has_room(party: Party, trek: Trek, leg: Leg) -> Bool {
   opaque

@@ -1,5 +1,5 @@
 // Splits an itinerary into legs, each of which runs from one resupply point to the next.
-import ./trek { Day }
+import ../trek { Day }
 
 // Days are counted from 0. The leg is start..end, and animals may walk start..animals_until.
 pub data Leg { start: Size, animals_until: Size, end: Size }
@@ -10,7 +10,7 @@ pub fn Leg.days(self) -> Int { @end - @start }
 pub fn Leg.animal_days(self) -> Int { @animals_until - @start }
 
 // Returns the days that are left once the animals have turned back, if they do so partway.
-pub fn Leg.after_animals(self) -> Leg? {
+internal fn Leg.after_animals(self) -> Leg? {
   if @start < @animals_until < @end { Leg { ..self, start: @animals_until } } else { none }
 }
 

@@ -1,5 +1,7 @@
 // Treks that the tests share.
-import ./trek { Animals, Day, Equipment, GroupSizes, Handlers, Porters, Ration, Staff, Terms, Trek }
+import ../trek {
+  Animals, Day, Equipment, GroupSizes, Handlers, Porters, Ration, Staff, Terms, Trek,
+}
 
 pub const salkantay_json: Str = embed "../examples/salkantay.json"
 

@@ -2,6 +2,10 @@
 # Prices the largest groups, with the most porters and animals that can be made available.
 set -eu
 
+scratch=$(mktemp -d)
+trap 'rm -rf "$scratch"' EXIT
+cd "$scratch"
+
 sed -e 's/"available": [0-9]*/"available": 1000/' \
   -e 's/"smallest": 2, "largest": 12/"smallest": 991, "largest": 1000/' \
   -e 's/"limit_kg": 25/"limit_kg": 30/' \

@@ -3,6 +3,10 @@
 # most porters and animals that can be made available. That's where the search for a crew is longest.
 set -eu
 
+scratch=$(mktemp -d)
+trap 'rm -rf "$scratch"' EXIT
+cd "$scratch"
+
 # Prints the example, with $1 days that allow animals and then $2 that don't, and no resupply.
 one_leg() {
   days=$({

@@ -1,12 +1,12 @@
 // trek-price [FILE] [--clients N]
 //
-// The command that drives the library.
+// The command that drives the library. It imports it by name, so it sees only what any caller can.
 import cli
 import io
 import system
-import ./trek_price
+import trek_price
+import trek_price/trek { Positive, Trek }
 import ./report
-import ./trek { Positive, Trek }
 
 // Prices a guided trek, which is read as JSON from FILE or standard input.
 data Options {

@@ -1,9 +1,9 @@
 // These tests run the real main on a simulated machine.
 import server/scenarios { CommandResult, run_command }
-import ./samples { salkantay_json }
+import ../samples { salkantay_json }
 
-const salkantay_prices: Str = embed "../examples/salkantay.prices.txt"
-const salkantay_for_six: Str = embed "../examples/salkantay.6-clients.txt"
+const salkantay_prices: Str = embed "../../examples/salkantay.prices.txt"
+const salkantay_for_six: Str = embed "../../examples/salkantay.6-clients.txt"
 
 fn with_tool(scene: fn()) {
   scenarios.run(main, autostart: false, files: [("salkantay.json", salkantay_json)], scene)

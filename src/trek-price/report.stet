@@ -1,10 +1,8 @@
 // Lays out the library's answers as text for the outfitter.
 import printf
+import trek_price { Carrier, LegPlan, Load, Quote, Row, refusal_text }
 import unicode { Align }
-import ./packing { Carrier, Load }
-import ./planner { LegPlan }
-import ./trek_price { Quote, Row, refusal_text }
-import ./trek { Money, Trek }
+import trek_price/trek { Money, Trek }
 
 pub fn price_list(trek: Trek, rows: [Row]) -> Text {
   var cells: List<List<Text>> = [

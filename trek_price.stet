@@ -1,11 +1,32 @@
 // The library's main calls: a full quote for one group, and a price list for every group size.
+// The trek that they take is in trek_price/trek. Days are counted from 0, as in the trek's `days`.
+pub module
+
 import printf
-import ./costs { Costs, cents_spent, costs_of, is_costed, max_cost }
-import ./impossible { ImpossibleLoad }
-import ./party { Party, everyone_in, is_everyone }
-import ./planner { LegPlan, is_safe_plan, is_thrifty, lacks_a_crew, plan }
-import ./pricing { Price, follows_terms, pays_for }
+import ./src/cargo
+import ./src/costs { cents_spent, costs_of, is_costed, max_cost }
+import ./src/impossible
+import ./src/packing
+import ./src/party { everyone_in, is_everyone }
+import ./src/planner { is_safe_plan, is_thrifty, lacks_a_crew, plan }
+import ./src/pricing { follows_terms, pays_for }
+import ./src/route
 import ./trek { Positive, Terms, Trek }
+
+// The parts of an answer. These types and their `pub` methods are all that a caller sees of src/.
+pub type Party = party.Party
+pub type Leg = route.Leg
+pub type Stage = party.Stage
+pub type LegPlan = planner.LegPlan
+pub type Load = packing.Load
+pub type Carrier = packing.Carrier
+pub type Cargo = cargo.Cargo
+pub type Lot = cargo.Lot
+pub type Costs = costs.Costs
+pub type Cost = costs.Cost
+pub type Price = pricing.Price
+pub type ImpossibleLoad = impossible.ImpossibleLoad
+pub type Reason = impossible.Reason
 
 pub data Quote { clients: Positive, legs: List<LegPlan>, costs: Costs, price: Price }
 
@@ -17,7 +38,7 @@ pub type Outcome = priced(everyone: Party, price: Price) | refused(Refusal)
 pub data Row { clients: Positive, outcome: Outcome }
 
 // Plans and prices the trek for one group, which needn't be one of the trek's listed sizes.
-pub fn quote(trek: Trek, clients: Positive) -> Quote {
+pub fn quote(trek: Trek, clients: Positive) -> Quote fails Refusal {
   claim if succeeds {
     result.clients == clients and is_safe_plan(result.legs, trek, clients)
   }

@@ -1,4 +1,4 @@
-import ./samples { salkantay, simple }
+import ./src/samples { salkantay, simple }
 import ./trek { Discount, Fee, GroupSizes, Share }
 
 test "a quote worked out by hand" {

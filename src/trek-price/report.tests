@@ -1,5 +1,5 @@
-import ./samples { simple }
-import ./trek { Discount }
+import trek_price/trek { Discount }
+import ../samples { simple }
 
 test "a discount that was cut is pointed out" {
   var trip = simple("pp")

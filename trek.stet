@@ -1,4 +1,6 @@
 // What the outfitter enters: the itinerary, the group sizes, the weights, the limits and the rates.
+pub module
+
 import json { Json }
 
 pub type Kg = Decimal(3)
@@ -77,7 +79,7 @@ pub data Animals {
 pub data Handlers { animals_each: Positive, wage_per_day: Rate }
 
 // With none available, the other numbers are never used.
-pub const no_animals = Animals {
+pub const no_animals: Animals = Animals {
   available: 0,
   limit_kg: 1,
   hire_per_day: 0,
@@ -96,4 +98,4 @@ pub Trek is Json
 
 // Reads a trek from JSON. An unknown name is refused, since a misspelled one would change the
 // price.
-pub fn read(source: [u8]) -> Trek { json.decode_strict<Trek>(source) }
+pub fn read(source: [u8]) -> Trek fails json.Error { json.decode_strict<Trek>(source) }

@@ -1,4 +1,4 @@
-import ./samples { salkantay_json }
+import ./src/samples { salkantay_json }
 
 // Returns why the example is refused once `from` has been changed to `to`.
 fn refusal(from: Str, to: Str) -> Text {
