@@ -11,7 +11,7 @@ import ./src/party { everyone_in, is_everyone }
 import ./src/planner { is_safe_plan, is_thrifty, lacks_a_crew, plan }
 import ./src/pricing { follows_terms, pays_for }
 import ./src/route
-import ./trek { Positive, Terms, Trek }
+import ./trek { Kg, Positive, Terms, Trek }
 
 // The parts of an answer. These types and their `pub` methods are all that a caller sees of src/.
 pub type Party = party.Party
@@ -29,6 +29,10 @@ pub type ImpossibleLoad = impossible.ImpossibleLoad
 pub type Reason = impossible.Reason
 
 pub data Quote { clients: Positive, legs: List<LegPlan>, costs: Costs, price: Price }
+
+// Those who are on the trail on one day, and what each carrier takes that morning. The loads are
+// borrowed from the quote, since a large group's would be a lot to copy.
+pub data DayPlan { party: Party, loads: [Load] }
 
 pub type Refusal = impossible(ImpossibleLoad) | too_costly
 
@@ -99,6 +103,37 @@ fn outcome_for(trek: Trek, clients: Positive) -> Outcome {
   :priced(everyone_in(found.legs.map(leg => leg.stage)), found.price)
 }
 
+// Returns a plan for each of the trek's days, in order.
+pub fn Quote.days(self) -> List<DayPlan> {
+  claim if are_consecutive(@legs) {
+    result.size == end_of(@legs) and every planned in @legs { has_days_of(result, planned) }
+  }
+
+  var days = List<DayPlan>()
+  for done, planned in @legs {
+    invariant if are_consecutive(@legs) {
+      days.size == end_of(@legs[..done]) and every each in @legs[..done] { has_days_of(days, each) }
+    }
+
+    Stage { leg, party: starters } = planned.stage
+    spec before = days
+    for at, loads in planned.days {
+      invariant days.size == before.size + at
+      invariant every day in 0..before.size { days[day] == before[day] }
+      invariant every day in 0..at {
+        days[before.size + day].party == starters.on_day(leg, leg.start + day)
+          and days[before.size + day].loads == planned.days[day]
+      }
+
+      days.push(DayPlan { party: starters.on_day(leg, leg.start + at), loads })
+    }
+  }
+
+  days
+}
+
+pub fn DayPlan.cargo_kg(self) -> Kg { @loads.sum(load => load.cargo.weight()) }
+
 // Says why `trek` was refused, in words for the outfitter, which count the days from 1.
 pub fn refusal_text(trek: Trek, refusal: Refusal) -> Text {
   :impossible(load) =
@@ -130,12 +165,41 @@ spec fn summarizes(outcome: Outcome, found: Quote) -> Bool {
     and is_everyone(everyone, found.legs.map(leg => leg.stage))
 }
 
+// Each leg starts where the one before it ends, and has loads for each of its days.
+spec fn are_consecutive(legs: [LegPlan]) -> Bool {
+  every at, planned in legs {
+    leg = planned.stage.leg
+    leg.start == end_of(legs[..at]) and planned.days.size == leg.end - leg.start
+  }
+}
+
+spec fn end_of(legs: [LegPlan]) -> Int { legs.last()?.stage.leg.end else 0 }
+
+// Each day of the leg is in its place, with those who are there and the loads that were planned.
+spec fn has_days_of(days: [DayPlan], planned: LegPlan) -> Bool {
+  leg = planned.stage.leg
+  leg.end <= days.size and every day in leg.start..leg.end {
+    days[day].party == planned.stage.party.on_day(leg, day)
+      and planned.days.get(day - leg.start) is some(loads)
+      and days[day].loads == loads
+  }
+}
+
 spec fn all_cents(group: Costs) -> Int {
   group.wages.units
     + group.animal_hire.units
     + group.food.units
     + group.permits.units
     + group.transport.units
+}
+
+// `days` leaves out no day and changes none, so all that `quote` claims of its legs holds there
+// too.
+pub proof fn days_are_as_planned(trek: Trek, clients: Positive) {
+  claim if quote(trek, clients) returns found {
+    found.days().size == trek.days.size
+      and every planned in found.legs { has_days_of(found.days(), planned) }
+  }
 }
 
 // No margin, commission or discount can change who is hired, what they carry or what they're paid.

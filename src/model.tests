@@ -161,6 +161,11 @@ fn food_for(trip: Trek, days: [Walkers]) -> Int {
   })
 }
 
+// Returns the grams to carry on each day of a leg.
+fn cargo_for(trip: Trek, days: [Walkers]) -> List<Int> {
+  List.filled_by(days.size, day => pieces_for(trip, days[day]).sum() + food_for(trip, days[day..]))
+}
+
 // Says whether those on the first of these days can carry what's needed for them all.
 fn can_carry(trip: Trek, days: [Walkers]) -> Bool {
   today = days[0]
@@ -277,13 +282,13 @@ fn expect_priced(trip: Trek, clients: Clients, legs: [List<Walkers>]) {
   expect found.legs.map(leg => as_walkers(leg.stage.party)) == legs.map(days => days[0])
   for at, days in legs {
     expect found.legs[at].days.map(loads => loads.sum(load => load.cargo.weight().units))
-      == List.filled_by(
-        days.size,
-        day => pieces_for(trip, days[day]).sum() + food_for(trip, days[day..]),
-      )
+      == cargo_for(trip, days)
   }
 
   days = legs.flat_map(leg => leg)
+  expect found.days().map(day => as_walkers(day.party)) == days
+  expect found.days().map(day => day.cargo_kg().units) == legs.flat_map(leg => cargo_for(trip, leg))
+
   Quote { costs: spent, price, .. } = found
   expect [spent.wages, spent.animal_hire, spent.food, spent.permits, spent.transport].map(
     each => each.units

@@ -1,6 +1,6 @@
 // Lays out the library's answers as text for the outfitter.
 import printf
-import trek_price { Carrier, LegPlan, Load, Quote, Row, refusal_text }
+import trek_price { Carrier, DayPlan, Load, Quote, Row, refusal_text }
 import unicode { Align }
 import trek_price/trek { Money, Trek }
 
@@ -35,10 +35,10 @@ pub fn breakdown(trek: Trek, quote: Quote) -> Text {
   group = quote.clients.with_noun("client", "clients")
   cut = quote.price.discount_withheld
   note = if cut > 0 { "\nNote: {withheld(cut)}\n" } else { "" }
-  "{title(trek)}, for {group}\n\n{day_table(trek, quote.legs)}\n{money_table(quote)}{note}"
+  "{title(trek)}, for {group}\n\n{day_table(trek, quote.days())}\n{money_table(quote)}{note}"
 }
 
-fn day_table(trek: Trek, legs: [LegPlan]) -> Text {
+fn day_table(trek: Trek, days: [DayPlan]) -> Text {
   var cells: List<List<Text>> = [
     [
       "Day", "", "Total crew", "Porters", "Animals", "Cargo kg", "Heaviest porter",
@@ -46,21 +46,17 @@ fn day_table(trek: Trek, legs: [LegPlan]) -> Text {
     ],
   ]
 
-  for LegPlan { stage, days } in legs {
-    for at, loads in days {
-      day = stage.leg.start + at
-      present = stage.party.on_day(stage.leg, day)
-      cells.push([
-        "{day + 1}",
-        trek.days[day].name,
-        "{present.crew()}",
-        "{present.porters}",
-        "{present.animals}",
-        "{loads.sum(load => load.cargo.weight())}",
-        heaviest(loads, :porter),
-        heaviest(loads, :animal),
-      ])
-    }
+  for at, day in days {
+    cells.push([
+      "{at + 1}",
+      trek.days[at].name,
+      "{day.party.crew()}",
+      "{day.party.porters}",
+      "{day.party.animals}",
+      "{day.cargo_kg()}",
+      heaviest(day.loads, :porter),
+      heaviest(day.loads, :animal),
+    ])
   }
 
   unicode.format_table(cells, [:right, :left, :right, :right, :right, :right, :right, :right])
