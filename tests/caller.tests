@@ -1,0 +1,104 @@
+// These import the package by name, so they see only what another project would.
+import trek_price { ImpossibleLoad, Refusal, price_list, quote, refusal_text }
+import trek_price/trek {
+  Count, Day, Discount, Equipment, GroupSizes, Limit, Porters, Ration, Staff, Terms, Trek,
+}
+
+const example_json: Str = embed "../examples/salkantay.json"
+
+fn example() -> Trek { trek.read(example_json) }
+
+fn built_in_code() -> Trek {
+  Trek {
+    name: "Short",
+    currency: "USD",
+    group: GroupSizes { smallest: 2, largest: 2 },
+    days: [Day { name: "up" }, Day { name: "down" }],
+    equipment: [
+      Equipment { name: "duffel", kg: 8, per: :client },
+      Equipment { name: "tent", kg: 4, per: :crew, shared_by: 2 },
+    ],
+    client_food: Ration { kg_per_day: 1, cost_per_day: 10 },
+    crew_food: Ration { kg_per_day: 1, cost_per_day: 5 },
+    guides: Staff { clients_each: 8, wage_per_day: 60 },
+    porters: Porters { available: 10, limit_kg: 20, wage_per_day: 40 },
+    terms: Terms { margin_percent: 20, commission_percent: 10 },
+  }
+}
+
+test "the example's price list has its prices and head counts" {
+  rows = price_list(example())
+  expect rows.size == 11
+  expect [0, 4, 10].map(at => rows[at].clients) == [2, 6, 12]
+  expect rows[0].outcome is :priced(_, price) and price.per_person == 1_889.65
+  expect rows[4].outcome is :priced(_, price) and price.per_person == 1_028.49
+  expect rows[10].outcome is :priced(_, price) and price.per_person == 870.78
+  expect rows[4].outcome is :priced(everyone, _)
+    and (everyone.porters, everyone.animals, everyone.crew()) == (10, 4, 13)
+}
+
+test "a quote has its costs, its price, and each day's crew and loads" {
+  trip = example()
+  found = quote(trip, 6)
+  expect (found.costs.wages, found.price.list, found.price.discount) == (1_920, 1_082.62, 54.13)
+
+  days = found.days()
+  first = days[0]
+  expect (first.party.crew(), first.party.porters, first.party.animals) == (3, 0, 4)
+  expect first.loads.all(load => load.carrier == :animal)
+  expect first.loads.map(load => load.cargo.weight()) == [50, 50, 50, 25.4]
+
+  fourth = days[3]
+  expect (fourth.party.crew(), fourth.party.porters, fourth.party.animals) == (12, 10, 0)
+  expect fourth.cargo_kg() == 237.1
+  expect trip.equipment[0].name == "duffel"
+  expect fourth.loads.sum(load => load.cargo.lots[0].count) == 6
+}
+
+test "a trek that's built in code is priced" {
+  found = quote(built_in_code(), 2)
+  days = found.days()
+  expect days[0].party.porters == 2
+  expect days[0].loads.map(load => load.cargo.weight()) == [20, 14]
+  expect (found.costs.wages, found.costs.food, found.price.per_person) == (280, 70, 250)
+}
+
+test "a number can be checked before it's put in a trek" {
+  expect [-1, 0, 1_000, 1_001].filter_map(number => Count.of(number)) == [0, 1_000]
+  expect Limit.of(0) is none and Limit.of(0.001) is not none
+}
+
+test "a refusal has its day, its reason and the command's words" {
+  var trip = example()
+  trip.porters.available = 9
+  rows = price_list(trip)
+  expect rows.filter(row => row.outcome is :priced(_, _)).map(row => row.clients) == [2, 3, 4, 5]
+  expect rows.filter(row => row.outcome is :refused(_)).map(row => row.clients)
+    == [6, 7, 8, 9, 10, 11, 12]
+
+  refusal = Refusal.impossible(ImpossibleLoad { day: 3, reason: :too_few })
+  expect rows[4].outcome == :refused(refusal)
+  expect quote(trip, 6) fails :impossible(ImpossibleLoad { day: 3, reason: :too_few })
+  expect refusal_text(trip, refusal)
+    == "impossible load on day 4 (Dead Woman's Pass): no way was found to carry it with the porters and animals available"
+}
+
+test "a discount of half is cut down to the margin, and leaves the wages alone" {
+  var trip = example()
+  trip.terms.discounts = [Discount { percent: 50 }]
+  found = quote(trip, 6)
+  price = found.price
+  expect (price.per_person, price.discount, price.discount_withheld) == (866.10, 216.52, 324.79)
+  expect (price.group_margin, found.costs.wages) == (0.04, 1_920)
+}
+
+fn name_or_problem(source: Str) -> Text {
+  trip = trek.read(source) catch e { return "{e}" }
+  trip.name
+}
+
+test "a misspelled field is named, and the caller can go on" {
+  misspelled = example_json.replace(`"available": 40`, `"available": 40, "limt_kg": 20`)
+  expect name_or_problem(misspelled).contains("limt_kg isn't allowed here")
+  expect name_or_problem(example_json) == "Salkantay and the Inca Trail"
+}
