@@ -1,9 +1,9 @@
 # Trek price per person
 
-A Stet library that prices a guided trek, and a small command that drives it. Every porter also
-needs food and shelter, so it keeps adding crew until everything can be carried, with pack animals
-where they're allowed and make that leg cheaper. It then adds wages, food, permits, transport,
-margin and agent commission, and gives a price per person for each group size.
+A Stet package, `trek_price`, that prices a guided trek, and a small command that drives it. Every
+porter also needs food and shelter, so it keeps adding crew until everything can be carried, with
+pack animals where they're allowed and make that leg cheaper. It then adds wages, food, permits,
+transport, margin and agent commission, and gives a price per person for each group size.
 
 ## Running the command
 
@@ -41,8 +41,6 @@ In your own project, add the package from this folder. It needs no grants.
 
     stet add PATH/TO/THIS/FOLDER local/trek_price
 
-`trek_price.price_list(trek)` returns a row for each group size. `trek_price.quote(trek, clients)`
-returns one group's costs, price and every carrier's load on every day, or fails with a `Refusal`.
 This src/main.stet prices the trek on its standard input:
 
 ```stet
@@ -62,6 +60,38 @@ fn main() {
 ```
 
     stet run < PATH/TO/THIS/FOLDER/examples/salkantay.json
+
+| Call | What it gives |
+|-|-|
+| `trek.read(json)` | A `Trek`, or a failure whose message says what's wrong and where. |
+| `trek_price.price_list(trip)` | A row for each group size, with its head count and price, or its `Refusal`. |
+| `trek_price.quote(trip, clients)` | One group's `costs`, `price` and `legs`. It fails with a `Refusal`. |
+| `quote.days()` | Each day's `party` (with `crew()`, `porters` and `animals`), `cargo_kg()` and `loads`. |
+| `trek_price.refusal_text(trip, refusal)` | That trek's refusal in the command's words. |
+
+A load has its `carrier`, a porter or an animal, and its `cargo`, with a `weight()`, the kg of
+`food`, and `lots`. `lots[i].count` is how many pieces it has of `trip.equipment[i]`. A `Refusal` is
+`:too_costly`, or `:impossible(load)` with a `day` and a `reason`.
+
+**The library counts days from 0,** so `quote.days()[3]` and a refusal's `day: 3` are both the
+fourth day, `trip.days[3]`. The command and `refusal_text` call that day 4.
+
+You can also build a `trek.Trek` in code, with the fields above, as
+[tests/caller.tests](tests/caller.tests) does. Its numbers get the same checks, but there a bad one
+is a compile error or a panic. So test a number that a user typed first, as in `trek.Count.of(n)`,
+which gives none if it's out of range. `stet doc local/trek_price` lists every type and its rules.
+
+The search for a crew and the packing are private.
+
+## What to expect of a plan
+
+- The number of porters or animals `available` is a limit for one leg, from one resupply to the
+  next. Places that are given up and later filled go to new people. The price list counts everyone
+  who takes part, so it can show more porters than are available.
+- A tight load can get an extra carrier, or be refused if there's none to hire. The heaviest pieces
+  are packed first, and porters are hired only for what's left behind. Two porters who take 20 kg
+  could each carry 8 + 6 + 6 kg, but both 8s go on one, and a third porter is needed.
+- Each leg's crew is chosen by itself, and nobody's walk home is paid.
 
 ## What's proved
 
@@ -97,6 +127,9 @@ src/room.stet says.
 `trek_price.price_list` has one row for each group size, in order. A row has the price and the head
 count of that size's quote, or else the same refusal.
 
+A quote's `days()` has each day of the trek, in order, with just the party and the loads that were
+planned for it.
+
 Crew numbers are whole because their type is.
 
 ## Where the proofs stop
@@ -114,7 +147,10 @@ Crew numbers are whole because their type is.
   could carry that day, if the leg has such a day.
 - That any trek is priced or refused, with no panic, and that the largest groups and very long legs
   finish in good time.
+- The totals that `cargo_kg()` and `crew()` give a caller, and a refusal's words.
 - Reading JSON, all that the command prints, and its exit codes.
+- That another project can add the package with no grants and run the example above, and can't
+  import the search or the packing.
 
 ## What's checked at run time
 

@@ -102,3 +102,30 @@ test "a misspelled field is named, and the caller can go on" {
   expect name_or_problem(misspelled).contains("limt_kg isn't allowed here")
   expect name_or_problem(example_json) == "Salkantay and the Inca Trail"
 }
+
+test "a tight load gets an extra porter, or is refused if there's none to hire" {
+  // Two porters could each take 8 + 6 + 6 kg, but the first is given both duffels.
+  var trip = built_in_code()
+  trip.client_food.kg_per_day = 0
+  trip.crew_food.kg_per_day = 0
+  trip.equipment[1].kg = 0
+  trip.equipment += List.filled(2, Equipment { name: "box", kg: 6, per: :client })
+  expect quote(trip, 2).days()[0].loads.map(load => load.cargo.weight()) == [16, 18, 6]
+
+  trip.porters.available = 2
+  expect quote(trip, 2) fails :impossible(ImpossibleLoad { day: 0, reason: :too_few })
+}
+
+test "a price list counts everyone, so it can show more porters than are available" {
+  // Animals take over on the second day, so the third day's porters are new people.
+  var trip = example()
+  trip.porters.available = 5
+  trip.days = [
+    Day { name: "pass" },
+    Day { name: "valley", animals_allowed: true, resupply: true },
+    Day { name: "ridge", resupply: true },
+  ]
+
+  expect quote(trip, 2).days().map(day => day.party.porters) == [5, 0, 5]
+  expect price_list(trip)[0].outcome is :priced(everyone, _) and everyone.porters == 10
+}
