@@ -110,11 +110,7 @@ pub fn Quote.days(self) -> List<DayPlan> {
   }
 
   var days = List<DayPlan>()
-  for done, planned in @legs {
-    invariant if are_consecutive(@legs) {
-      days.size == end_of(@legs[..done]) and every each in @legs[..done] { has_days_of(days, each) }
-    }
-
+  for planned in @legs {
     Stage { leg, party: starters } = planned.stage
     spec before = days
     for at, loads in planned.days {

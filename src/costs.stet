@@ -194,9 +194,11 @@ pub proof fn more_porters_cost_more(more: Party, party: Party, trek: Trek, leg: 
     days_in_closed_form(larger, per, leg.start)
   }
 
-  // Each extra porter is paid and fed for every day of the leg.
+  // Each extra porter is paid for every day of the leg.
   prove cents_earned_in(trek, larger)
     == cents_earned_in(trek, smaller) + extra_days * trek.porters.wage_per_day.units
+
+  // Each is fed for those days too.
   prove cents_for_food(trek, larger)
     == cents_for_food(trek, smaller) + extra_days * trek.crew_food.cost_per_day.units
 
