@@ -150,7 +150,7 @@ Crew numbers are whole because their type is.
 - The totals that `cargo_kg()` and `crew()` give a caller, and a refusal's words.
 - Reading JSON, all that the command prints, and its exit codes.
 - That another project can add the package with no grants and run the example above, and can't
-  import the search or the packing.
+  import the search or the packing. The command's own source compiles there too.
 
 ## What's checked at run time
 

@@ -18,6 +18,14 @@ awk 'NR > 3 { gsub(",", ""); print $1 " clients pay " $7 " each" }' \
   "$package/examples/salkantay.prices.txt" > expected
 diff expected printed
 
+# The command uses only what any caller can, so its source compiles here too.
+for source in "$package"/src/trek-price/*.stet; do
+  sed 's|^import trek_price|import local/trek_price|' "$source" > "src/$(basename "$source")"
+done
+
+stet needs --fix
+stet check
+
 # The program $2 has to be rejected, with a message that has $1.
 expect_rejected() {
   printf '%b\n' "$2" > src/main.stet
