@@ -5,7 +5,8 @@ None.
 
 ## Rules that must always hold
 1. No porter or animal carries more than the limit, on any day.
-2. Everything is carried, including the food and shelter of the crew and the animals' fodder.
+2. Everything is carried, including the food and shelter of the crew and the animals' fodder, for as
+   long as they're with the group, whoever joins or leaves.
 3. No animal is planned on a day when animals aren't allowed.
 4. People, animals, tents and vehicles come in whole numbers, and there are always enough of them,
    with no spare guide, cook, handler, tent or vehicle.
@@ -16,23 +17,35 @@ None.
 9. Another project gets the same crews, loads, prices and refusals as the command, which uses only
    what any caller can.
 10. The package needs no access, and a caller can't reach the search for a crew or the packing.
+11. Marking crew changes never gives a group higher costs than the same trek with no marks, and
+    never gets it refused.
+12. Everyone who's owed a walk home is paid for it in full, once, whatever the discount.
 
 ## Other rules
-- A leg runs from the first day, or a resupply, up to the next resupply. Its porters walk all of it.
-- Porters join and leave only at resupply points. Animals and their handlers join there too, and
-  leave before the first day on which they're banned.
-- Nobody's walk home is paid or fed, so an outfitter who owes that has to enter it under transport.
-- The outfitter enters how many porters and animals are available, and that limit is for one leg.
-- Each morning's load includes that day's food. Equipment is carried every day.
+- A leg runs from the first day, or a resupply, up to the next resupply. Days that are marked
+  `crew_change` cut it into stretches, and a leg with no mark after its first day is one stretch.
+- Each stretch has its own crew. Its porters walk all of it. Its animals and their handlers join at
+  its start, and leave before the first day on which they're banned.
+- A place that's filled on both sides of a crew change or a resupply keeps the same porter, handler
+  or animal. The last to join are the first to leave.
+- Each porter, handler and animal gets the `days_home` of their last day, at full wage or hire and
+  with food or fodder, which is never carried. Guides, cooks and those who stay on get nothing.
+- Walks home go under wages, animal hire and food, and count wherever crews or plans are compared.
+- The outfitter enters how many porters and animals are available. That limit is for one stretch.
+- Each morning's loads have the food of everyone who's there, from that day until they leave or the
+  next resupply. Those who join bring theirs. Equipment is for those who are there that day.
 - Food can be split between loads, but a piece of equipment can't. The heaviest pieces are packed
   first, each on the first carrier with room. Loads aren't evened out.
 - That packing misses some tight fits, and the trek then gets an extra carrier, or is refused if
   there's none to hire.
 - A trek with nothing to carry gets no porters or animals.
 - Clients, guides, cooks and handlers carry nothing that's listed.
-- Each leg gets the mix of porters and animals that would be cheapest if it were the whole trek,
-  counting permits and transport. A tie goes to fewer animals. Each leg's crew is chosen by itself,
-  even where keeping porters on would save permits and transport.
+- A leg's stretches are chosen from last to first. Each gets the mix of porters and animals that can
+  carry its loads and would be cheapest if it were the whole trek, counting permits, transport and
+  everyone's walk home. A tie goes to fewer animals. That's so even where keeping porters on would
+  save permits, transport or a walk home.
+- A group's quote ignores all the marks if that costs the same or less, or is the only way found to
+  carry the trek. It never uses just some of them.
 - Porters are hired only for what's left behind. Very rarely, a porter's own gear changes how the
   pieces fall so that a tight load fits. Such a crew can be passed over, and the trek then gets a
   dearer crew or is refused.
@@ -43,8 +56,12 @@ None.
 - A group gets the best discount that it's large enough for. Discounts don't add up.
 - The list price is rounded up to a cent. The commission and the discount are rounded down, for each
   client, and the odd cents go to the margin.
-- Where there are too few carriers, the refusal names the first day without animals if the porters
-  can't carry that one, and otherwise the leg's first day.
+- A trek that can't be carried with its marks or without them is refused for the stretch that got no
+  crew, in the first leg that has one.
+- Where there are too few carriers, the refusal names the stretch's first day without animals if the
+  porters can't carry that one, and otherwise the stretch's first day.
+- A carrier's own food is blamed only if what they eat in that one stretch, with their shelter,
+  fills their load, since an extra carrier could leave at its end.
 - The library counts days from 0. The command's output and a refusal's words count them from 1.
 - A group size that has no price doesn't stop the others from being priced.
 - `--clients` may be outside the trek's range of group sizes.
