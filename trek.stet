@@ -42,6 +42,9 @@ pub data Day {
   animals_allowed: Bool = false,
   // Food can be collected, and crew can join or leave, before this day's walk.
   resupply: Bool = false,
+  // The days' walk home from where this day ends, for porters, handlers and animals who leave
+  // there.
+  days_home: Count = 0,
 }
 
 // A list that forgot the crew would plan too few porters, and nothing else would show it.

@@ -33,6 +33,14 @@ test "a mistake is refused, with its place" {
     == `"equipment": must have the crew's shelter, as an item per crew (of 0 kg if they sleep indoors)`
 }
 
+test "a walk home is a whole number of days, from 0 to 1,000" {
+  day = `"name": "Soraypampa"`
+  expect refusal(day, day + `, "days_home": ` + each("0", "1000")) == "accepted"
+  expect refusal(day, day + `, "days_home": ` + each("-1", "1001"))
+    == `"days[0].days_home": must be 0 to 1000`
+  expect refusal(day, day + `, "days_home": 1.5`) == `"days[0].days_home": must be a whole number`
+}
+
 test "a damaged file is read or refused, and never crashes" (position: u16, new_byte: u8?) {
   var source = copy salkantay_json.bytes
   at = Int(position) % source.size

@@ -1,4 +1,5 @@
 // Adds up what a trek costs the outfitter, before any margin or commission.
+import ./home { days_home, days_owed }
 import ./party { Party, Stage, adds_porters, everyone_in, fewest_for, users }
 import ./route { Leg }
 import ../trek { Fee, Money, Per, Rate, Trek }
@@ -12,8 +13,20 @@ pub type Cost = Money where 0 <= it <= max_cost
 pub data TooCostly {}
 
 // Each is for the whole group. The food includes fodder.
-pub data Costs { wages: Cost, animal_hire: Cost, food: Cost, permits: Cost, transport: Cost }
-  where wages + animal_hire + food + permits + transport <= max_cost
+pub data Costs {
+  wages: Cost,
+  animal_hire: Cost,
+  food: Cost,
+  permits: Cost,
+  transport: Cost,
+  // The part of the wages, animal hire and food that's for walks home. It isn't a further heading.
+  walks_home: Cost = 0,
+} where wages + animal_hire + food + permits + transport <= max_cost
+
+// What walks home add to each heading, in cents.
+data HomeCents { wages: i128, hire: i128, food: i128 }
+
+fn HomeCents.total(self) -> i128 { @wages + @hire + @food }
 
 pub fn Costs.total(self) -> Cost { @wages + @animal_hire + @food + @permits + @transport }
 
@@ -25,12 +38,14 @@ pub fn costs_of(trek: Trek, stages: [Stage]) -> Costs {
   if total_cents(trek, stages) > max_cost.units { fail TooCostly {} }
 
   everyone = everyone_in(stages)
+  walks = home_cents(trek, stages)
   Costs {
-    wages: to_cost(stages.sum(stage => wage_cents(trek, stage))),
-    animal_hire: to_cost(stages.sum(stage => hire_cents(trek, stage))),
-    food: to_cost(stages.sum(stage => food_cents(trek, stage))),
+    wages: to_cost(stages.sum(stage => wage_cents(trek, stage)) + walks.wages),
+    animal_hire: to_cost(stages.sum(stage => hire_cents(trek, stage)) + walks.hire),
+    food: to_cost(stages.sum(stage => food_cents(trek, stage)) + walks.food),
     permits: to_cost(fee_cents(trek.permits, everyone)),
     transport: to_cost(fee_cents(trek.transport, everyone)),
+    walks_home: to_cost(walks.total()),
   }
 }
 
@@ -48,7 +63,8 @@ pub fn total_cents(trek: Trek, stages: [Stage]) -> i128 {
   prove wages == cents_earned(trek, stages)
   prove hire == stages.sum(stage => cents_for_hire(trek, stage))
   prove food == stages.sum(stage => cents_for_food(trek, stage))
-  wages + hire + food + fee_cents(trek.permits, everyone) + fee_cents(trek.transport, everyone)
+  fees = fee_cents(trek.permits, everyone) + fee_cents(trek.transport, everyone)
+  wages + hire + food + home_cents(trek, stages).total() + fees
 }
 
 fn wage_cents(trek: Trek, stage: Stage) -> i128 {
@@ -86,6 +102,21 @@ fn food_cents(trek: Trek, stage: Stage) -> i128 {
     + cents(trek.animals.fodder.cost_per_day, party.animals * leg.animal_days())
 }
 
+fn home_cents(trek: Trek, stages: [Stage]) -> HomeCents {
+  claim result.wages == wages_home(trek, stages)
+  claim result.hire == hire_home(trek, stages)
+  claim result.food == food_home(trek, stages)
+
+  days = days_home(trek, stages)
+  HomeCents {
+    wages: cents(trek.porters.wage_per_day, days.porters)
+      + cents(trek.animals.handlers.wage_per_day, days.handlers),
+    hire: cents(trek.animals.hire_per_day, days.animals),
+    food: cents(trek.crew_food.cost_per_day, days.porters + days.handlers)
+      + cents(trek.animals.fodder.cost_per_day, days.animals),
+  }
+}
+
 fn fee_cents(fees: [Fee], everyone: Party) -> i128 {
   claim result == cents_for_fees(fees, everyone)
 
@@ -99,9 +130,12 @@ fn to_cost(amount: i128) -> Cost { Money.units(Int(amount)) }
 
 // No heading is short or padded. `everyone` is those who take part in any of the stages.
 pub spec fn is_costed(costs: Costs, trek: Trek, stages: [Stage], everyone: Party) -> Bool {
-  costs.wages.units == cents_earned(trek, stages)
-    and costs.animal_hire.units == stages.sum(stage => cents_for_hire(trek, stage))
-    and costs.food.units == stages.sum(stage => cents_for_food(trek, stage))
+  costs.wages.units == cents_earned(trek, stages) + wages_home(trek, stages)
+    and costs.animal_hire.units
+      == stages.sum(stage => cents_for_hire(trek, stage)) + hire_home(trek, stages)
+    and costs.food.units
+      == stages.sum(stage => cents_for_food(trek, stage)) + food_home(trek, stages)
+    and costs.walks_home.units == cents_for_walks_home(trek, stages)
     and costs.permits.units == cents_for_fees(trek.permits, everyone)
     and costs.transport.units == cents_for_fees(trek.transport, everyone)
 }
@@ -111,6 +145,7 @@ pub spec fn cents_spent(trek: Trek, stages: [Stage], everyone: Party) -> Int {
   cents_earned(trek, stages)
     + stages.sum(stage => cents_for_hire(trek, stage))
     + stages.sum(stage => cents_for_food(trek, stage))
+    + cents_for_walks_home(trek, stages)
     + cents_for_fees(trek.permits, everyone)
     + cents_for_fees(trek.transport, everyone)
 }
@@ -143,6 +178,31 @@ spec fn cents_for_food(trek: Trek, stage: Stage) -> Int {
   days_on_trail(stage, :client, stage.leg.start) * trek.client_food.cost_per_day.units
     + days_on_trail(stage, :crew, stage.leg.start) * trek.crew_food.cost_per_day.units
     + days_on_trail(stage, :animal, stage.leg.start) * trek.animals.fodder.cost_per_day.units
+}
+
+spec fn cents_for_walks_home(trek: Trek, stages: [Stage]) -> Int {
+  wages_home(trek, stages) + hire_home(trek, stages) + food_home(trek, stages)
+}
+
+spec fn wages_home(trek: Trek, stages: [Stage]) -> Int {
+  opaque
+
+  days_owed(trek, stages, :porter, stages.size) * trek.porters.wage_per_day.units
+    + days_owed(trek, stages, :handler, stages.size) * trek.animals.handlers.wage_per_day.units
+}
+
+spec fn hire_home(trek: Trek, stages: [Stage]) -> Int {
+  opaque
+
+  days_owed(trek, stages, :animal, stages.size) * trek.animals.hire_per_day.units
+}
+
+spec fn food_home(trek: Trek, stages: [Stage]) -> Int {
+  opaque
+
+  days_owed(trek, stages, :porter, stages.size) * trek.crew_food.cost_per_day.units
+    + days_owed(trek, stages, :handler, stages.size) * trek.crew_food.cost_per_day.units
+    + days_owed(trek, stages, :animal, stages.size) * trek.animals.fodder.cost_per_day.units
 }
 
 spec fn cents_for_fees(fees: [Fee], everyone: Party) -> Int {

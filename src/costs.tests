@@ -32,3 +32,12 @@ test "a cost too large to price is refused" {
   stage = Stage { leg: Leg { start: 0, animals_until: 0, end: 1 }, party: Party(trip, 1_000, 1, 0) }
   expect costs_of(trip, [stage]) fails TooCostly {}
 }
+
+test "a walk home is paid and fed at the full rates, except for the guide" {
+  var trip = simple("aap")
+  trip.days[1].days_home = 2  // for the handler and the two animals
+  trip.days[2].days_home = 3  // for the porter
+  stage = Stage { leg: Leg { start: 0, animals_until: 2, end: 3 }, party: Party(trip, 2, 1, 2) }
+  expect costs_of(trip, [stage])
+    == Costs { wages: 430, animal_hire: 80, food: 141, permits: 0, transport: 0, walks_home: 213 }
+}

@@ -44,7 +44,7 @@ type Letter = a | p
 
 data Sketch {
   clients: Clients,
-  days: [(Letter, Few)?; 6],
+  days: [(Letter, Few, Tiny?)?; 6],
   items: [(Light, Odd?, Per, Few); 3],
   meals: [Meal; 3],
   guides: Job,
@@ -62,8 +62,8 @@ data Sketch {
 // Makes a trek with few enough carriers that some loads are impossible.
 fn Sketch.to_trek(self) -> Trek {
   var trip = samples.simple("a")
-  days = @days.filter_map(day => day.map(((letter, stop)) => {
-    Day { name: "camp", animals_allowed: letter == :a, resupply: stop == 1 }
+  days = @days.filter_map(day => day.map(((letter, stop, walk)) => {
+    Day { name: "camp", animals_allowed: letter == :a, resupply: stop == 1, days_home: walk else 0 }
   }))
 
   if not days.is_empty() { trip.days = days }
@@ -202,8 +202,24 @@ fn everyone(days: [Walkers]) -> Walkers {
   }
 }
 
-// Returns the cents for wages, hire, food, permits and transport.
-fn bills(trip: Trek, days: [Walkers]) -> List<Int> {
+// Returns a day's walkers for each day of each walk home. `route` is the days that `days` are for.
+fn walks_home(route: [Day], days: [Walkers]) -> List<Walkers> {
+  nobody = Walkers { clients: 0, guides: 0, cooks: 0, porters: 0, handlers: 0, animals: 0 }
+  var walks = List<Walkers>()
+  for at, today in days {
+    tomorrow = days.get(at + 1) else nobody
+    for _ in 0..route[at].days_home {
+      for _ in tomorrow.porters..today.porters { walks.push(Walkers { ..nobody, porters: 1 }) }
+      for _ in tomorrow.handlers..today.handlers { walks.push(Walkers { ..nobody, handlers: 1 }) }
+      for _ in tomorrow.animals..today.animals { walks.push(Walkers { ..nobody, animals: 1 }) }
+    }
+  }
+
+  walks
+}
+
+// Returns the cents for wages, hire and food.
+fn daily_bills(trip: Trek, days: [Walkers]) -> List<Int> {
   wages = days.sum(day => {
     day.guides * trip.guides.wage_per_day.units
       + day.cooks * (trip.cooks?.wage_per_day.units else 0)
@@ -218,7 +234,13 @@ fn bills(trip: Trek, days: [Walkers]) -> List<Int> {
       + day.animals * trip.animals.fodder.cost_per_day.units
   })
 
-  [wages, hire, food, fees(trip.permits, everyone(days)), fees(trip.transport, everyone(days))]
+  [wages, hire, food]
+}
+
+// Returns the cents for wages, hire, food, permits and transport.
+fn bills(trip: Trek, route: [Day], days: [Walkers]) -> List<Int> {
+  daily_bills(trip, days + walks_home(route, days))
+    + [fees(trip.permits, everyone(days)), fees(trip.transport, everyone(days))]
 }
 
 fn fees(charged: [Fee], all: Walkers) -> Int {
@@ -251,7 +273,7 @@ fn cheapest(trip: Trek, leg: [Day], clients: Int) -> List<Walkers>? {
     List.filled_by(days.size, day => can_carry(trip, days[day..])).all(can => can)
   })
 
-  able.min_by(days => bills(trip, days).sum())
+  able.min_by(days => bills(trip, leg, days).sum())
 }
 
 // Returns the cents of the list price, the commission, the price paid and the group's margin.
@@ -292,10 +314,11 @@ fn expect_priced(trip: Trek, clients: Clients, legs: [List<Walkers>]) {
   Quote { costs: spent, price, .. } = found
   expect [spent.wages, spent.animal_hire, spent.food, spent.permits, spent.transport].map(
     each => each.units
-  ) == bills(trip, days)
+  ) == bills(trip, trip.days, days)
+  expect spent.walks_home.units == daily_bills(trip, walks_home(trip.days, days)).sum()
   expect [price.list, price.commission, price.per_person, price.group_margin].map(
     each => each.units
-  ) == prices(trip.terms, bills(trip, days).sum(), clients)
+  ) == prices(trip.terms, bills(trip, trip.days, days).sum(), clients)
 
   expect listed(trip, clients) is :priced(all, each)
     and as_walkers(all) == everyone(days)

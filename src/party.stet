@@ -100,11 +100,14 @@ pub spec fn taking_part(stages: [Stage], role: Role) -> Int {
 }
 
 spec fn finishing(stage: Stage, role: Role) -> Int {
-  turns_back = role is :handler | :animal and stage.leg.animals_until < stage.leg.end
-  if turns_back { 0 } else { filling(stage.party, role) }
+  if turns_back(stage, role) { 0 } else { filling(stage.party, role) }
 }
 
-spec fn filling(party: Party, role: Role) -> Int {
+pub spec fn turns_back(stage: Stage, role: Role) -> Bool {
+  role is :handler | :animal and stage.leg.animals_until < stage.leg.end
+}
+
+pub spec fn filling(party: Party, role: Role) -> Int {
   match role {
     :client => party.clients
     :guide => party.guides

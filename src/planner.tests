@@ -33,6 +33,13 @@ test "animals are hired where they're allowed and cheaper" {
   expect crews(trip, 4) == [(5, 0)]
 }
 
+test "a long walk home for the animals can make porters cheaper" {
+  var trip = simple("aaaaaap")
+  expect crews(trip, 2) == [(2, 2)]
+  trip.days[5].days_home = 20
+  expect crews(trip, 2) == [(6, 0)]
+}
+
 test "animals take the heavy first days, and porters finish the leg" {
   expect crews(simple("aaaaaap"), 2) == [(2, 2)]
   expect crews(simple("paaaaaa"), 2) == [(6, 0)]

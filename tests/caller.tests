@@ -129,3 +129,16 @@ test "a price list counts everyone, so it can show more porters than are availab
   expect quote(trip, 2).days().map(day => day.party.porters) == [5, 0, 5]
   expect price_list(trip)[0].outcome is :priced(everyone, _) and everyone.porters == 10
 }
+
+test "walks home are paid to those who leave at a resupply or at the end" {
+  var trip = example()
+  trip.days[1].days_home = 5  // Nobody leaves here.
+  trip.days[2].days_home = 2
+  trip.days[5].days_home = 1
+  found = quote(trip, 6)
+  expect found.legs == quote(example(), 6).legs
+
+  spent = found.costs
+  expect (spent.walks_home, spent.wages, spent.animal_hire, spent.food) == (646, 2_350, 300, 933)
+  expect found.price.per_person == 1_174.61
+}

@@ -1,0 +1,61 @@
+// Counts the days that porters, handlers and animals spend walking home once they leave the group.
+import ./party { Role, Stage, filling, turns_back }
+import ../trek { Trek }
+
+// Each is the total for all of them. Guides and cooks travel back with the clients.
+pub data DaysHome { porters: Size, handlers: Size, animals: Size }
+
+// Everyone walks home from where their last day ends. Whoever is left goes after the last stage.
+pub fn days_home(trek: Trek, stages: [Stage]) -> DaysHome {
+  claim is_days_home(result, trek, stages, stages.size)
+
+  var days = DaysHome { porters: 0, handlers: 0, animals: 0 }
+  for at, Stage { leg, party } in stages {
+    invariant is_days_home(days, trek, stages, at)
+
+    next = stages.get(at + 1)?.party
+    days.porters += leaving(party.porters, next?.porters) * trek.days[leg.end - 1].days_home
+    if leg.animal_days() > 0 {
+      // A ban sends them all home, even if the next stage hires others.
+      next_with_animals = if leg.animals_until == leg.end { next } else { none }
+      walk = trek.days[leg.animals_until - 1].days_home
+      days.handlers += leaving(party.handlers, next_with_animals?.handlers) * walk
+      days.animals += leaving(party.animals, next_with_animals?.animals) * walk
+    }
+  }
+
+  days
+}
+
+fn leaving(heads: Size, places_next: Size?) -> Size { max(heads - (places_next else 0), 0) }
+
+spec fn is_days_home(days: DaysHome, trek: Trek, stages: [Stage], count: Int) -> Bool {
+  days.porters == days_owed(trek, stages, :porter, count)
+    and days.handlers == days_owed(trek, stages, :handler, count)
+    and days.animals == days_owed(trek, stages, :animal, count)
+}
+
+// The days' walk home of those in one role who leave in the first `count` stages, or just after.
+pub spec fn days_owed(trek: Trek, stages: [Stage], role: Role, count: Int) -> Int {
+  decreases count
+  claim result >= 0
+
+  if count <= 0 or count > stages.size { return 0 }
+  stage = stages[count - 1]
+  kept = if count == stages.size or turns_back(stage, role) {
+    0
+  } else {
+    filling(stages[count].party, role)
+  }
+
+  days_owed(trek, stages, role, count - 1)
+    + max(filling(stage.party, role) - kept, 0) * walk_from(trek, stage, role)
+}
+
+// The days' walk home from the last day that this role walks in the stage, if it walks any.
+pub spec fn walk_from(trek: Trek, stage: Stage, role: Role) -> Int {
+  claim result >= 0
+
+  until = if turns_back(stage, role) { stage.leg.animals_until } else { stage.leg.end }
+  if stage.leg.start < until <= trek.days.size { trek.days[until - 1].days_home } else { 0 }
+}
