@@ -28,6 +28,19 @@ test "input that can't be used exits with 2" with scenarios {
   })
 }
 
+test "a bad walk home is named, and exits with 2" with scenarios {
+  (days, problem) = each(
+    ("-1", "must be 0 to 1000"),
+    ("1.5", "must be a whole number"),
+    ("1001", "must be 0 to 1000"),
+  )
+  input = salkantay_json.replace(`"resupply": true`, `"days_home": ` + days)
+  with_tool(() => {
+    expect run_command("", input: input)
+      == CommandResult { exit_code: 2, stderr: "trek-price: \"days[3].days_home\": {problem}\n" }
+  })
+}
+
 test "a size that can't be carried has no price, and exits with 1" with scenarios {
   input = salkantay_json.replace(`"available": 40`, `"available": 16`)
   listing = salkantay_prices.lines().first_items(13).join("\n")

@@ -34,8 +34,15 @@ pub fn price_list(trek: Trek, rows: [Row]) -> Text {
 pub fn breakdown(trek: Trek, quote: Quote) -> Text {
   group = quote.clients.with_noun("client", "clients")
   cut = quote.price.discount_withheld
-  note = if cut > 0 { "\nNote: {withheld(cut)}\n" } else { "" }
-  "{title(trek)}, for {group}\n\n{day_table(trek, quote.days())}\n{money_table(quote)}{note}"
+  walks = quote.costs.walks_home
+  var notes = ""
+  if cut > 0 { notes += "Note: {withheld(cut)}\n" }
+  if walks > 0 {
+    notes += "Note: the costs include {money(walks)} for walks home\n"
+  }
+
+  tables = "{title(trek)}, for {group}\n\n{day_table(trek, quote.days())}\n{money_table(quote)}"
+  if notes.is_empty() { tables } else { "{tables}\n{notes}" }
 }
 
 fn day_table(trek: Trek, days: [DayPlan]) -> Text {

@@ -16,3 +16,19 @@ test "a discount that was cut is pointed out" {
   expect breakdown(trip, trek_price.quote(trip, 2)).lines().last()
     == "Note: the discount was cut by 25.70 per person, because the margin ran out"
 }
+
+test "walks home are the breakdown's last line, after any note on the discount" {
+  var trip = simple("pp")
+  trip.days[1].days_home = 10  // Each of 3 porters gets 30 in wages and 5 in food for each day.
+  walks = "Note: the costs include 1,050.00 for walks home"
+  expect breakdown(trip, trek_price.quote(trip, 2)).ends_with("\n\n{walks}\n")
+
+  trip.terms.discounts = [Discount { percent: 30 }]
+  expect breakdown(trip, trek_price.quote(trip, 2)).ends_with("the margin ran out\n{walks}\n")
+}
+
+test "there's no note if nobody leaves where there's a walk home" {
+  var trip = simple("pp")
+  trip.days[0].days_home = 10
+  expect not breakdown(trip, trek_price.quote(trip, 2)).contains("Note")
+}
