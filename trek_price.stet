@@ -66,7 +66,7 @@ pub fn quote(trek: Trek, clients: Positive) -> Quote fails Refusal {
 
   // A trek isn't refused, or given a dearer crew, when there's one that plainly has room.
   claim if succeeds {
-    every leg in result.legs { is_thrifty(leg.stage, trek, clients) }
+    every leg in result.legs { is_thrifty(leg.stage, trek, clients, []) }
   }
 
   claim if fails Refusal.impossible(_) { lacks_a_crew(trek, clients) }

@@ -1,5 +1,5 @@
 // Works out what has to be carried on each day, including what the crew and the animals use.
-import ./party { Party, adds_porters, fewest_for, users }
+import ./party { Party, Stage, adds_porters, fewest_for, users }
 import ./route { Leg }
 import ../trek { Kg, Trek, Weight }
 
@@ -13,20 +13,41 @@ pub data Cargo { lots: List<Lot>, food: Kg } where food >= 0
 pub fn Cargo.weight(self) -> Kg { @lots.sum(lot => lot.kg_each * lot.count) + @food }
 
 // Returns the cargo on the morning of `day`, which is when it's heaviest. `party` is those who
-// started the leg.
-pub fn cargo_on(trek: Trek, party: Party, leg: Leg, day: Size) -> Cargo {
+// started `leg`, and `later` is the stages that follow it before the next resupply.
+pub fn cargo_on(trek: Trek, party: Party, leg: Leg, later: [Stage], day: Size) -> Cargo {
   require leg.start <= day < leg.end
-  claim provides_for(result, trek, party, leg, day)
+  claim provides_for(result, trek, party, leg, later, day)
 
   present = party.on_day(leg, day)
   lots = trek.equipment.map(item => {
     Lot { kg_each: item.kg, count: present.needs(item.per, item.shared_by) }
   })
 
-  Cargo { lots, food: food_from(trek, party, leg, day) }
+  finishers = party.on_day(leg, leg.end - 1)
+  Cargo { lots, food: food_from(trek, party, leg, day) + food_onward(trek, finishers, later) }
 }
 
-// Returns the food for `day` and the rest of the leg.
+// Returns what `party` will eat in the later stages, until each of them leaves. Those who join
+// bring their own.
+fn food_onward(trek: Trek, party: Party, later: [Stage]) -> Kg {
+  claim result >= 0
+  claim result.units == grams_onward(trek, party, later)
+
+  var food: Kg = 0, staying = party
+  for at, next in later {
+    invariant food >= 0
+    invariant food.units + grams_onward(trek, staying, later[at..])
+      == grams_onward(trek, party, later)
+
+    starters = staying.staying_for(next.party)
+    food += food_from(trek, starters, next.leg, next.leg.start)
+    staying = starters.on_day(next.leg, next.leg.end - 1)
+  }
+
+  food
+}
+
+// Returns the food for `day` and the rest of `leg`.
 fn food_from(trek: Trek, party: Party, leg: Leg, day: Size) -> Kg {
   require day < leg.end
   claim result >= 0
@@ -40,9 +61,17 @@ fn food_from(trek: Trek, party: Party, leg: Leg, day: Size) -> Kg {
   staying * (leg.end - day) + leaving * max(leg.animals_until - day, 0)
 }
 
-// The cargo has food for everyone until the leg ends, and just enough of each item.
-pub spec fn provides_for(cargo: Cargo, trek: Trek, party: Party, leg: Leg, day: Int) -> Bool {
-  cargo.food.units == grams_eaten(trek, party, leg, day)
+// The cargo has food for everyone until they leave or the next resupply, and just enough of each
+// item.
+pub spec fn provides_for(
+  cargo: Cargo,
+  trek: Trek,
+  party: Party,
+  leg: Leg,
+  later: [Stage],
+  day: Int,
+) -> Bool {
+  cargo.food.units == grams_needed(trek, party, leg, later, day)
     and cargo.lots.size == trek.equipment.size
     and every at, item in trek.equipment {
       cargo.lots[at].kg_each == item.kg
@@ -51,8 +80,23 @@ pub spec fn provides_for(cargo: Cargo, trek: Trek, party: Party, leg: Leg, day: 
     }
 }
 
+// All that those who are there on `day` will eat, before they leave or food is next collected.
+pub spec fn grams_needed(trek: Trek, party: Party, leg: Leg, later: [Stage], day: Int) -> Int {
+  grams_eaten(trek, party, leg, day) + grams_onward(trek, party.on_day(leg, leg.end - 1), later)
+}
+
+// A place that has been given up stays empty here, since whoever fills it again brings their food.
+spec fn grams_onward(trek: Trek, party: Party, later: [Stage]) -> Int {
+  decreases later.size
+
+  next = later.first() else return 0
+  starters = party.staying_for(next.party)
+  grams_eaten(trek, starters, next.leg, next.leg.start)
+    + grams_onward(trek, starters.on_day(next.leg, next.leg.end - 1), later[1..])
+}
+
 // Adds up what's eaten one day at a time, from `day` to the end of the leg.
-pub spec fn grams_eaten(trek: Trek, party: Party, leg: Leg, day: Int) -> Int {
+spec fn grams_eaten(trek: Trek, party: Party, leg: Leg, day: Int) -> Int {
   decreases leg.end - day
 
   if day >= leg.end { return 0 }
@@ -77,7 +121,46 @@ proof fn eaten_in_closed_form(trek: Trek, party: Party, leg: Leg, day: Int) {
   if day < leg.end { eaten_in_closed_form(trek, party, leg, day + 1) }
 }
 
-pub proof fn more_porters_eat_more(more: Party, party: Party, trek: Trek, leg: Leg, day: Int) {
+pub proof fn more_porters_need_more_food(
+  more: Party,
+  party: Party,
+  trek: Trek,
+  leg: Leg,
+  later: [Stage],
+  day: Int,
+) {
+  require adds_porters(more, party)
+  claim grams_needed(trek, party, leg, later, day) <= grams_needed(trek, more, leg, later, day)
+
+  more_porters_eat_more(more, party, trek, leg, day)
+  more_porters_take_more_on(
+    more.on_day(leg, leg.end - 1),
+    party.on_day(leg, leg.end - 1),
+    trek,
+    later,
+  )
+}
+
+proof fn more_porters_take_more_on(more: Party, party: Party, trek: Trek, later: [Stage]) {
+  require adds_porters(more, party)
+  decreases later.size
+  claim grams_onward(trek, party, later) <= grams_onward(trek, more, later)
+
+  if later.first() is some(next) {
+    larger = more.staying_for(next.party)
+    smaller = party.staying_for(next.party)
+    last = next.leg.end - 1
+    more_porters_eat_more(larger, smaller, trek, next.leg, next.leg.start)
+    more_porters_take_more_on(
+      larger.on_day(next.leg, last),
+      smaller.on_day(next.leg, last),
+      trek,
+      later[1..],
+    )
+  }
+}
+
+proof fn more_porters_eat_more(more: Party, party: Party, trek: Trek, leg: Leg, day: Int) {
   require adds_porters(more, party)
   decreases leg.end - day
   claim grams_eaten(trek, party, leg, day) <= grams_eaten(trek, more, leg, day)

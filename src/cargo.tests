@@ -7,16 +7,17 @@ fn cargo_of(duffels: Size, tents: Size, food: Weight) -> Cargo {
 test "each porter adds food, and sometimes a tent" {
   trip = simple("ppp")
   leg = Leg { start: 0, animals_until: 0, end: 3 }
-  expect cargo_on(trip, Party(trip, 2, 1, 0), leg, 0) == cargo_of(2, tents: 1, food: 18)
-  expect cargo_on(trip, Party(trip, 2, 2, 0), leg, 0) == cargo_of(2, tents: 2, food: 21)
-  expect cargo_on(trip, Party(trip, 2, 3, 0), leg, 0) == cargo_of(2, tents: 2, food: 24)
+  expect cargo_on(trip, Party(trip, 2, 1, 0), leg, [], 0) == cargo_of(2, tents: 1, food: 18)
+  expect cargo_on(trip, Party(trip, 2, 2, 0), leg, [], 0) == cargo_of(2, tents: 2, food: 21)
+  expect cargo_on(trip, Party(trip, 2, 3, 0), leg, [], 0) == cargo_of(2, tents: 2, food: 24)
   expect cargo_of(2, tents: 2, food: 24).weight() == 52
 }
 
 test "food is only carried as far as the next resupply, and shrinks each day" {
   trip = simple("pPppP")
   leg = Leg { start: 1, animals_until: 1, end: 4 }
-  expect [1, 2, 3].map(day => cargo_on(trip, Party(trip, 2, 1, 0), leg, day).food) == [18, 12, 6]
+  expect [1, 2, 3].map(day => cargo_on(trip, Party(trip, 2, 1, 0), leg, [], day).food)
+    == [18, 12, 6]
 }
 
 test "animals and handlers are provided for until they turn back" {
@@ -25,7 +26,39 @@ test "animals and handlers are provided for until they turn back" {
   party = Party(trip, 2, 1, 2)
 
   // The two animals and their handler eat 7 kg a day, and the others eat 6.
-  expect cargo_on(trip, party, leg, 0) == cargo_of(2, tents: 2, food: 32)
-  expect cargo_on(trip, party, leg, 1) == cargo_of(2, tents: 2, food: 19)
-  expect cargo_on(trip, party, leg, 2) == cargo_of(2, tents: 1, food: 6)
+  expect cargo_on(trip, party, leg, [], 0) == cargo_of(2, tents: 2, food: 32)
+  expect cargo_on(trip, party, leg, [], 1) == cargo_of(2, tents: 2, food: 19)
+  expect cargo_on(trip, party, leg, [], 2) == cargo_of(2, tents: 1, food: 6)
+}
+
+// A stage for two clients.
+fn stage(
+  trip: Trek,
+  start: Size,
+  animals_until: Size,
+  end: Size,
+  porters: u8,
+  animals: u8,
+) -> Stage {
+  Stage { leg: Leg { start, animals_until, end }, party: Party(trip, 2, porters, animals) }
+}
+
+fn first_food(trip: Trek, stages: [Stage]) -> Kg {
+  cargo_on(trip, stages[0].party, stages[0].leg, stages[1..], 0).food
+}
+
+test "food is carried for porters until they leave, and not for those who join later" {
+  trip = simple("pppp")
+  stages = [stage(trip, 0, 0, 1, 4, 0), stage(trip, 1, 1, 2, 2, 0), stage(trip, 2, 2, 4, 6, 0)]
+
+  // The clients and the guide eat 20 kg. Two porters stay for one day, and two for all four.
+  expect first_food(trip, stages) == 20 + 2 + 8
+}
+
+test "fodder is carried past a crew change, but not past a ban" {
+  trip = simple("aapa")
+  stages = [stage(trip, 0, 1, 1, 0, 4), stage(trip, 1, 2, 3, 5, 2), stage(trip, 3, 4, 4, 0, 4)]
+
+  // Four animals and two handlers eat 14 kg on the first day, and half of them stay for the second.
+  expect first_food(trip, stages) == 20 + 14 + 7
 }

@@ -60,6 +60,17 @@ pub fn Party.on_day(self, leg: Leg, day: Int) -> Party {
   if day < leg.animals_until { self } else { Party { ..self, handlers: 0, animals: 0 } }
 }
 
+// Returns those who keep their places when the crew changes to `next`. The last to join are the
+// first to leave, so this can be repeated to find who is left after several changes.
+internal fn Party.staying_for(self, next: Party) -> Party {
+  Party {
+    ..self,
+    porters: min(@porters, next.porters),
+    handlers: min(@handlers, next.handlers),
+    animals: min(@animals, next.animals),
+  }
+}
+
 // Returns everyone who takes part in any stage. Someone who goes straight on to the next stage
 // counts once, but a place that's given up and later filled again counts twice.
 pub fn everyone_in(stages: [Stage]) -> Party {

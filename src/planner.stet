@@ -1,5 +1,5 @@
 // Finds a crew for each leg that can carry everything, including its own supplies.
-import ./cargo { Cargo, cargo_on, grams_eaten, nothing_weighs_anything }
+import ./cargo { Cargo, cargo_on, grams_needed, nothing_weighs_anything }
 import ./costs { cents_alone, more_porters_cost_more }
 import ./impossible
 import ./packing {
@@ -24,7 +24,7 @@ type Candidate { plan: LegPlan, cents: i128 }
 pub fn plan(trek: Trek, clients: Positive) -> List<LegPlan> {
   claim if succeeds { is_safe_plan(result, trek, clients) }
   claim if succeeds {
-    every each in result { is_thrifty(each.stage, trek, clients) }
+    every each in result { is_thrifty(each.stage, trek, clients, []) }
   }
 
   claim if fails { lacks_a_crew(trek, clients) }
@@ -35,35 +35,42 @@ pub fn plan(trek: Trek, clients: Positive) -> List<LegPlan> {
     invariant start == 0 or start >= trek.days.size or trek.days[start].resupply
 
     leg = leg_from(trek.days, start)
-    legs.push(plan_leg(trek, clients, leg))
+    legs.push(plan_leg(trek, clients, leg, later: []))
     start = leg.end
   }
 
   legs
 }
 
-fn plan_leg(trek: Trek, clients: Positive, leg: Leg) -> LegPlan {
-  claim if succeeds { result.stage.leg == leg and is_loaded(result, trek, clients) }
-  claim if succeeds { is_thrifty(result.stage, trek, clients) }
-  claim if fails { none_would_do(trek, clients, leg) }
+fn plan_leg(trek: Trek, clients: Positive, leg: Leg, later: [Stage]) -> LegPlan {
+  claim if succeeds {
+    result.stage.leg == leg and is_loaded(result, trek, clients, later)
+  }
+
+  claim if succeeds { is_thrifty(result.stage, trek, clients, later) }
+  claim if fails { none_would_do(trek, clients, leg, later) }
 
   // No number of animals can help once they've turned back, so those days are tried first.
-  if leg.after_animals() is some(rest) and cheapest_crew(trek, clients, rest) is none {
-    proof none_would_do_the_whole_leg(trek, clients, leg, rest)
+  if leg.after_animals() is some(rest) and cheapest_crew(trek, clients, rest, later) is none {
+    proof none_would_do_the_whole_leg(trek, clients, leg, later, rest)
     fail impossible.explain(trek, leg, stuck_on: rest.start)
   }
 
-  cheapest_crew(trek, clients, leg) else fail impossible.explain(trek, leg, stuck_on: leg.start)
+  cheapest_crew(trek, clients, leg, later)
+    else fail impossible.explain(trek, leg, stuck_on: leg.start)
 }
 
 // Tries each number of animals. Crews are compared as if this leg were the whole trek, and a tie
 // goes to the one with fewer animals.
-fn cheapest_crew(trek: Trek, clients: Positive, leg: Leg) -> LegPlan? {
-  claim if result is some(found) { found.stage.leg == leg and is_loaded(found, trek, clients) }
+fn cheapest_crew(trek: Trek, clients: Positive, leg: Leg, later: [Stage]) -> LegPlan? {
   claim if result is some(found) {
-    is_thrifty(found.stage, trek, clients)
+    found.stage.leg == leg and is_loaded(found, trek, clients, later)
+  }
+
+  claim if result is some(found) {
+    is_thrifty(found.stage, trek, clients, later)
   } else {
-    none_would_do(trek, clients, leg)
+    none_would_do(trek, clients, leg, later)
   }
 
   most_animals = if leg.animal_days() > 0 { trek.animals.available } else { 0 }
@@ -71,12 +78,14 @@ fn cheapest_crew(trek: Trek, clients: Positive, leg: Leg) -> LegPlan? {
   for animals in 0..most_animals + 1 {
     invariant if best is some(found) { found.cents == cents_alone(trek, found.plan.stage) }
     invariant every other: Party {
-      if other.animals < animals and would_do(other, trek, clients, leg) {
+      if other.animals < animals and would_do(other, trek, clients, leg, later) {
         best is some(found) and found.cents <= cents_alone(trek, Stage { leg, party: other })
       }
     }
 
-    if add_porters(trek, clients, leg, animals, best?.cents) is some(cheaper) { best = cheaper }
+    if add_porters(trek, clients, leg, later, animals, best?.cents) is some(cheaper) {
+      best = cheaper
+    }
   }
 
   best?.plan
@@ -88,12 +97,13 @@ fn add_porters(
   trek: Trek,
   clients: Positive,
   leg: Leg,
+  later: [Stage],
   animals: Count,
   to_beat: i128?,
 ) -> Candidate? {
   require animals <= trek.animals.available and (animals == 0 or leg.animal_days() > 0)
   claim if result is some(found) {
-    found.plan.stage.leg == leg and is_loaded(found.plan, trek, clients)
+    found.plan.stage.leg == leg and is_loaded(found.plan, trek, clients, later)
   }
 
   claim if result is some(found) {
@@ -102,7 +112,7 @@ fn add_porters(
   }
 
   claim every other: Party {
-    if other.animals == animals and would_do(other, trek, clients, leg) {
+    if other.animals == animals and would_do(other, trek, clients, leg, later) {
       (result?.cents else to_beat) is some(lowest)
         and lowest <= cents_alone(trek, Stage { leg, party: other })
     }
@@ -112,7 +122,7 @@ fn add_porters(
   var porters: Size = 0
   while porters <= trek.porters.available {
     invariant every other: Party {
-      if other.animals == animals and would_do(other, trek, clients, leg) {
+      if other.animals == animals and would_do(other, trek, clients, leg, later) {
         porters <= other.porters
       }
     }
@@ -120,7 +130,7 @@ fn add_porters(
     stage = Stage { leg, party: Party(trek, clients, porters, animals) }
     cents = costs.total_cents(trek, [stage])
     prove every other: Party {
-      if other.animals == animals and would_do(other, trek, clients, leg) {
+      if other.animals == animals and would_do(other, trek, clients, leg, later) {
         adds_porters(other, stage.party) and cents <= cents_alone(trek, Stage { leg, party: other })
       }
     } by {
@@ -130,13 +140,13 @@ fn add_porters(
     if to_beat is some(lowest) and cents >= lowest { return none }
 
     // Packing is slow, so it waits until the limits add up to the load.
-    excess = excess_weight(trek, stage)
+    excess = excess_weight(trek, stage, later)
     if excess > 0 {
       porters += excess.units.ceil_div(limit.units)
       continue
     }
 
-    match try_loading(trek, stage) {
+    match try_loading(trek, stage, later) {
       :loaded(loaded) => return Candidate { plan: loaded, cents }
       :left_behind(left) => {
         if left.lots.any(lot => lot.count > 0 and lot.kg_each > limit) { return none }
@@ -149,31 +159,31 @@ fn add_porters(
 }
 
 // Loads get lighter as food is eaten, so the worst day is the first, or the first without animals.
-fn excess_weight(trek: Trek, stage: Stage) -> Kg {
-  at_start = excess_on(trek, stage, stage.leg.start)
+fn excess_weight(trek: Trek, stage: Stage, later: [Stage]) -> Kg {
+  at_start = excess_on(trek, stage, later, stage.leg.start)
   rest = stage.leg.after_animals() else return at_start
-  max(at_start, excess_on(trek, stage, rest.start))
+  max(at_start, excess_on(trek, stage, later, rest.start))
 }
 
 // Returns how far the day's cargo is above its carriers' limits, which is negative if it's below.
-fn excess_on(trek: Trek, stage: Stage, day: Size) -> Kg {
+fn excess_on(trek: Trek, stage: Stage, later: [Stage], day: Size) -> Kg {
   require stage.leg.start <= day < stage.leg.end
   claim every roomy: Party {
-    if adds_porters(roomy, stage.party) and has_room(roomy, trek, stage.leg) {
+    if adds_porters(roomy, stage.party) and has_room(roomy, trek, stage.leg, later) {
       result.units <= (roomy.porters - stage.party.porters) * trek.porters.limit_kg.units
     }
   }
 
   Stage { leg, party } = stage
   present = party.on_day(leg, day)
-  cargo = cargo_on(trek, party, leg, day)
+  cargo = cargo_on(trek, party, leg, later, day)
   prove every roomy: Party {
-    if adds_porters(roomy, party) and has_room(roomy, trek, leg) {
+    if adds_porters(roomy, party) and has_room(roomy, trek, leg, later) {
       grams(cargo) <= capacity(trek, roomy.porters, present.animals)
     }
   } by {
-    if adds_porters(roomy, party) and has_room(roomy, trek, leg) {
-      more_porters_could_lift_it(roomy, party, trek, leg, day, cargo)
+    if adds_porters(roomy, party) and has_room(roomy, trek, leg, later) {
+      more_porters_could_lift_it(roomy, party, trek, leg, later, day, cargo)
     }
   }
 
@@ -181,11 +191,14 @@ fn excess_on(trek: Trek, stage: Stage, day: Size) -> Kg {
 }
 
 // Packs each day of the leg, and stops at the first on which any weight is left behind.
-fn try_loading(trek: Trek, stage: Stage) -> Attempt {
-  claim if result is :loaded(loaded) { loaded.stage == stage and carries_every_day(loaded, trek) }
+fn try_loading(trek: Trek, stage: Stage, later: [Stage]) -> Attempt {
+  claim if result is :loaded(loaded) {
+    loaded.stage == stage and carries_every_day(loaded, trek, later)
+  }
+
   claim if result is :left_behind(left) {
     every roomy: Party {
-      if adds_porters(roomy, stage.party) and has_room(roomy, trek, stage.leg) {
+      if adds_porters(roomy, stage.party) and has_room(roomy, trek, stage.leg, later) {
         would_take(roomy, stage.party, left, trek)
       }
     }
@@ -195,23 +208,26 @@ fn try_loading(trek: Trek, stage: Stage) -> Attempt {
   var days = List<List<Load>>()
   for day in leg.start..leg.end {
     invariant days.size == day - leg.start
-    invariant every at, loads in days { carries_everything(loads, trek, stage, leg.start + at) }
+    invariant every at, loads in days {
+      carries_everything(loads, trek, stage, later, leg.start + at)
+    }
 
-    packed = pack(trek, cargo_on(trek, party, leg, day), party.on_day(leg, day))
+    packed = pack(trek, cargo_on(trek, party, leg, later, day), party.on_day(leg, day))
     if packed.left_behind.weight() > 0 {
       prove every roomy: Party {
-        if adds_porters(roomy, party) and has_room(roomy, trek, leg) {
+        if adds_porters(roomy, party) and has_room(roomy, trek, leg, later) {
           would_take(roomy, party, packed.left_behind, trek)
         }
       } by {
-        if adds_porters(roomy, party) and has_room(roomy, trek, leg) {
+        if adds_porters(roomy, party) and has_room(roomy, trek, leg, later) {
           extra_porters_would_take_what_is_left(
             roomy,
             party,
             trek,
             leg,
+            later,
             day,
-            cargo_on(trek, party, leg, day),
+            cargo_on(trek, party, leg, later, day),
             packed.left_behind,
           )
         }
@@ -241,7 +257,7 @@ spec fn covers(legs: [LegPlan], end: Int) -> Bool {
 
 spec fn is_safe(planned: LegPlan, trek: Trek, clients: Int) -> Bool {
   is_leg_of(planned.stage.leg, trek.days)
-    and is_loaded(planned, trek, clients)
+    and is_loaded(planned, trek, clients, [])
     and keeps_to_bans(planned, trek)
 }
 
@@ -253,9 +269,9 @@ spec fn keeps_to_bans(planned: LegPlan, trek: Trek) -> Bool {
   }
 }
 
-spec fn is_loaded(planned: LegPlan, trek: Trek, clients: Int) -> Bool {
+spec fn is_loaded(planned: LegPlan, trek: Trek, clients: Int, later: [Stage]) -> Bool {
   can_be_hired(planned.stage.party, trek, clients, planned.stage.leg)
-    and carries_every_day(planned, trek)
+    and carries_every_day(planned, trek, later)
 }
 
 spec fn can_be_hired(party: Party, trek: Trek, clients: Int, leg: Leg) -> Bool {
@@ -271,55 +287,69 @@ pub spec fn lacks_a_crew(trek: Trek, clients: Int) -> Bool {
   any leg: Leg {
     is_leg_of(leg, trek.days)
       and (leg.start == 0 or trek.days[leg.start].resupply)
-      and none_would_do(trek, clients, leg)
+      and none_would_do(trek, clients, leg, [])
   }
 }
 
-spec fn none_would_do(trek: Trek, clients: Int, leg: Leg) -> Bool {
+spec fn none_would_do(trek: Trek, clients: Int, leg: Leg, later: [Stage]) -> Bool {
   opaque
 
-  every party: Party { not would_do(party, trek, clients, leg) }
+  every party: Party { not would_do(party, trek, clients, leg, later) }
 }
 
-proof fn none_would_do_the_whole_leg(trek: Trek, clients: Int, leg: Leg, rest: Leg) {
-  require leg.after_animals() == rest and none_would_do(trek, clients, rest)
-  claim none_would_do(trek, clients, leg)
+proof fn none_would_do_the_whole_leg(
+  trek: Trek,
+  clients: Int,
+  leg: Leg,
+  later: [Stage],
+  rest: Leg,
+) {
+  require leg.after_animals() == rest and none_would_do(trek, clients, rest, later)
+  claim none_would_do(trek, clients, leg, later)
 
-  prove every party: Party { not would_do(party, trek, clients, leg) } by {
-    if would_do(party, trek, clients, leg) { those_who_stay_have_room(party, trek, leg, rest) }
+  prove every party: Party { not would_do(party, trek, clients, leg, later) } by {
+    if would_do(party, trek, clients, leg, later) {
+      those_who_stay_have_room(party, trek, leg, later, rest)
+    }
   }
 }
 
 // No crew that can be hired, and that plainly has room, would be cheaper for this leg.
-pub spec fn is_thrifty(stage: Stage, trek: Trek, clients: Int) -> Bool {
+pub spec fn is_thrifty(stage: Stage, trek: Trek, clients: Int, later: [Stage]) -> Bool {
   opaque
 
   every party: Party {
-    if would_do(party, trek, clients, stage.leg) {
+    if would_do(party, trek, clients, stage.leg, later) {
       cents_alone(trek, stage) <= cents_alone(trek, Stage { leg: stage.leg, party })
     }
   }
 }
 
-spec fn would_do(party: Party, trek: Trek, clients: Int, leg: Leg) -> Bool {
-  can_be_hired(party, trek, clients, leg) and has_room(party, trek, leg)
+spec fn would_do(party: Party, trek: Trek, clients: Int, leg: Leg, later: [Stage]) -> Bool {
+  can_be_hired(party, trek, clients, leg) and has_room(party, trek, leg, later)
 }
 
-spec fn carries_every_day(planned: LegPlan, trek: Trek) -> Bool {
+spec fn carries_every_day(planned: LegPlan, trek: Trek, later: [Stage]) -> Bool {
   leg = planned.stage.leg
   planned.days.size == leg.end - leg.start and every at, loads in planned.days {
-    carries_everything(loads, trek, planned.stage, leg.start + at)
+    carries_everything(loads, trek, planned.stage, later, leg.start + at)
   }
 }
 
 // Nobody is overloaded, and the loads have just the food and equipment for those who are there.
 // What weighs nothing needs no carrier, though it's in the loads if there are any.
-spec fn carries_everything(loads: [Load], trek: Trek, stage: Stage, day: Int) -> Bool {
+spec fn carries_everything(
+  loads: [Load],
+  trek: Trek,
+  stage: Stage,
+  later: [Stage],
+  day: Int,
+) -> Bool {
   present = stage.party.on_day(stage.leg, day)
   has_a_load_each(loads, present)
     and (every load in loads { is_within_limit(load, trek) })
     and (every load in loads { load.cargo.lots.size == trek.equipment.size })
-    and food_grams(loads) == grams_eaten(trek, stage.party, stage.leg, day)
+    and food_grams(loads) == grams_needed(trek, stage.party, stage.leg, later, day)
     and every at, item in trek.equipment {
       (pieces(loads, at) == fewest_for(users(present, item.per), item.shared_by)
           or (item.kg == 0 and loads.is_empty()))

@@ -1,25 +1,25 @@
 // Says when a crew plainly has room for its load, however the pieces fall. The planner claims never
 // to overlook such a crew, so that it can't keep its other claims by refusing every trek.
-import ./cargo { Cargo, Lot, grams_eaten, more_porters_eat_more, provides_for }
+import ./cargo { Cargo, Lot, grams_needed, more_porters_need_more_food, provides_for }
 import ./packing {
   all_are_heavy, capacity, did_their_share, grams, grams_from, has_same_items, sure_capacity,
   sure_grams,
 }
-import ./party { Party, adds_porters, fewest_for, more_porters_need_more, users }
+import ./party { Party, Stage, adds_porters, fewest_for, more_porters_need_more, users }
 import ./route { Leg }
 import ../trek { Equipment, Trek, Weight }
 
-pub spec fn has_room(party: Party, trek: Trek, leg: Leg) -> Bool {
+pub spec fn has_room(party: Party, trek: Trek, leg: Leg, later: [Stage]) -> Bool {
   opaque
 
-  every day in leg.start..leg.end { has_room_on(party, trek, leg, day) }
+  every day in leg.start..leg.end { has_room_on(party, trek, leg, later, day) }
 }
 
 // The limits add up to the whole load. And the pieces of each weight, with all that are heavier,
 // would still fit if every carrier stopped a whole such piece short.
-spec fn has_room_on(party: Party, trek: Trek, leg: Leg, day: Int) -> Bool {
+spec fn has_room_on(party: Party, trek: Trek, leg: Leg, later: [Stage], day: Int) -> Bool {
   present = party.on_day(leg, day)
-  equipment_grams(trek.equipment, present, 0) + grams_eaten(trek, party, leg, day)
+  equipment_grams(trek.equipment, present, 0) + grams_needed(trek, party, leg, later, day)
       <= capacity(trek, present.porters, present.animals)
     and every item in trek.equipment {
       users(present, item.per) == 0
@@ -40,14 +40,23 @@ spec fn equipment_grams(equipment: [Equipment], party: Party, piece: Int) -> Int
 }
 
 // `has_room` doesn't ask too much: it's enough that each carrier has the heaviest piece to spare.
-pub proof fn a_piece_to_spare_is_room(party: Party, trek: Trek, leg: Leg, heaviest: Weight) {
+pub proof fn a_piece_to_spare_is_room(
+  party: Party,
+  trek: Trek,
+  leg: Leg,
+  later: [Stage],
+  heaviest: Weight,
+) {
   require every item in trek.equipment { item.kg <= heaviest }
-  require every day in leg.start..leg.end { has_to_spare(party, trek, leg, day, heaviest.units) }
-  claim has_room(party, trek, leg)
+  require every day in leg.start..leg.end {
+    has_to_spare(party, trek, leg, later, day, heaviest.units)
+  }
 
-  prove every day in leg.start..leg.end { has_room_on(party, trek, leg, day) } by {
+  claim has_room(party, trek, leg, later)
+
+  prove every day in leg.start..leg.end { has_room_on(party, trek, leg, later, day) } by {
     present = party.on_day(leg, day)
-    prove grams_eaten(trek, party, leg, day) >= 0
+    prove grams_needed(trek, party, leg, later, day) >= 0
     prove every item in trek.equipment {
       equipment_grams(trek.equipment, present, item.kg.units)
         <= equipment_grams(trek.equipment, present, 0)
@@ -55,20 +64,33 @@ pub proof fn a_piece_to_spare_is_room(party: Party, trek: Trek, leg: Leg, heavie
   }
 }
 
-spec fn has_to_spare(party: Party, trek: Trek, leg: Leg, day: Int, spare: Int) -> Bool {
+spec fn has_to_spare(
+  party: Party,
+  trek: Trek,
+  leg: Leg,
+  later: [Stage],
+  day: Int,
+  spare: Int,
+) -> Bool {
   present = party.on_day(leg, day)
-  load = equipment_grams(trek.equipment, present, 0) + grams_eaten(trek, party, leg, day)
+  load = equipment_grams(trek.equipment, present, 0) + grams_needed(trek, party, leg, later, day)
   load
     <= present.porters * (trek.porters.limit_kg.units - spare)
       + present.animals * (trek.animals.limit_kg.units - spare)
 }
 
-pub proof fn those_who_stay_have_room(party: Party, trek: Trek, leg: Leg, rest: Leg) {
+pub proof fn those_who_stay_have_room(
+  party: Party,
+  trek: Trek,
+  leg: Leg,
+  later: [Stage],
+  rest: Leg,
+) {
   spec staying = party.on_day(leg, rest.start)
 
-  require leg.after_animals() == rest and has_room(party, trek, leg)
+  require leg.after_animals() == rest and has_room(party, trek, leg, later)
 
-  claim has_room(staying, trek, rest)
+  claim has_room(staying, trek, rest, later)
 }
 
 // A crew that has room could lift the cargo of one with fewer porters.
@@ -77,19 +99,20 @@ pub proof fn more_porters_could_lift_it(
   party: Party,
   trek: Trek,
   leg: Leg,
+  later: [Stage],
   day: Int,
   whole: Cargo,
 ) {
   spec present = party.on_day(leg, day)
 
   require leg.start <= day < leg.end
-  require adds_porters(roomy, party) and has_room(roomy, trek, leg)
-  require provides_for(whole, trek, party, leg, day)
+  require adds_porters(roomy, party) and has_room(roomy, trek, leg, later)
+  require provides_for(whole, trek, party, leg, later, day)
 
   claim grams(whole) <= capacity(trek, roomy.porters, present.animals)
 
   more_porters_bring_more(trek.equipment, whole.lots, present, roomy.on_day(leg, day), 0)
-  more_porters_eat_more(roomy, party, trek, leg, day)
+  more_porters_need_more_food(roomy, party, trek, leg, later, day)
 }
 
 // `roomy` has more porters than `party`, and the extra ones could lift and carry all of `left`.
@@ -106,6 +129,7 @@ pub proof fn extra_porters_would_take_what_is_left(
   party: Party,
   trek: Trek,
   leg: Leg,
+  later: [Stage],
   day: Int,
   whole: Cargo,
   left: Cargo,
@@ -113,8 +137,8 @@ pub proof fn extra_porters_would_take_what_is_left(
   spec present = party.on_day(leg, day)
 
   require leg.start <= day < leg.end
-  require adds_porters(roomy, party) and has_room(roomy, trek, leg)
-  require provides_for(whole, trek, party, leg, day)
+  require adds_porters(roomy, party) and has_room(roomy, trek, leg, later)
+  require provides_for(whole, trek, party, leg, later, day)
   require has_same_items(left, whole) and grams(left) > 0
   require every at, lot in whole.lots { left.lots[at].count <= lot.count }
   require did_their_share(left, whole, trek, present.porters, present.animals)
@@ -139,7 +163,7 @@ pub proof fn extra_porters_would_take_what_is_left(
   }
 
   // If food is left then every carrier is full. If not, the lightest piece's bound covers them all.
-  more_porters_eat_more(roomy, party, trek, leg, day)
+  more_porters_need_more_food(roomy, party, trek, leg, later, day)
   if left.food == 0 {
     if left.lots.filter(lot => lot.count > 0).min_by(lot => lot.kg_each.units) is some(lightest) {
       all_are_heavy(left.lots, lightest.kg_each.units)
