@@ -42,6 +42,8 @@ pub data Day {
   animals_allowed: Bool = false,
   // Food can be collected, and crew can join or leave, before this day's walk.
   resupply: Bool = false,
+  // Crew can join or leave before this day's walk, but no food is collected for those who go on.
+  crew_change: Bool = false,
   // The days' walk home from where this day ends, for porters, handlers and animals who leave
   // there.
   days_home: Count = 0,

@@ -8,7 +8,7 @@ import ./src/costs { cents_spent, costs_of, is_costed, max_cost }
 import ./src/impossible
 import ./src/packing
 import ./src/party { everyone_in, is_everyone }
-import ./src/planner { is_safe_plan, is_thrifty, lacks_a_crew, plan }
+import ./src/planner { is_safe_plan, is_thrifty_plan, lacks_a_crew, plan }
 import ./src/pricing { follows_terms, pays_for }
 import ./src/route
 import ./trek { Kg, Positive, Terms, Trek }
@@ -28,6 +28,7 @@ pub type Price = pricing.Price
 pub type ImpossibleLoad = impossible.ImpossibleLoad
 pub type Reason = impossible.Reason
 
+// `legs` has a plan for each stretch. A leg is one stretch unless its crew changes are used.
 pub data Quote { clients: Positive, legs: List<LegPlan>, costs: Costs, price: Price }
 
 // Those who are on the trail on one day, and what each carrier takes that morning. The loads are
@@ -65,10 +66,7 @@ pub fn quote(trek: Trek, clients: Positive) -> Quote fails Refusal {
   }
 
   // A trek isn't refused, or given a dearer crew, when there's one that plainly has room.
-  claim if succeeds {
-    every leg in result.legs { is_thrifty(leg.stage, trek, clients, []) }
-  }
-
+  claim if succeeds { is_thrifty_plan(result.legs, trek, clients) }
   claim if fails Refusal.impossible(_) { lacks_a_crew(trek, clients) }
   claim if fails Refusal.too_costly { is_too_costly(trek, clients) }
 

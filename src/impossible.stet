@@ -1,4 +1,4 @@
-// Explains why no crew was found for a leg, so that the outfitter knows what to change.
+// Explains why no crew was found for a stretch, so that the outfitter knows what to change.
 import ./route { Leg }
 import ../trek { Per, Trek }
 
@@ -29,6 +29,7 @@ fn obstacle(trek: Trek, leg: Leg, day: Size) -> Reason? {
     return :too_heavy(item.name)
   }
 
+  // An extra carrier could leave at the stretch's end, so their food is only counted that far.
   porters_help = grams_per_porter(trek, leg.end - day) < trek.porters.limit_kg.units
   animals_help =
     has_animals and grams_per_animal(trek, leg.animals_until - day) < trek.animals.limit_kg.units

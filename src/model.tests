@@ -44,7 +44,7 @@ type Letter = a | p
 
 data Sketch {
   clients: Clients,
-  days: [(Letter, Few, Tiny?)?; 6],
+  days: [(Letter, Few, Bool, Tiny?)?; 6],
   items: [(Light, Odd?, Per, Few); 3],
   meals: [Meal; 3],
   guides: Job,
@@ -62,8 +62,14 @@ data Sketch {
 // Makes a trek with few enough carriers that some loads are impossible.
 fn Sketch.to_trek(self) -> Trek {
   var trip = samples.simple("a")
-  days = @days.filter_map(day => day.map(((letter, stop, walk)) => {
-    Day { name: "camp", animals_allowed: letter == :a, resupply: stop == 1, days_home: walk else 0 }
+  days = @days.filter_map(day => day.map(((letter, stop, crew_change, walk)) => {
+    Day {
+      name: "camp",
+      animals_allowed: letter == :a,
+      resupply: stop == 1,
+      crew_change,
+      days_home: walk else 0,
+    }
   }))
 
   if not days.is_empty() { trip.days = days }
@@ -125,13 +131,13 @@ fn Walkers.heads(self, per: Per) -> Int {
 
 fn each_day(
   trip: Trek,
-  leg: [Day],
+  stretch: [Day],
   clients: Int,
   porters: Int,
   take animals: Int,
 ) -> List<Walkers> {
   var days = List<Walkers>()
-  for day in leg {
+  for day in stretch {
     if not day.animals_allowed { animals = 0 }
     days.push(Walkers {
       clients,
@@ -153,12 +159,25 @@ fn pieces_for(trip: Trek, today: Walkers) -> List<Int> {
   )
 }
 
+// Counts the days that each of those who are there on the first day stays. The first to join has
+// the first place, and so on, and each leaves when their place is given up.
+fn days_stayed(days: [Walkers], count: fn(Walkers) -> Int) -> Int {
+  var total = 0
+  for place in 1..=count(days[0]) {
+    total += days.find_where(day => count(day) < place) else days.size
+  }
+
+  total
+}
+
+// `days` runs from this morning to the next resupply.
 fn food_for(trip: Trek, days: [Walkers]) -> Int {
-  days.sum(day => {
-    day.clients * trip.client_food.kg_per_day.units
-      + day.heads(:crew) * trip.crew_food.kg_per_day.units
-      + day.animals * trip.animals.fodder.kg_per_day.units
-  })
+  crew_days = days_stayed(days, day => day.guides + day.cooks)
+    + days_stayed(days, day => day.porters)
+    + days_stayed(days, day => day.handlers)
+  days_stayed(days, day => day.clients) * trip.client_food.kg_per_day.units
+    + crew_days * trip.crew_food.kg_per_day.units
+    + days_stayed(days, day => day.animals) * trip.animals.fodder.kg_per_day.units
 }
 
 // Returns the grams to carry on each day of a leg.
@@ -166,7 +185,7 @@ fn cargo_for(trip: Trek, days: [Walkers]) -> List<Int> {
   List.filled_by(days.size, day => pieces_for(trip, days[day]).sum() + food_for(trip, days[day..]))
 }
 
-// Says whether those on the first of these days can carry what's needed for them all.
+// Says whether those on the first of these days can carry what they need until the resupply.
 fn can_carry(trip: Trek, days: [Walkers]) -> Bool {
   today = days[0]
   var rooms = List.filled(today.animals, trip.animals.limit_kg.units)
@@ -247,33 +266,62 @@ fn fees(charged: [Fee], all: Walkers) -> Int {
   charged.sum(fee => fee.price.units * groups_of(all.heads(fee.per), fee.shared_by))
 }
 
-fn legs_of(trip: Trek) -> List<List<Day>> {
-  var legs = List<List<Day>>()
-  for at, day in trip.days {
-    if at == 0 or day.resupply { legs.push([]) }
-    legs[legs.size - 1].push(day)
+// Cuts the days start..end before each one that's picked, and returns each part's start and end.
+fn cut(trip: Trek, start: Int, end: Int, is_picked: fn(Day) -> Bool) -> List<(Int, Int)> {
+  var parts = List<(Int, Int)>()
+  for at in start..end {
+    if at == start or is_picked(trip.days[at]) { parts.push((at, at)) }
+    parts[parts.size - 1].1 += 1
   }
 
-  legs
+  parts
 }
 
-fn every_crew(trip: Trek, leg: [Day], clients: Int) -> List<List<Walkers>> {
+fn every_crew(trip: Trek, stretch: [Day], clients: Int) -> List<List<Walkers>> {
   var crews = List<List<Walkers>>()
   for animals in 0..=trip.animals.available {
     for porters in 0..=trip.porters.available {
-      crews.push(each_day(trip, leg, clients, porters, animals))
+      crews.push(each_day(trip, stretch, clients, porters, animals))
     }
   }
 
   crews
 }
 
-fn cheapest(trip: Trek, leg: [Day], clients: Int) -> List<Walkers>? {
-  able = every_crew(trip, leg, clients).filter(days => {
-    List.filled_by(days.size, day => can_carry(trip, days[day..])).all(can => can)
+// `after` is those who walk each of the leg's days after the stretch.
+fn cheapest(trip: Trek, stretch: [Day], after: [Walkers], clients: Int) -> List<Walkers>? {
+  able = every_crew(trip, stretch, clients).filter(days => {
+    List.filled_by(days.size, day => can_carry(trip, days[day..] + after)).all(can => can)
   })
 
-  able.min_by(days => bills(trip, leg, days).sum())
+  able.min_by(days => bills(trip, stretch, days).sum())
+}
+
+// Who walks on each day, the grams that they carry, and the first day of each stretch.
+data Schedule { days: List<Walkers> = [], cargo: List<Int> = [], starts: List<Int> = [] }
+
+// The stretch that got no crew is start..end.
+data Stuck { start: Int, end: Int, after: List<Walkers> }
+
+type Modeled = carried(Schedule) | stuck(Stuck)
+
+fn schedule(trip: Trek, clients: Int) -> Modeled {
+  var found = Schedule {}
+  for (leg_start, leg_end) in cut(trip, 0, trip.days.size, day => day.resupply) {
+    stretches = cut(trip, leg_start, leg_end, day => day.crew_change)
+    var after = List<Walkers>()
+    for (start, end) in reverse stretches {
+      days = cheapest(trip, trip.days[start..end], after, clients)
+        else return :stuck(Stuck { start, end, after })
+      after = days + after
+    }
+
+    found.days += after
+    found.cargo += cargo_for(trip, after)
+    found.starts += stretches.map(stretch => stretch.0)
+  }
+
+  :carried(found)
 }
 
 // Returns the cents of the list price, the commission, the price paid and the group's margin.
@@ -299,17 +347,17 @@ fn listed(trip: Trek, clients: Clients) -> trek_price.Outcome {
   trek_price.price_list(one_size)[0].outcome
 }
 
-fn expect_priced(trip: Trek, clients: Clients, legs: [List<Walkers>]) {
+fn expect_priced(trip: Trek, clients: Clients, modeled: Schedule) {
+  Schedule { days, cargo, starts } = modeled
   found = trek_price.quote(trip, clients)
-  expect found.legs.map(leg => as_walkers(leg.stage.party)) == legs.map(days => days[0])
-  for at, days in legs {
-    expect found.legs[at].days.map(loads => loads.sum(load => load.cargo.weight().units))
-      == cargo_for(trip, days)
-  }
+  expect found.legs.map(leg => Int(leg.stage.leg.start)) == starts
+  expect found.legs.map(leg => as_walkers(leg.stage.party)) == starts.map(start => days[start])
+  expect found.legs.flat_map(
+    leg => leg.days.map(loads => loads.sum(load => load.cargo.weight().units))
+  ) == cargo
 
-  days = legs.flat_map(leg => leg)
   expect found.days().map(day => as_walkers(day.party)) == days
-  expect found.days().map(day => day.cargo_kg().units) == legs.flat_map(leg => cargo_for(trip, leg))
+  expect found.days().map(day => day.cargo_kg().units) == cargo
 
   Quote { costs: spent, price, .. } = found
   expect [spent.wages, spent.animal_hire, spent.food, spent.permits, spent.transport].map(
@@ -325,17 +373,17 @@ fn expect_priced(trip: Trek, clients: Clients, legs: [List<Walkers>]) {
     and each == price
 }
 
-// The leg that can't be carried is start..end.
-fn expect_refused(trip: Trek, clients: Clients, start: Int, end: Int) {
+fn expect_refused(trip: Trek, clients: Clients, stuck: Stuck) {
+  Stuck { start, end, after } = stuck
   :refused(:impossible(load)) = listed(trip, clients) else panic("no crew can carry this")
   expect trek_price.quote(trip, clients) fails :impossible(_)
 
   // The day that's named is one that no crew can carry. If each day has some crew that can, then
   // the porters for the later days are too many to feed on the first.
   crews = every_crew(trip, trip.days[start..end], clients)
-  hopeless = List
-    .filled_by(end - start, at => start + at)
-    .filter(day => { not crews.any(days => can_carry(trip, days[day - start..])) })
+  hopeless = List.filled_by(end - start, at => start + at).filter(day => {
+    not crews.any(days => can_carry(trip, days[day - start..] + after))
+  })
 
   expect if hopeless.is_empty() { load.day == start } else { hopeless.has(load.day) }
 
@@ -350,17 +398,10 @@ fn expect_refused(trip: Trek, clients: Clients, start: Int, end: Int) {
 }
 
 fn expect_as_modeled(trip: Trek, clients: Clients) {
-  var legs = List<List<Walkers>>(), start = 0
-  for leg in legs_of(trip) {
-    legs.push(cheapest(trip, leg, clients) else {
-      expect_refused(trip, clients, start, start + leg.size)
-      return
-    })
-
-    start += leg.size
+  match schedule(trip, clients) {
+    :carried(found) => expect_priced(trip, clients, found)
+    :stuck(stuck) => expect_refused(trip, clients, stuck)
   }
-
-  expect_priced(trip, clients, legs)
 }
 
 test "a quote has the model's crews, costs and price, or else no crew works" (sketch: Sketch) {

@@ -11,7 +11,7 @@ pub data Party {
   animals: Size,
 }
 
-// A leg, and the party that starts it.
+// A stretch, and the party that starts it.
 pub data Stage { leg: Leg, party: Party }
 
 // Returns the fewest tents, guides or the like that leave none of `heads` without one.
@@ -52,7 +52,7 @@ pub spec fn is_staffed(party: Party, trek: Trek) -> Bool {
     and party.handlers == fewest_for(party.animals, trek.animals.handlers.animals_each)
 }
 
-// Returns those who are still there on `day`, of the party that started the leg.
+// Returns those who are still there on `day`, of the party that started the stretch.
 pub fn Party.on_day(self, leg: Leg, day: Int) -> Party {
   claim result == Party { ..self, handlers: result.handlers, animals: result.animals }
   claim if day < leg.animals_until { result == self } else { result.handlers + result.animals == 0 }

@@ -1,4 +1,5 @@
-// Finds a crew for each leg that can carry everything, including its own supplies.
+// Finds a crew for each stretch that can carry everything, including its own supplies. Throughout,
+// `later` is the stages that follow the stretch before the next resupply.
 import ./cargo { Cargo, cargo_on, grams_needed, nothing_weighs_anything }
 import ./costs { cents_alone, more_porters_cost_more }
 import ./impossible
@@ -10,39 +11,51 @@ import ./room {
   extra_porters_would_take_what_is_left, has_room, more_porters_could_lift_it,
   those_who_stay_have_room, would_take,
 }
-import ./route { Leg, is_leg_of, leg_from }
+import ./route { Leg, has_no_mark_inside, is_leg_of, is_stretch_of, leg_from, stretch_before }
 import ../trek { Count, Kg, Positive, Trek }
 
-// `days` has the loads for each day of the leg, as they are in the morning.
+// The plan for one stretch. `days` has the loads for each of its days, as they are in the morning.
 pub data LegPlan { stage: Stage, days: List<List<Load>> }
 
 type Attempt = loaded(LegPlan) | left_behind(Cargo)
 
 type Candidate { plan: LegPlan, cents: i128 }
 
-// Returns a plan for each leg, in order, or fails with ImpossibleLoad.
+// Returns a plan for each stretch, in order, or fails with ImpossibleLoad.
 pub fn plan(trek: Trek, clients: Positive) -> List<LegPlan> {
   claim if succeeds { is_safe_plan(result, trek, clients) }
   claim if succeeds {
-    every each in result { is_thrifty(each.stage, trek, clients, []) }
+    is_thrifty_plan(result, trek, clients) and uses_every_mark(result, trek)
   }
 
-  claim if fails { lacks_a_crew(trek, clients) }
+  claim if fails and not has_marks(trek) { lacks_a_crew(trek, clients) }
 
   var legs = List<LegPlan>(), start: Size = 0
   while start < trek.days.size {
-    invariant every each in legs { is_safe(each, trek, clients) }
     invariant start == 0 or start >= trek.days.size or trek.days[start].resupply
 
     leg = leg_from(trek.days, start)
-    legs.push(plan_leg(trek, clients, leg, later: []))
+    legs.append(plan_leg(trek, clients, leg))
     start = leg.end
   }
 
   legs
 }
 
-fn plan_leg(trek: Trek, clients: Positive, leg: Leg, later: [Stage]) -> LegPlan {
+// Goes from the last stretch to the first, since who stays on decides what food is carried.
+fn plan_leg(trek: Trek, clients: Positive, leg: Leg) -> List<LegPlan> {
+  var stretches = List<LegPlan>(), end = leg.end
+  while end > leg.start {
+    stretch = stretch_before(trek.days, leg, end)
+    later = stretches.map(each => each.stage)
+    stretches.insert(0, plan_stretch(trek, clients, stretch, later))
+    end = stretch.start
+  }
+
+  stretches
+}
+
+fn plan_stretch(trek: Trek, clients: Positive, leg: Leg, later: [Stage]) -> LegPlan {
   claim if succeeds {
     result.stage.leg == leg and is_loaded(result, trek, clients, later)
   }
@@ -60,8 +73,8 @@ fn plan_leg(trek: Trek, clients: Positive, leg: Leg, later: [Stage]) -> LegPlan 
     else fail impossible.explain(trek, leg, stuck_on: leg.start)
 }
 
-// Tries each number of animals. Crews are compared as if this leg were the whole trek, and a tie
-// goes to the one with fewer animals.
+// Tries each number of animals. Crews are compared as if this stretch were the whole trek, and a
+// tie goes to the one with fewer animals.
 fn cheapest_crew(trek: Trek, clients: Positive, leg: Leg, later: [Stage]) -> LegPlan? {
   claim if result is some(found) {
     found.stage.leg == leg and is_loaded(found, trek, clients, later)
@@ -190,7 +203,7 @@ fn excess_on(trek: Trek, stage: Stage, later: [Stage], day: Size) -> Kg {
   cargo.weight() - trek.porters.limit_kg * present.porters - trek.animals.limit_kg * present.animals
 }
 
-// Packs each day of the leg, and stops at the first on which any weight is left behind.
+// Packs each day of the stretch, and stops at the first on which any weight is left behind.
 fn try_loading(trek: Trek, stage: Stage, later: [Stage]) -> Attempt {
   claim if result is :loaded(loaded) {
     loaded.stage == stage and carries_every_day(loaded, trek, later)
@@ -244,10 +257,31 @@ fn try_loading(trek: Trek, stage: Stage, later: [Stage]) -> Attempt {
 }
 
 pub spec fn is_safe_plan(legs: [LegPlan], trek: Trek, clients: Int) -> Bool {
-  covers(legs, trek.days.size) and every each in legs { is_safe(each, trek, clients) }
+  covers(legs, trek.days.size) and every at, each in legs {
+    is_safe(each, trek, clients, rest_of_leg(legs[at + 1..], trek))
+  }
 }
 
-// The legs follow one another from the first day up to `end`, with no gap or overlap.
+pub spec fn is_thrifty_plan(legs: [LegPlan], trek: Trek, clients: Int) -> Bool {
+  every at, each in legs {
+    is_thrifty(each.stage, trek, clients, rest_of_leg(legs[at + 1..], trek))
+  }
+}
+
+// The stages of `following` that come before the first resupply.
+spec fn rest_of_leg(following: [LegPlan], trek: Trek) -> [Stage] {
+  next = following.first() else return []
+  if trek.days.get(next.stage.leg.start)?.resupply == true { return [] }
+  [next.stage] + rest_of_leg(following[1..], trek)
+}
+
+pub spec fn uses_every_mark(legs: [LegPlan], trek: Trek) -> Bool {
+  every each in legs { has_no_mark_inside(each.stage.leg, trek.days) }
+}
+
+spec fn has_marks(trek: Trek) -> Bool { trek.days.any(day => day.crew_change) }
+
+// The stretches follow one another from the first day up to `end`, with no gap or overlap.
 spec fn covers(legs: [LegPlan], end: Int) -> Bool {
   if legs.is_empty() { return end == 0 }
   legs[0].stage.leg.start == 0
@@ -255,9 +289,9 @@ spec fn covers(legs: [LegPlan], end: Int) -> Bool {
     and every at in 1..legs.size { legs[at].stage.leg.start == legs[at - 1].stage.leg.end }
 }
 
-spec fn is_safe(planned: LegPlan, trek: Trek, clients: Int) -> Bool {
-  is_leg_of(planned.stage.leg, trek.days)
-    and is_loaded(planned, trek, clients, [])
+spec fn is_safe(planned: LegPlan, trek: Trek, clients: Int, later: [Stage]) -> Bool {
+  is_stretch_of(planned.stage.leg, trek.days)
+    and is_loaded(planned, trek, clients, later)
     and keeps_to_bans(planned, trek)
 }
 
@@ -314,7 +348,7 @@ proof fn none_would_do_the_whole_leg(
   }
 }
 
-// No crew that can be hired, and that plainly has room, would be cheaper for this leg.
+// No crew that can be hired, and that plainly has room, would be cheaper for this stretch.
 pub spec fn is_thrifty(stage: Stage, trek: Trek, clients: Int, later: [Stage]) -> Bool {
   opaque
 

@@ -2,7 +2,7 @@ import ./impossible { ImpossibleLoad }
 import ./samples { salkantay, simple }
 import ../trek { Equipment }
 
-// Returns the porters and the animals on each leg.
+// Returns the porters and the animals on each stretch.
 fn crews(trip: Trek, clients: Positive) -> List<(Int, Int)> {
   plan(trip, clients).map(leg => (leg.stage.party.porters, leg.stage.party.animals))
 }
@@ -93,4 +93,22 @@ test "porters who would eat their whole load are reported, however many there ar
   var trip = simple("pP" + "p".repeat(17))
   trip.porters.available = 1_000
   expect plan(trip, 1) fails ImpossibleLoad { day: 1, reason: :own_supplies }
+}
+
+test "animals can join at a crew change, and the porters before it needn't be fed afterward" {
+  expect crews(simple("p|aaaaaa"), 2) == [(4, 0), (0, 2)]
+}
+
+test "a refusal is about the stretch with no crew, in the first leg that has one" {
+  // Nobody is found for the days without animals, and a leg's last stretch is tried first.
+  var trip = simple("p|a|p|aP|p")
+  trip.equipment.push(Equipment { name: "stove", kg: 21, per: :group })
+  expect plan(trip, 1) fails ImpossibleLoad { day: 2, reason: :too_heavy("stove") }
+}
+
+test "a porter's own food is only counted to the end of their stretch, in a refusal" {
+  var trip = simple("p|" + "a".repeat(18))
+  trip.animals.limit_kg = 200
+  trip.porters.available = 2
+  expect plan(trip, 1) fails ImpossibleLoad { day: 0, reason: :too_few }
 }

@@ -1,7 +1,9 @@
-// Splits an itinerary into legs, each of which runs from one resupply point to the next.
+// Splits an itinerary into legs, each of which runs from one resupply point to the next, and
+// a leg into stretches, each of which has its own crew.
 import ../trek { Day }
 
-// Days are counted from 0. The leg is start..end, and animals may walk start..animals_until.
+// A whole leg, or one stretch of it. Days are counted from 0. It's start..end, and animals may walk
+// start..animals_until.
 pub data Leg { start: Size, animals_until: Size, end: Size }
   where start <= animals_until <= end and start < end
 
@@ -14,8 +16,6 @@ internal fn Leg.after_animals(self) -> Leg? {
   if @start < @animals_until < @end { Leg { ..self, start: @animals_until } } else { none }
 }
 
-// Animals turn back at the first day that bans them. They'd be no use later in the leg, because
-// the porters who got through that day can manage the lighter days after it.
 pub fn leg_from(days: [Day], start: Size) -> Leg {
   require start < days.size
   claim result.start == start and is_leg_of(result, days)
@@ -23,17 +23,53 @@ pub fn leg_from(days: [Day], start: Size) -> Leg {
   var end = start + 1
   while end < days.size and not days[end].resupply { end += 1 }
 
+  between(days, start, end)
+}
+
+// Returns the stretch of `leg` that comes just before the day `end`.
+pub fn stretch_before(days: [Day], leg: Leg, end: Size) -> Leg {
+  require leg.start < end <= leg.end <= days.size
+  claim leg.start <= result.start and result.end == end and is_within(result, days)
+  claim result.start == leg.start or days[result.start].crew_change
+  claim has_no_mark_inside(result, days)
+
+  var start = end - 1
+  while start > leg.start and not days[start].crew_change { start -= 1 }
+
+  between(days, start, end)
+}
+
+// Animals turn back at the first day that bans them. They'd be no use later in the stretch, because
+// the porters who got through that day can manage the lighter days after it.
+fn between(days: [Day], start: Size, end: Size) -> Leg {
+  require start < end <= days.size
+  claim result.start == start and result.end == end and is_within(result, days)
+
   var animals_until = start
   while animals_until < end and days[animals_until].animals_allowed { animals_until += 1 }
 
   Leg { start, animals_until, end }
 }
 
-// The leg ends as soon as there's food again, and its animals walk just until a day bans them.
+// The leg ends as soon as there's food again.
 pub spec fn is_leg_of(leg: Leg, days: [Day]) -> Bool {
+  is_stretch_of(leg, days) and (leg.end == days.size or days[leg.end].resupply)
+}
+
+// It ends where the crew may change, and no later than its leg does.
+pub spec fn is_stretch_of(leg: Leg, days: [Day]) -> Bool {
+  is_within(leg, days)
+    and (leg.end == days.size or days[leg.end].resupply or days[leg.end].crew_change)
+    and every day in leg.start + 1..leg.end { not days[day].resupply }
+}
+
+pub spec fn has_no_mark_inside(leg: Leg, days: [Day]) -> Bool {
+  leg.end <= days.size and every day in leg.start + 1..leg.end { not days[day].crew_change }
+}
+
+// Its days are in the itinerary, and its animals walk just until one bans them.
+spec fn is_within(leg: Leg, days: [Day]) -> Bool {
   leg.end <= days.size
-    and (leg.end == days.size or days[leg.end].resupply)
-    and (every day in leg.start + 1..leg.end { not days[day].resupply })
     and (leg.animals_until == leg.end or not days[leg.animals_until].animals_allowed)
     and every day in leg.start..leg.animals_until { days[day].animals_allowed }
 }

@@ -8,13 +8,20 @@ pub const salkantay_json: Str = embed "../examples/salkantay.json"
 pub fn salkantay() -> Trek { trek.read(salkantay_json) }
 
 // Has a day for each letter: a where animals are allowed, and p where only porters are. A capital
-// is a day that starts with a resupply.
+// is a day that starts with a resupply, and a | before a day marks it as a crew change.
 pub fn itinerary(letters: Str) -> List<Day> {
-  letters.bytes.map(letter => Day {
-    name: "camp",
-    animals_allowed: letter is 'a' | 'A',
-    resupply: letter is 'A' | 'P',
-  })
+  var days = List<Day>()
+  for at, letter in letters.bytes {
+    if letter == '|' { continue }
+    days.push(Day {
+      name: "camp",
+      animals_allowed: letter is 'a' | 'A',
+      resupply: letter is 'A' | 'P',
+      crew_change: at > 0 and letters[at - 1] == '|',
+    })
+  }
+
+  days
 }
 
 // A trek with round numbers, for answers that can be worked out by hand.
