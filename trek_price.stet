@@ -8,9 +8,11 @@ import ./src/costs { cents_spent, costs_of, is_costed, max_cost }
 import ./src/impossible
 import ./src/packing
 import ./src/party { everyone_in, is_everyone }
-import ./src/planner { is_safe_plan, is_thrifty_plan, lacks_a_crew, plan }
+import ./src/planner {
+  is_safe_plan, is_thrifty_plan, lacks_a_crew, plan, uses_every_mark, uses_no_mark,
+}
 import ./src/pricing { follows_terms, pays_for }
-import ./src/route
+import ./src/route { are_unmarked }
 import ./trek { Kg, Positive, Terms, Trek }
 
 // The parts of an answer. These types and their `pub` methods are all that a caller sees of src/.
@@ -63,6 +65,10 @@ pub fn quote(trek: Trek, clients: Positive) -> Quote fails Refusal {
   claim if succeeds { pays_for(result.price, all_cents(result.costs), clients) }
   claim if succeeds {
     follows_terms(result.price, all_cents(result.costs), clients, trek.terms)
+  }
+
+  claim if succeeds {
+    uses_every_mark(result.legs, trek) or uses_no_mark(result.legs, trek)
   }
 
   // A trek isn't refused, or given a dearer crew, when there's one that plainly has room.
@@ -206,6 +212,14 @@ pub proof fn terms_change_only_the_price(trek: Trek, clients: Positive, terms: T
   }
 
   claim if quote(trek, clients) fails refusal { quote(other, clients) fails refusal }
+}
+
+// Marking crew changes never raises a group's costs, and never gets it refused.
+pub proof fn marks_do_no_harm(trek: Trek, plain: Trek, clients: Positive) {
+  require plain == Trek { ..trek, days: plain.days } and are_unmarked(plain.days, trek.days)
+  claim if quote(plain, clients) returns unmarked {
+    quote(trek, clients) returns marked and all_cents(marked.costs) <= all_cents(unmarked.costs)
+  }
 }
 
 // Each cent that a discount saves the clients is a cent off the margin, and nothing else moves.

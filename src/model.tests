@@ -397,8 +397,23 @@ fn expect_refused(trip: Trek, clients: Clients, stuck: Stuck) {
   }
 }
 
+fn unmarked(trip: Trek) -> Trek {
+  Trek { ..trip, days: trip.days.map(day => Day { ..day, crew_change: false }) }
+}
+
+fn best_schedule(trip: Trek, clients: Int) -> Modeled {
+  with_marks = schedule(trip, clients)
+  :carried(plain) = schedule(unmarked(trip), clients) else return with_marks
+  if with_marks is :carried(marked)
+      and bills(trip, trip.days, marked.days).sum() < bills(trip, trip.days, plain.days).sum() {
+    return with_marks
+  }
+
+  :carried(plain)
+}
+
 fn expect_as_modeled(trip: Trek, clients: Clients) {
-  match schedule(trip, clients) {
+  match best_schedule(trip, clients) {
     :carried(found) => expect_priced(trip, clients, found)
     :stuck(stuck) => expect_refused(trip, clients, stuck)
   }
@@ -406,6 +421,13 @@ fn expect_as_modeled(trip: Trek, clients: Clients) {
 
 test "a quote has the model's crews, costs and price, or else no crew works" (sketch: Sketch) {
   expect_as_modeled(sketch.to_trek(), sketch.clients)
+  expect_as_modeled(unmarked(sketch.to_trek()), sketch.clients)
+}
+
+test "marks never raise a group's costs or get it refused" (sketch: Sketch) {
+  trip = sketch.to_trek()
+  plain = trek_price.quote(unmarked(trip), sketch.clients) catch _ { return }
+  expect trek_price.quote(trip, sketch.clients).costs.total() <= plain.costs.total()
 }
 
 test "the example is priced as the model prices it" {

@@ -11,7 +11,10 @@ import ./room {
   extra_porters_would_take_what_is_left, has_room, more_porters_could_lift_it,
   those_who_stay_have_room, would_take,
 }
-import ./route { Leg, has_no_mark_inside, is_leg_of, is_stretch_of, leg_from, stretch_before }
+import ./route {
+  Leg, has_marks, without_marks, has_no_mark_inside, is_leg_of, is_stretch_of, leg_from,
+  stretch_before,
+}
 import ../trek { Count, Kg, Positive, Trek }
 
 // The plan for one stretch. `days` has the loads for each of its days, as they are in the morning.
@@ -21,14 +24,33 @@ type Attempt = loaded(LegPlan) | left_behind(Cargo)
 
 type Candidate { plan: LegPlan, cents: i128 }
 
-// Returns a plan for each stretch, in order, or fails with ImpossibleLoad.
+// Returns a plan for each stretch, in order, or fails with ImpossibleLoad. The crew changes are
+// used only if that's cheaper than ignoring them all, or is the only way found to carry the trek.
 pub fn plan(trek: Trek, clients: Positive) -> List<LegPlan> {
+  claim if succeeds { is_safe_plan(result, trek, clients) }
+  claim if succeeds { is_thrifty_plan(result, trek, clients) }
+  claim if succeeds { uses_every_mark(result, trek) or uses_no_mark(result, trek) }
+  claim if fails { lacks_a_crew(trek, clients) }
+
+  if not has_marks(trek.days) { return plan_as_marked(trek, clients) }
+
+  plain = Trek { ..trek, days: without_marks(trek.days) }
+  unmarked = plan_as_marked(plain, clients) catch _ { return plan_as_marked(trek, clients) }
+  marked = plan_as_marked(trek, clients) catch _ { return unmarked }
+  if plan_cents(trek, marked) < plan_cents(trek, unmarked) { marked } else { unmarked }
+}
+
+fn plan_cents(trek: Trek, legs: [LegPlan]) -> i128 {
+  costs.total_cents(trek, legs.map(leg => leg.stage))
+}
+
+fn plan_as_marked(trek: Trek, clients: Positive) -> List<LegPlan> {
   claim if succeeds { is_safe_plan(result, trek, clients) }
   claim if succeeds {
     is_thrifty_plan(result, trek, clients) and uses_every_mark(result, trek)
   }
 
-  claim if fails and not has_marks(trek) { lacks_a_crew(trek, clients) }
+  claim if fails and not has_marks(trek.days) { lacks_a_crew(trek, clients) }
 
   var legs = List<LegPlan>(), start: Size = 0
   while start < trek.days.size {
@@ -279,7 +301,9 @@ pub spec fn uses_every_mark(legs: [LegPlan], trek: Trek) -> Bool {
   every each in legs { has_no_mark_inside(each.stage.leg, trek.days) }
 }
 
-spec fn has_marks(trek: Trek) -> Bool { trek.days.any(day => day.crew_change) }
+pub spec fn uses_no_mark(legs: [LegPlan], trek: Trek) -> Bool {
+  every each in legs { is_leg_of(each.stage.leg, trek.days) }
+}
 
 // The stretches follow one another from the first day up to `end`, with no gap or overlap.
 spec fn covers(legs: [LegPlan], end: Int) -> Bool {

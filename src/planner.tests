@@ -112,3 +112,26 @@ test "a porter's own food is only counted to the end of their stretch, in a refu
   trip.porters.available = 2
   expect plan(trip, 1) fails ImpossibleLoad { day: 0, reason: :too_few }
 }
+
+test "marks that save nothing are ignored" {
+  // One animal is needed on both days, so the mark would only split the leg.
+  expect plan(simple("a|a"), 2) == plan(simple("aa"), 2)
+}
+
+test "one costly mark has the others ignored too" {
+  // Each mark lets porters go, but the walk home from the first outweighs all that's saved.
+  var trip = simple("ppp|pp|pp")
+  trip.days[2].days_home = 20
+  expect crews(trip, 2) == [(6, 0)]
+  trip.days[3].crew_change = false
+  expect crews(trip, 2) == [(5, 0), (3, 0)]
+}
+
+test "a trek that neither way can carry is refused as it's marked" {
+  // With no marks, the first leg would be too long. With them, it's the second that has no crew.
+  var trip = simple("p|aaaaaaP" + "p".repeat(9))
+  trip.porters.available = 4
+  expect plan(trip, 2) fails ImpossibleLoad { day: 7, reason: :too_few }
+  trip.days[1].crew_change = false
+  expect plan(trip, 2) fails ImpossibleLoad { day: 0, reason: :too_few }
+}

@@ -1,6 +1,6 @@
 // Splits an itinerary into legs, each of which runs from one resupply point to the next, and
 // a leg into stretches, each of which has its own crew.
-import ../trek { Day }
+import ../trek { Day, Itinerary }
 
 // A whole leg, or one stretch of it. Days are counted from 0. It's start..end, and animals may walk
 // start..animals_until.
@@ -39,6 +39,14 @@ pub fn stretch_before(days: [Day], leg: Leg, end: Size) -> Leg {
   between(days, start, end)
 }
 
+pub fn has_marks(days: [Day]) -> Bool { days.any(day => day.crew_change) }
+
+pub fn without_marks(days: Itinerary) -> Itinerary {
+  claim are_unmarked(result, days)
+
+  days.map(day => Day { ..day, crew_change: false })
+}
+
 // Animals turn back at the first day that bans them. They'd be no use later in the stretch, because
 // the porters who got through that day can manage the lighter days after it.
 fn between(days: [Day], start: Size, end: Size) -> Leg {
@@ -61,6 +69,12 @@ pub spec fn is_stretch_of(leg: Leg, days: [Day]) -> Bool {
   is_within(leg, days)
     and (leg.end == days.size or days[leg.end].resupply or days[leg.end].crew_change)
     and every day in leg.start + 1..leg.end { not days[day].resupply }
+}
+
+// `plain` is the same as `days`, but that no day is a crew change.
+pub spec fn are_unmarked(plain: [Day], days: [Day]) -> Bool {
+  plain.size == days.size
+    and every at, day in days { plain[at] == Day { ..day, crew_change: false } }
 }
 
 pub spec fn has_no_mark_inside(leg: Leg, days: [Day]) -> Bool {
