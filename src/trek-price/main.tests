@@ -4,6 +4,8 @@ import ../samples { salkantay_json }
 
 const salkantay_prices: Str = embed "../../examples/salkantay.prices.txt"
 const salkantay_for_six: Str = embed "../../examples/salkantay.6-clients.txt"
+const choquequirao_json: Str = embed "../../examples/choquequirao.json"
+const choquequirao_for_six: Str = embed "../../examples/choquequirao.6-clients.txt"
 
 fn with_tool(scene: fn()) {
   scenarios.run(main, autostart: false, files: [("salkantay.json", salkantay_json)], scene)
@@ -69,5 +71,26 @@ test "--clients shows one group's days and costs, or why it has no price" with s
       exit_code: 2,
       stderr: "trek-price: --clients must be 1 to 1000 (see --help)\n",
     }
+  })
+}
+
+test "the example with a crew change and walks home has its breakdown" with scenarios {
+  expect choquequirao_for_six.lines().last() == "Note: the costs include 830.00 for walks home"
+  with_tool(() => {
+    expect run_command("--clients 6", input: choquequirao_json)
+      == CommandResult { stdout: choquequirao_for_six }
+  })
+}
+
+test "a mark on a leg's first day changes nothing that's printed" with scenarios {
+  mark = `, "crew_change": true`
+  input = salkantay_json
+    .replace(`"Soraypampa"`, `"Soraypampa"` + mark)
+    .replace(`"resupply": true`, `"resupply": true` + mark)
+  expect trek.read(input).days.map(day => day.crew_change)
+    == [true, false, false, true, false, false]
+  with_tool(() => {
+    expect run_command("", input: input) == CommandResult { stdout: salkantay_prices }
+    expect run_command("--clients 6", input: input) == CommandResult { stdout: salkantay_for_six }
   })
 }
