@@ -4,15 +4,16 @@ pub module
 
 import printf
 import ./src/cargo
-import ./src/costs { cents_spent, costs_of, is_costed, max_cost }
+import ./src/costs { cents_spent, costs_of, is_costed, marks_cost_nothing, max_cost }
 import ./src/impossible
 import ./src/packing
 import ./src/party { everyone_in, is_everyone }
 import ./src/planner {
-  is_safe_plan, is_thrifty_plan, lacks_a_crew, plan, uses_every_mark, uses_no_mark,
+  is_safe_plan, is_thrifty_plan, lacks_a_crew, unmarked_is_without_marks, plan, uses_every_mark,
+  uses_no_mark,
 }
 import ./src/pricing { follows_terms, pays_for }
-import ./src/route { are_unmarked }
+import ./src/route { is_unmarked }
 import ./trek { Kg, Positive, Terms, Trek }
 
 // The parts of an answer. These types and their `pub` methods are all that a caller sees of src/.
@@ -216,9 +217,17 @@ pub proof fn terms_change_only_the_price(trek: Trek, clients: Positive, terms: T
 
 // Marking crew changes never raises a group's costs, and never gets it refused.
 pub proof fn marks_do_no_harm(trek: Trek, plain: Trek, clients: Positive) {
-  require plain == Trek { ..trek, days: plain.days } and are_unmarked(plain.days, trek.days)
-  claim if quote(plain, clients) returns unmarked {
-    quote(trek, clients) returns marked and all_cents(marked.costs) <= all_cents(unmarked.costs)
+  require is_unmarked(plain, trek)
+  claim if quote(plain, clients) returns unmarked and quote(trek, clients) returns marked {
+    all_cents(marked.costs) <= all_cents(unmarked.costs)
+  }
+
+  claim if quote(trek, clients) fails _ { not (quote(plain, clients) returns _) }
+
+  unmarked_is_without_marks(plain, trek)
+  if plan(plain, clients) returns legs {
+    stages = legs.map(leg => leg.stage)
+    marks_cost_nothing(plain, trek, stages, everyone_in(stages))
   }
 }
 

@@ -88,6 +88,7 @@ pub spec fn grams_needed(trek: Trek, party: Party, leg: Leg, later: [Stage], day
 // A place that has been given up stays empty here, since whoever fills it again brings their food.
 spec fn grams_onward(trek: Trek, party: Party, later: [Stage]) -> Int {
   decreases later.size
+  claim result >= 0
 
   next = later.first() else return 0
   starters = party.staying_for(next.party)
@@ -98,6 +99,7 @@ spec fn grams_onward(trek: Trek, party: Party, later: [Stage]) -> Int {
 // Adds up what's eaten one day at a time, from `day` to the end of the leg.
 spec fn grams_eaten(trek: Trek, party: Party, leg: Leg, day: Int) -> Int {
   decreases leg.end - day
+  claim result >= 0
 
   if day >= leg.end { return 0 }
   daily_grams(trek, party.on_day(leg, day)) + grams_eaten(trek, party, leg, day + 1)

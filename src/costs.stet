@@ -1,7 +1,7 @@
 // Adds up what a trek costs the outfitter, before any margin or commission.
-import ./home { days_home, days_owed }
+import ./home { days_home, days_owed, marks_change_no_walk }
 import ./party { Party, Stage, adds_porters, everyone_in, fewest_for, users }
-import ./route { Leg }
+import ./route { Leg, is_unmarked }
 import ../trek { Fee, Money, Per, Rate, Trek }
 
 // A price may be 10,000 times its cost, and that still has to fit in a Money.
@@ -262,9 +262,27 @@ pub proof fn more_porters_cost_more(more: Party, party: Party, trek: Trek, leg: 
   prove cents_for_food(trek, larger)
     == cents_for_food(trek, smaller) + extra_days * trek.crew_food.cost_per_day.units
 
+  // Each has a walk home, and nobody else's changes.
+  more_porters_cost_more_to_send_home(more, party, trek, leg)
+
   // Fees go by heads, so they can't fall either.
   more_porters_pay_more_fees(more, party, trek.permits)
   more_porters_pay_more_fees(more, party, trek.transport)
+}
+
+proof fn more_porters_cost_more_to_send_home(more: Party, party: Party, trek: Trek, leg: Leg) {
+  require adds_porters(more, party)
+
+  spec smaller = [Stage { leg, party }]
+  spec larger = [Stage { leg, party: more }]
+  claim cents_for_walks_home(trek, smaller) <= cents_for_walks_home(trek, larger)
+
+  prove days_owed(trek, smaller, :porter, 1) <= days_owed(trek, larger, :porter, 1)
+  prove days_owed(trek, smaller, :handler, 1) == days_owed(trek, larger, :handler, 1)
+  prove days_owed(trek, smaller, :animal, 1) == days_owed(trek, larger, :animal, 1)
+  prove wages_home(trek, smaller) <= wages_home(trek, larger)
+  prove hire_home(trek, smaller) == hire_home(trek, larger)
+  prove food_home(trek, smaller) <= food_home(trek, larger)
 }
 
 proof fn more_porters_pay_more_fees(more: Party, party: Party, fees: [Fee]) {
@@ -274,4 +292,14 @@ proof fn more_porters_pay_more_fees(more: Party, party: Party, fees: [Fee]) {
   if fees.last() is some(fee) {
     more_porters_pay_more_fees(more, party, fees[..fees.size - 1])
   }
+}
+
+// The same stages cost the same, whichever days are marked.
+pub proof fn marks_cost_nothing(plain: Trek, trek: Trek, stages: [Stage], everyone: Party) {
+  require is_unmarked(plain, trek)
+  claim cents_spent(plain, stages, everyone) == cents_spent(trek, stages, everyone)
+
+  marks_change_no_walk(plain, trek, stages, :porter, stages.size)
+  marks_change_no_walk(plain, trek, stages, :handler, stages.size)
+  marks_change_no_walk(plain, trek, stages, :animal, stages.size)
 }

@@ -1,5 +1,6 @@
 // Counts the days that porters, handlers and animals spend walking home once they leave the group.
 import ./party { Role, Stage, filling, turns_back }
+import ./route { is_unmarked }
 import ../trek { Trek }
 
 // Each is the total for all of them. Guides and cooks travel back with the clients.
@@ -58,4 +59,21 @@ pub spec fn walk_from(trek: Trek, stage: Stage, role: Role) -> Int {
 
   until = if turns_back(stage, role) { stage.leg.animals_until } else { stage.leg.end }
   if stage.leg.start < until <= trek.days.size { trek.days[until - 1].days_home } else { 0 }
+}
+
+pub proof fn marks_change_no_walk(
+  plain: Trek,
+  trek: Trek,
+  stages: [Stage],
+  role: Role,
+  count: Int,
+) {
+  require is_unmarked(plain, trek)
+  decreases count
+  claim days_owed(plain, stages, role, count) == days_owed(trek, stages, role, count)
+
+  if 0 < count <= stages.size {
+    marks_change_no_walk(plain, trek, stages, role, count - 1)
+    prove walk_from(plain, stages[count - 1], role) == walk_from(trek, stages[count - 1], role)
+  }
 }

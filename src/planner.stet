@@ -1,19 +1,21 @@
 // Finds a crew for each stretch that can carry everything, including its own supplies. Throughout,
 // `later` is the stages that follow the stretch before the next resupply.
+part proofs/planner
+
 import ./cargo { Cargo, cargo_on, grams_needed, nothing_weighs_anything }
-import ./costs { cents_alone, more_porters_cost_more }
+import ./costs { cents_alone, cents_spent, marks_cost_nothing, more_porters_cost_more }
 import ./impossible
 import ./packing {
   Load, capacity, food_grams, grams, has_a_load_each, is_within_limit, pack, pieces,
 }
-import ./party { Party, Stage, adds_porters, fewest_for, is_staffed, users }
+import ./party { Party, Stage, adds_porters, everyone_in, fewest_for, is_staffed, users }
 import ./room {
   extra_porters_would_take_what_is_left, has_room, more_porters_could_lift_it,
   those_who_stay_have_room, would_take,
 }
 import ./route {
-  Leg, has_marks, without_marks, has_no_mark_inside, is_leg_of, is_stretch_of, leg_from,
-  stretch_before,
+  Leg, has_marks, without_marks, has_no_mark_inside, is_leg_of, is_stretch_of, is_unmarked,
+  leg_from, stretch_before,
 }
 import ../trek { Count, Kg, Positive, Trek }
 
@@ -32,10 +34,25 @@ pub fn plan(trek: Trek, clients: Positive) -> List<LegPlan> {
   claim if succeeds { uses_every_mark(result, trek) or uses_no_mark(result, trek) }
   claim if fails { lacks_a_crew(trek, clients) }
 
+  // Marks that would save money aren't ignored, and those that would cost money aren't used.
+  claim if plan_as_marked(trek, clients) returns marked {
+    succeeds and plan_cents(trek, result) <= plan_cents(trek, marked)
+  }
+
+  claim if has_marks(trek.days) and plan_as_marked(without_marks(trek), clients) returns unmarked {
+    succeeds and plan_cents(trek, result) <= plan_cents(trek, unmarked)
+  }
+
   if not has_marks(trek.days) { return plan_as_marked(trek, clients) }
 
-  plain = Trek { ..trek, days: without_marks(trek.days) }
-  unmarked = plan_as_marked(plain, clients) catch _ { return plan_as_marked(trek, clients) }
+  plain = without_marks(trek)
+  prove not has_marks(plain.days)
+  unmarked = plan_as_marked(plain, clients) catch _ {
+    proof marks_leave_the_legs_alone(plain, trek, clients)
+    return plan_as_marked(trek, clients)
+  }
+
+  proof marks_can_be_ignored(plain, trek, clients, unmarked)
   marked = plan_as_marked(trek, clients) catch _ { return unmarked }
   if plan_cents(trek, marked) < plan_cents(trek, unmarked) { marked } else { unmarked }
 }
@@ -50,14 +67,23 @@ fn plan_as_marked(trek: Trek, clients: Positive) -> List<LegPlan> {
     is_thrifty_plan(result, trek, clients) and uses_every_mark(result, trek)
   }
 
+  claim if fails {
+    any leg: Leg { is_a_leg(leg, trek) and is_stuck_in(leg, trek, clients) }
+  }
+
   claim if fails and not has_marks(trek.days) { lacks_a_crew(trek, clients) }
 
   var legs = List<LegPlan>(), start: Size = 0
   while start < trek.days.size {
+    invariant start <= trek.days.size
     invariant start == 0 or start >= trek.days.size or trek.days[start].resupply
+    invariant is_planned(legs, trek, clients, 0, start)
 
     leg = leg_from(trek.days, start)
-    legs.append(plan_leg(trek, clients, leg))
+    prove is_a_leg(leg, trek)
+    stretches = plan_leg(trek, clients, leg)
+    proof one_more_leg(legs, stretches, trek, clients, start, leg.end)
+    legs.append(stretches)
     start = leg.end
   }
 
@@ -66,11 +92,30 @@ fn plan_as_marked(trek: Trek, clients: Positive) -> List<LegPlan> {
 
 // Goes from the last stretch to the first, since who stays on decides what food is carried.
 fn plan_leg(trek: Trek, clients: Positive, leg: Leg) -> List<LegPlan> {
+  proved require is_leg_of(leg, trek.days)
+  claim if succeeds { is_planned(result, trek, clients, leg.start, leg.end) }
+  claim if fails { is_stuck_in(leg, trek, clients) }
+  claim if fails and not has_marks(trek.days) { none_would_do(trek, clients, leg, []) }
+
   var stretches = List<LegPlan>(), end = leg.end
   while end > leg.start {
+    invariant leg.start <= end <= leg.end
+    invariant end == leg.start or end == leg.end or trek.days[end].crew_change
+    invariant end < leg.end or stretches.is_empty()
+    invariant is_planned(stretches, trek, clients, end, leg.end)
+    invariant end == leg.start or rest_of_leg(stretches, trek) == stretches.map(each => each.stage)
+
     stretch = stretch_before(trek.days, leg, end)
     later = stretches.map(each => each.stage)
-    stretches.insert(0, plan_stretch(trek, clients, stretch, later))
+    prove is_stretch_of(stretch, trek.days)
+    prove has_marks(trek.days) or (stretch == leg and later == [])
+    prove is_next_to_plan(stretch, stretches, leg, trek, clients)
+    planned = plan_stretch(trek, clients, stretch, later)
+    proof one_more_stretch(planned, stretches, trek, clients, leg.end)
+    spec longer = [planned] + stretches
+    prove longer[1..] == stretches
+    stretches.insert(0, planned)
+    prove stretches == longer
     end = stretch.start
   }
 
@@ -279,7 +324,7 @@ fn try_loading(trek: Trek, stage: Stage, later: [Stage]) -> Attempt {
 }
 
 pub spec fn is_safe_plan(legs: [LegPlan], trek: Trek, clients: Int) -> Bool {
-  covers(legs, trek.days.size) and every at, each in legs {
+  covers(legs, 0, trek.days.size) and every at, each in legs {
     is_safe(each, trek, clients, rest_of_leg(legs[at + 1..], trek))
   }
 }
@@ -305,10 +350,10 @@ pub spec fn uses_no_mark(legs: [LegPlan], trek: Trek) -> Bool {
   every each in legs { is_leg_of(each.stage.leg, trek.days) }
 }
 
-// The stretches follow one another from the first day up to `end`, with no gap or overlap.
-spec fn covers(legs: [LegPlan], end: Int) -> Bool {
-  if legs.is_empty() { return end == 0 }
-  legs[0].stage.leg.start == 0
+// The stretches follow one another from `start` up to `end`, with no gap or overlap.
+spec fn covers(legs: [LegPlan], start: Int, end: Int) -> Bool {
+  if legs.is_empty() { return end == start }
+  legs[0].stage.leg.start == start
     and legs[legs.size - 1].stage.leg.end == end
     and every at in 1..legs.size { legs[at].stage.leg.start == legs[at - 1].stage.leg.end }
 }
@@ -343,10 +388,53 @@ spec fn can_be_hired(party: Party, trek: Trek, clients: Int, leg: Leg) -> Bool {
 // Some leg of the trek has no crew that can be hired and that plainly has room.
 pub spec fn lacks_a_crew(trek: Trek, clients: Int) -> Bool {
   any leg: Leg {
-    is_leg_of(leg, trek.days)
-      and (leg.start == 0 or trek.days[leg.start].resupply)
-      and none_would_do(trek, clients, leg, [])
+    is_a_leg(leg, trek) and none_would_do(trek, clients, leg, [])
   }
+}
+
+spec fn is_a_leg(leg: Leg, trek: Trek) -> Bool {
+  is_leg_of(leg, trek.days) and (leg.start == 0 or trek.days[leg.start].resupply)
+}
+
+// Some stretch of the leg has no crew that would do, given those that were chosen after it.
+spec fn is_stuck_in(leg: Leg, trek: Trek, clients: Int) -> Bool {
+  any stretch: Leg {
+    any chosen: List<LegPlan> {
+      is_next_to_plan(stretch, chosen, leg, trek, clients)
+        and none_would_do(trek, clients, stretch, rest_of_leg(chosen, trek))
+    }
+  }
+}
+
+spec fn is_next_to_plan(
+  stretch: Leg,
+  chosen: [LegPlan],
+  leg: Leg,
+  trek: Trek,
+  clients: Int,
+) -> Bool {
+  opaque
+
+  is_stretch_of(stretch, trek.days)
+    and has_no_mark_inside(stretch, trek.days)
+    and (stretch.start == leg.start
+      or (stretch.start > leg.start and trek.days[stretch.start].crew_change))
+    and is_planned(chosen, trek, clients, stretch.end, leg.end)
+}
+
+// The days start..end are planned as they're marked.
+spec fn is_planned(legs: [LegPlan], trek: Trek, clients: Int, start: Int, end: Int) -> Bool {
+  covers(legs, start, end) and every at, each in legs {
+    is_chosen(each, trek, clients, rest_of_leg(legs[at + 1..], trek))
+  }
+}
+
+spec fn is_chosen(planned: LegPlan, trek: Trek, clients: Int, later: [Stage]) -> Bool {
+  opaque
+
+  is_safe(planned, trek, clients, later)
+    and is_thrifty(planned.stage, trek, clients, later)
+    and has_no_mark_inside(planned.stage.leg, trek.days)
 }
 
 spec fn none_would_do(trek: Trek, clients: Int, leg: Leg, later: [Stage]) -> Bool {

@@ -1,6 +1,6 @@
 // Splits an itinerary into legs, each of which runs from one resupply point to the next, and
 // a leg into stretches, each of which has its own crew.
-import ../trek { Day, Itinerary }
+import ../trek { Day, Trek }
 
 // A whole leg, or one stretch of it. Days are counted from 0. It's start..end, and animals may walk
 // start..animals_until.
@@ -41,10 +41,10 @@ pub fn stretch_before(days: [Day], leg: Leg, end: Size) -> Leg {
 
 pub fn has_marks(days: [Day]) -> Bool { days.any(day => day.crew_change) }
 
-pub fn without_marks(days: Itinerary) -> Itinerary {
-  claim are_unmarked(result, days)
+pub fn without_marks(trek: Trek) -> Trek {
+  claim is_unmarked(result, trek)
 
-  days.map(day => Day { ..day, crew_change: false })
+  Trek { ..trek, days: trek.days.map(day => Day { ..day, crew_change: false }) }
 }
 
 // Animals turn back at the first day that bans them. They'd be no use later in the stretch, because
@@ -71,10 +71,11 @@ pub spec fn is_stretch_of(leg: Leg, days: [Day]) -> Bool {
     and every day in leg.start + 1..leg.end { not days[day].resupply }
 }
 
-// `plain` is the same as `days`, but that no day is a crew change.
-pub spec fn are_unmarked(plain: [Day], days: [Day]) -> Bool {
-  plain.size == days.size
-    and every at, day in days { plain[at] == Day { ..day, crew_change: false } }
+// `plain` is the same as `trek`, but that no day is a crew change.
+pub spec fn is_unmarked(plain: Trek, trek: Trek) -> Bool {
+  plain == Trek { ..trek, days: plain.days }
+    and plain.days.size == trek.days.size
+    and every at, day in trek.days { plain.days[at] == Day { ..day, crew_change: false } }
 }
 
 pub spec fn has_no_mark_inside(leg: Leg, days: [Day]) -> Bool {
