@@ -1,5 +1,5 @@
 // Works out what has to be carried on each day, including what the crew and the animals use.
-import ./party { Party, Stage, adds_porters, fewest_for, users }
+import ./party { Party, Stage, adds_porters, fewest_for, includes, users }
 import ./route { Leg }
 import ../trek { Kg, Trek, Weight }
 
@@ -121,6 +121,77 @@ proof fn eaten_in_closed_form(trek: Trek, party: Party, leg: Leg, day: Int) {
       + daily_grams(trek, party.on_day(leg, leg.end)) * (leg.end - day - animal_days)
 
   if day < leg.end { eaten_in_closed_form(trek, party, leg, day + 1) }
+}
+
+// Whoever else joins or leaves, any of those who are there on `day` and go on through the next
+// `count` stages have all their meals for those days in that morning's cargo.
+pub proof fn nobody_goes_hungry(
+  stayers: Party,
+  count: Int,
+  trek: Trek,
+  stage: Stage,
+  later: [Stage],
+  day: Int,
+) {
+  require stage.leg.start <= day < stage.leg.end and 0 <= count <= later.size
+  require walks_all_of(stayers, stage)
+    and every next in later[..count] { walks_all_of(stayers, next) }
+  claim grams_needed(trek, stage.party, stage.leg, later, day)
+    >= daily_grams(trek, stayers)
+      * (stage.leg.end - day + later[..count].sum(next => next.leg.days()))
+
+  stayers_are_fed(stayers, stage.party, trek, stage.leg, day)
+  stayers_are_fed_onward(
+    stayers,
+    count,
+    stage.party.on_day(stage.leg, stage.leg.end - 1),
+    trek,
+    later,
+  )
+}
+
+spec fn walks_all_of(stayers: Party, stage: Stage) -> Bool {
+  includes(stage.party.on_day(stage.leg, stage.leg.end - 1), stayers)
+}
+
+proof fn stayers_are_fed(stayers: Party, party: Party, trek: Trek, leg: Leg, day: Int) {
+  require walks_all_of(stayers, Stage { leg, party }) and day <= leg.end
+  decreases leg.end - day
+  claim grams_eaten(trek, party, leg, day) >= daily_grams(trek, stayers) * (leg.end - day)
+
+  if day < leg.end {
+    stayers_are_fed(stayers, party, trek, leg, day + 1)
+    more_mouths_eat_more(party.on_day(leg, day), stayers, trek)
+  }
+}
+
+proof fn more_mouths_eat_more(more: Party, party: Party, trek: Trek) {
+  require includes(more, party)
+  claim daily_grams(trek, more) >= daily_grams(trek, party)
+}
+
+proof fn stayers_are_fed_onward(
+  stayers: Party,
+  count: Int,
+  party: Party,
+  trek: Trek,
+  later: [Stage],
+) {
+  require includes(party, stayers) and 0 <= count <= later.size
+  require every next in later[..count] { walks_all_of(stayers, next) }
+  decreases count
+  claim grams_onward(trek, party, later)
+    >= daily_grams(trek, stayers) * later[..count].sum(next => next.leg.days())
+
+  if count > 0 {
+    leg = later[0].leg
+    starters = party.staying_for(later[0].party)
+    prove walks_all_of(stayers, later[0])
+    stayers_are_fed(stayers, starters, trek, leg, leg.start)
+    stayers_are_fed_onward(stayers, count - 1, starters.on_day(leg, leg.end - 1), trek, later[1..])
+    prove later[..count].sum(next => next.leg.days())
+      == leg.days() + later[1..][..count - 1].sum(next => next.leg.days())
+  }
 }
 
 pub proof fn more_porters_need_more_food(

@@ -1,5 +1,5 @@
 // Counts the days that porters, handlers and animals spend walking home once they leave the group.
-import ./party { Role, Stage, filling, turns_back }
+import ./party { Role, Stage, filling, finishing, taking_part, turns_back }
 import ./route { is_unmarked }
 import ../trek { Trek }
 
@@ -59,6 +59,61 @@ pub spec fn walk_from(trek: Trek, stage: Stage, role: Role) -> Int {
 
   until = if turns_back(stage, role) { stage.leg.animals_until } else { stage.leg.end }
   if stage.leg.start < until <= trek.days.size { trek.days[until - 1].days_home } else { 0 }
+}
+
+// Nobody is missed or paid twice: where every walk home is as long, there's one for each of those
+// who take part, however they come and go.
+pub proof fn everyone_walks_home_once(trek: Trek, stages: [Stage], role: Role, walk: Int) {
+  require is_always_as_far(trek, stages, role, walk)
+  claim days_owed(trek, stages, role, stages.size) == walk * taking_part(stages, role)
+
+  those_who_left_walked_home(trek, stages, role, walk, stages.size)
+  prove stages[..stages.size] == stages
+}
+
+// Each stage is in the itinerary, and those who are hired for it walk at least a day.
+spec fn is_always_as_far(trek: Trek, stages: [Stage], role: Role, walk: Int) -> Bool {
+  (every day in trek.days { day.days_home == walk }) and every stage in stages {
+    stage.leg.end <= trek.days.size
+      and (stage.leg.animal_days() > 0
+        or not turns_back(stage, role)
+        or filling(stage.party, role) == 0)
+  }
+}
+
+proof fn those_who_left_walked_home(
+  trek: Trek,
+  stages: [Stage],
+  role: Role,
+  walk: Int,
+  count: Int,
+) {
+  require is_always_as_far(trek, stages, role, walk) and 0 <= count <= stages.size
+  decreases count
+  claim days_owed(trek, stages, role, count) == walk * have_left(stages, role, count)
+
+  if count > 0 {
+    stage = stages[count - 1]
+    those_who_left_walked_home(trek, stages, role, walk, count - 1)
+    prove stages[..count][..count - 1] == stages[..count - 1]
+    prove filling(stage.party, role) == 0 or walk_from(trek, stage, role) == walk
+    leavers = have_left(stages, role, count) - have_left(stages, role, count - 1)
+    prove leavers == filling(stage.party, role) - going_on(stages, role, count)
+    prove days_owed(trek, stages, role, count)
+      == days_owed(trek, stages, role, count - 1) + leavers * walk_from(trek, stage, role)
+    prove leavers * walk_from(trek, stage, role) == leavers * walk
+  }
+}
+
+spec fn have_left(stages: [Stage], role: Role, count: Int) -> Int {
+  require 0 <= count <= stages.size
+
+  taking_part(stages[..count], role) - going_on(stages, role, count)
+}
+
+spec fn going_on(stages: [Stage], role: Role, count: Int) -> Int {
+  if count <= 0 or count >= stages.size { return 0 }
+  min(finishing(stages[count - 1], role), filling(stages[count].party, role))
 }
 
 pub proof fn marks_change_no_walk(

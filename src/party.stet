@@ -63,6 +63,14 @@ pub fn Party.on_day(self, leg: Leg, day: Int) -> Party {
 // Returns those who keep their places when the crew changes to `next`. The last to join are the
 // first to leave, so this can be repeated to find who is left after several changes.
 internal fn Party.staying_for(self, next: Party) -> Party {
+  claim every role: Role {
+    if role is :porter | :handler | :animal {
+      filling(result, role) == min(filling(self, role), filling(next, role))
+    } else {
+      filling(result, role) == filling(self, role)
+    }
+  }
+
   Party {
     ..self,
     porters: min(@porters, next.porters),
@@ -110,7 +118,7 @@ pub spec fn taking_part(stages: [Stage], role: Role) -> Int {
   taking_part(earlier, role) + max(filling(last.party, role) - staying, 0)
 }
 
-spec fn finishing(stage: Stage, role: Role) -> Int {
+pub spec fn finishing(stage: Stage, role: Role) -> Int {
   if turns_back(stage, role) { 0 } else { filling(stage.party, role) }
 }
 
@@ -140,7 +148,7 @@ pub proof fn nobody_counts_more_than_once_a_stage(stages: [Stage], role: Role) {
   claim taking_part(stages, role) <= stages.sum(stage => filling(stage.party, role))
 }
 
-spec fn includes(whole: Party, part: Party) -> Bool {
+pub spec fn includes(whole: Party, part: Party) -> Bool {
   whole.clients >= part.clients
     and whole.guides >= part.guides
     and whole.cooks >= part.cooks
