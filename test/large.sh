@@ -17,6 +17,12 @@ sed -e 's/"available": [0-9]*/"available": 1000/' \
 "$PROGRAM" large.json --clients 1000 > breakdown
 grep -q '^Price per person' breakdown
 
+# The crew can change every day, and everyone has the longest walk home.
+sed '/"days"/,/]/s/ }/, "crew_change": true, "days_home": 1000 }/' large.json > marked.json
+"$PROGRAM" marked.json > prices
+[ "$(grep -cE '^ +(99[1-9]|1000) .*[0-9]$' prices)" = 10 ]
+"$PROGRAM" marked.json --clients 1000 | tail -n 1 | grep -q 'for walks home$'
+
 # These porters have a gram to spare after their own supplies, so the crew never catches up.
 sed 's/"limit_kg": 30/"limit_kg": 9.151/; s/"kg": 1[048],/"kg": 9,/' large.json > hopeless.json
 code=0

@@ -8,10 +8,11 @@ trap 'rm -rf "$scratch"' EXIT
 cd "$scratch"
 
 # Prints the example, with $1 days that allow animals and then $2 that don't, and no resupply.
+# Each day also has the fields in $extra.
 one_leg() {
   days=$({
-    seq "$1" | sed 's/.*/{ "name": "valley", "animals_allowed": true }/'
-    seq "$2" | sed 's/.*/{ "name": "pass" }/'
+    seq "$1" | sed 's/.*/{ "name": "valley", "animals_allowed": true'"$extra"' }/'
+    seq "$2" | sed 's/.*/{ "name": "pass"'"$extra"' }/'
   } | paste -s -d , -)
 
   sed -e "/\"days\"/,/]/c\\
@@ -28,14 +29,16 @@ expect_answers() {
   rows=$(grep -cE '^ +[0-9]+ ' prices || true)
   refused=$(grep -c 'no price$' prices || true)
   if [ "$rows" != 11 ] || [ "$code" != $((refused > 0)) ]; then
-    echo "$1 days with animals and $2 without: exit code $code, with $rows of 11 rows"
+    echo "$1 days with animals and $2 without$extra: exit code $code, with $rows of 11 rows"
     exit 1
   fi
 }
 
 # A porter's own supplies fill their load after 18 days, and an animal's after 22.
-for with_animals in 1 8 16 19 21 22; do
-  for without in 0 1 8 16 17 18; do
-    expect_answers "$with_animals" "$without"
+for extra in '' ', "crew_change": true, "days_home": 2'; do
+  for with_animals in 1 8 16 19 21 22; do
+    for without in 0 1 8 16 17 18; do
+      expect_answers "$with_animals" "$without"
+    done
   done
 done
