@@ -2,7 +2,7 @@
 
 A Stet package, `trek_price`, that prices a guided trek, and a small command that drives it. Every
 porter also needs food and shelter, so it keeps adding crew until everything can be carried, with
-pack animals where they're allowed and make that leg cheaper. It then adds wages, food, permits,
+pack animals where they're allowed and make that stretch cheaper. It then adds wages, food, permits,
 transport, margin and agent commission, and gives a price per person for each group size.
 
 ## Running the command
@@ -15,6 +15,9 @@ The first prints [a price list](examples/salkantay.prices.txt), and the second
 [a breakdown](examples/salkantay.6-clients.txt). With no file, it reads standard input. It exits
 with 1 if any group size has no price, 2 for bad input, and 3 if its output was lost.
 
+[examples/choquequirao.json](examples/choquequirao.json) has mules waiting on its second day, and
+pays walks home. [Its breakdown](examples/choquequirao.6-clients.txt) ends with what those cost.
+
 ## Describing a trek
 
 Start from [examples/salkantay.json](examples/salkantay.json). Fields marked ? can be left out.
@@ -23,7 +26,7 @@ Start from [examples/salkantay.json](examples/salkantay.json). Fields marked ? c
 |-|-|
 | `name`, `currency` | Labels. All amounts are in that one currency. |
 | `group` | The `smallest` and `largest` number of clients to price. |
-| `days` | Each has a `name`, `animals_allowed`? and `resupply`?, which means that food is collected before that day's walk. Both are false unless given. |
+| `days` | Each has a `name`, `animals_allowed`? and `resupply`?, which means that food is collected before that day's walk. Both are false unless given. It can also have `crew_change`? and `days_home`?, as below. |
 | `equipment` | Each has a `name`, the `kg` of one piece, `per` and `shared_by`?. At least one must be per `crew`, for their shelter. |
 | `client_food`, `crew_food` | `kg_per_day` and `cost_per_day` for one person. |
 | `guides`, `cooks`? | One is hired for every `clients_each`, at `wage_per_day`. |
@@ -34,6 +37,22 @@ Start from [examples/salkantay.json](examples/salkantay.json). Fields marked ? c
 
 `per` is `group`, `client`, `crew` (guides, cooks, porters and handlers), `person` (clients and
 crew), `porter` or `animal`. So `"per": "crew", "shared_by": 4` is one for every four crew, rounded up.
+
+### Crew changes and walks home
+
+A *leg* runs from one resupply to the next. Mark a day with `"crew_change": true` if porters, animals
+and handlers can join or leave before its walk. The marks cut a leg into *stretches*, each with its
+own crew. No food is collected there, so those who go on have had theirs carried, and those who join
+bring their own. A mark on a leg's first day changes nothing.
+
+**The marks are used all or none.** A group's quote ignores every one of them if that costs the same
+or less, or is the only way found to carry the trek. One costly mark can outweigh what the others
+save, so removing one mark can lower a price.
+
+`days_home` is the days' walk home from where that day ends, from 0 to 1,000, and 0 unless given.
+Each porter, handler and animal whose last day that is gets that many more days of wage or hire, and
+of food or fodder, which is bought on the way. That holds at a crew change, a resupply, a ban and the
+trek's end. Guides and cooks travel back with the clients, and get none.
 
 ## Using the library
 
@@ -65,7 +84,8 @@ fn main() {
 |-|-|
 | `trek.read(json)` | A `Trek`, or a failure whose message says what's wrong and where. |
 | `trek_price.price_list(trip)` | A row for each group size, with its head count and price, or its `Refusal`. |
-| `trek_price.quote(trip, clients)` | One group's `costs`, `price` and `legs`. It fails with a `Refusal`. |
+| `trek_price.quote(trip, clients)` | One group's `costs`, `price` and `legs`, which has a plan for each stretch. It fails with a `Refusal`. |
+| `quote.costs.walks_home` | How much of the wages, animal hire and food is for walks home. It's already in those, and in `costs.total()`. |
 | `quote.days()` | Each day's `party` (with `crew()`, `porters` and `animals`), `cargo_kg()` and `loads`. |
 | `trek_price.refusal_text(trip, refusal)` | That trek's refusal in the command's words. |
 
@@ -85,28 +105,36 @@ The search for a crew and the packing are private.
 
 ## What to expect of a plan
 
-- The number of porters or animals `available` is a limit for one leg, from one resupply to the
-  next. Places that are given up and later filled go to new people. The price list counts everyone
-  who takes part, so it can show more porters than are available.
+- The number of porters or animals `available` is a limit for one stretch. Places that are given up
+  and later filled go to new people. The price list counts everyone who takes part, so it can show
+  more porters than are available.
 - A tight load can get an extra carrier, or be refused if there's none to hire. The heaviest pieces
   are packed first, and porters are hired only for what's left behind. Two porters who take 20 kg
   could each carry 8 + 6 + 6 kg, but both 8s go on one, and a third porter is needed.
-- Each leg's crew is chosen by itself, and nobody's walk home is paid.
+- Each stretch gets the crew that would be cheapest if it were the whole trek, with everyone sent
+  home by its end. A leg's stretches are chosen from last to first. Nobody is kept on just to save a
+  permit or a walk home, unless ignoring all the marks does that.
+- A trek with marks is planned twice, with and without them, so it takes longer.
 
 ## What's proved
 
 For every quote that `trek_price.quote` returns:
 
 - Every day has a load for each porter and animal, and none is above the limit.
-- Those loads hold the food and fodder for everyone until the next resupply, and the whole pieces of
-  equipment that are needed by everyone who's there, the crew included. No piece is short or spare,
-  though one that weighs nothing needs no carrier.
+- Those loads hold the food and fodder for everyone who's there, until they leave or the next
+  resupply, and none for those who join later. They also hold the whole pieces of equipment that are
+  needed by everyone who's there, the crew included. No piece is short or spare, though one that
+  weighs nothing needs no carrier.
+- Crews change only at a resupply or a mark, apart from animals and handlers who turn back at a ban.
+  Either every mark starts a stretch, or only the resupplies do.
 - There are just enough guides, cooks and handlers. No animal is used on a day that bans them, and
-  no leg has more porters or animals than are available.
+  no stretch has more porters or animals than are available.
 - The wages are each crew member's full rate for each day that they walk. Animal hire, food and
   fodder are exactly the rates for those who are there on each day.
+- On top of that, each porter, handler and animal who leaves is paid and fed in full, once, for the
+  `days_home` of their last day. Nobody else is, and `costs.walks_home` is exactly that amount.
 - Permits and transport are exactly what's needed for everyone who takes part, counting those who
-  start and those who have to be added at each later leg.
+  start and those who have to be added at each later stretch.
 - What the clients pay is exactly those costs, the commission and a margin that's never negative.
 - The list price is the lowest, in cents, that covers the costs at the given percentages.
 - No margin, commission or discount changes the crew, their loads, their wages or any other cost,
@@ -117,7 +145,12 @@ For every quote that `trek_price.quote` returns:
 About refusals and the choice of crew:
 
 - A load is called impossible only if there's a leg on which no available crew plainly has room.
-- No available crew that plainly has room would be cheaper for a leg, taken as a trek by itself.
+- No available crew that plainly has room would be cheaper for a stretch, taken as a trek by itself
+  but with the loads that it has, given the crews that follow it.
+- Marking crew changes never gives a group higher costs than the same trek with no marks, and never
+  gets it refused.
+- A quote never costs more than the plan that was found by following the marks. Following them finds
+  no plan only if a stretch has no available crew that plainly has room, given those that follow it.
 - A group is refused as too large to price only if its plan costs over a trillion.
 
 A crew *plainly has room* if its carriers' limits add up to each day's load, with the weight of the
@@ -136,15 +169,17 @@ Crew numbers are whole because their type is.
 
 - They start from a `Trek` and end at a `Quote` or a `Row`, so they don't cover reading or printing.
 - They cover the calls that return. They don't rule out a panic, or a call that never ends.
-- They don't say that a tight fit is found, and it isn't always. Nor do they say that the legs'
-  crews are the cheapest when taken together. See [NOTES.md](NOTES.md) for how crews are chosen.
+- They don't say that a tight fit is found, and it isn't always. Nor do they say that the
+  stretches' crews are the cheapest when taken together. See [NOTES.md](NOTES.md) for how crews are
+  chosen.
 
 ## What's only tested
 
 - Which crew is chosen when the fit is tight or two cost the same, and which carrier takes what.
   On small treks, the crews, costs and prices are compared with a model that tries every crew.
-- The day and the reason that are given for an impossible load. The same model checks that no crew
-  could carry that day, if the leg has such a day.
+- That marks are ignored when they'd cost just the same.
+- The stretch, the day and the reason that are given for an impossible load. The same model checks
+  that no crew could carry that day, if the stretch has such a day.
 - That any trek is priced or refused, with no panic, and that the largest groups and very long legs
   finish in good time.
 - The totals that `cargo_kg()` and `crew()` give a caller, and a refusal's words.

@@ -68,6 +68,8 @@ pub fn quote(trek: Trek, clients: Positive) -> Quote fails Refusal {
     follows_terms(result.price, all_cents(result.costs), clients, trek.terms)
   }
 
+  // So what `plan` claims of when the marks are used holds for a quote too.
+  claim if succeeds { plan(trek, clients) returns legs and result.legs == legs }
   claim if succeeds {
     uses_every_mark(result.legs, trek) or uses_no_mark(result.legs, trek)
   }
