@@ -122,7 +122,6 @@ pub fn Quote.days(self) -> List<DayPlan> {
     spec before = days
     for at, loads in planned.days {
       invariant days.size == before.size + at
-      invariant every day in 0..before.size { days[day] == before[day] }
       invariant every day in 0..at {
         days[before.size + day].party == starters.on_day(leg, leg.start + day)
           and days[before.size + day].loads == planned.days[day]

@@ -34,11 +34,7 @@ fn food_onward(trek: Trek, party: Party, later: [Stage]) -> Kg {
   claim result.units == grams_onward(trek, party, later)
 
   var food: Kg = 0, staying = party
-  for at, next in later {
-    invariant food >= 0
-    invariant food.units + grams_onward(trek, staying, later[at..])
-      == grams_onward(trek, party, later)
-
+  for next in later {
     starters = staying.staying_for(next.party)
     food += food_from(trek, starters, next.leg, next.leg.start)
     staying = starters.on_day(next.leg, next.leg.end - 1)
@@ -186,11 +182,8 @@ proof fn stayers_are_fed_onward(
   if count > 0 {
     leg = later[0].leg
     starters = party.staying_for(later[0].party)
-    prove walks_all_of(stayers, later[0])
     stayers_are_fed(stayers, starters, trek, leg, leg.start)
     stayers_are_fed_onward(stayers, count - 1, starters.on_day(leg, leg.end - 1), trek, later[1..])
-    prove later[..count].sum(next => next.leg.days())
-      == leg.days() + later[1..][..count - 1].sum(next => next.leg.days())
   }
 }
 

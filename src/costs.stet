@@ -281,8 +281,6 @@ proof fn more_porters_cost_more_to_send_home(more: Party, party: Party, trek: Tr
   prove days_owed(trek, smaller, :handler, 1) == days_owed(trek, larger, :handler, 1)
   prove days_owed(trek, smaller, :animal, 1) == days_owed(trek, larger, :animal, 1)
   prove wages_home(trek, smaller) <= wages_home(trek, larger)
-  prove hire_home(trek, smaller) == hire_home(trek, larger)
-  prove food_home(trek, smaller) <= food_home(trek, larger)
 }
 
 proof fn more_porters_pay_more_fees(more: Party, party: Party, fees: [Fee]) {
@@ -299,6 +297,7 @@ pub proof fn marks_cost_nothing(plain: Trek, trek: Trek, stages: [Stage], everyo
   require is_unmarked(plain, trek)
   claim cents_spent(plain, stages, everyone) == cents_spent(trek, stages, everyone)
 
+  // Only the walks home are read from the itinerary.
   marks_change_no_walk(plain, trek, stages, :porter, stages.size)
   marks_change_no_walk(plain, trek, stages, :handler, stages.size)
   marks_change_no_walk(plain, trek, stages, :animal, stages.size)

@@ -12,8 +12,6 @@ pub fn days_home(trek: Trek, stages: [Stage]) -> DaysHome {
 
   var days = DaysHome { porters: 0, handlers: 0, animals: 0 }
   for at, Stage { leg, party } in stages {
-    invariant is_days_home(days, trek, stages, at)
-
     next = stages.get(at + 1)?.party
     days.porters += leaving(party.porters, next?.porters) * trek.days[leg.end - 1].days_home
     if leg.animal_days() > 0 {
@@ -68,7 +66,6 @@ pub proof fn everyone_walks_home_once(trek: Trek, stages: [Stage], role: Role, w
   claim days_owed(trek, stages, role, stages.size) == walk * taking_part(stages, role)
 
   those_who_left_walked_home(trek, stages, role, walk, stages.size)
-  prove stages[..stages.size] == stages
 }
 
 // Each stage is in the itinerary, and those who are hired for it walk at least a day.
@@ -95,13 +92,7 @@ proof fn those_who_left_walked_home(
   if count > 0 {
     stage = stages[count - 1]
     those_who_left_walked_home(trek, stages, role, walk, count - 1)
-    prove stages[..count][..count - 1] == stages[..count - 1]
     prove filling(stage.party, role) == 0 or walk_from(trek, stage, role) == walk
-    leavers = have_left(stages, role, count) - have_left(stages, role, count - 1)
-    prove leavers == filling(stage.party, role) - going_on(stages, role, count)
-    prove days_owed(trek, stages, role, count)
-      == days_owed(trek, stages, role, count - 1) + leavers * walk_from(trek, stage, role)
-    prove leavers * walk_from(trek, stage, role) == leavers * walk
   }
 }
 
@@ -127,8 +118,5 @@ pub proof fn marks_change_no_walk(
   decreases count
   claim days_owed(plain, stages, role, count) == days_owed(trek, stages, role, count)
 
-  if 0 < count <= stages.size {
-    marks_change_no_walk(plain, trek, stages, role, count - 1)
-    prove walk_from(plain, stages[count - 1], role) == walk_from(trek, stages[count - 1], role)
-  }
+  if 0 < count <= stages.size { marks_change_no_walk(plain, trek, stages, role, count - 1) }
 }

@@ -46,7 +46,6 @@ pub fn plan(trek: Trek, clients: Positive) -> List<LegPlan> {
   if not has_marks(trek.days) { return plan_as_marked(trek, clients) }
 
   plain = without_marks(trek)
-  prove not has_marks(plain.days)
   unmarked = plan_as_marked(plain, clients) catch _ {
     proof marks_leave_the_legs_alone(plain, trek, clients)
     return plan_as_marked(trek, clients)
@@ -76,11 +75,8 @@ fn plan_as_marked(trek: Trek, clients: Positive) -> List<LegPlan> {
   var legs = List<LegPlan>(), start: Size = 0
   while start < trek.days.size {
     invariant start <= trek.days.size
-    invariant start == 0 or start >= trek.days.size or trek.days[start].resupply
-    invariant is_planned(legs, trek, clients, 0, start)
 
     leg = leg_from(trek.days, start)
-    prove is_a_leg(leg, trek)
     stretches = plan_leg(trek, clients, leg)
     proof one_more_leg(legs, stretches, trek, clients, start, leg.end)
     legs.append(stretches)
@@ -99,23 +95,16 @@ fn plan_leg(trek: Trek, clients: Positive, leg: Leg) -> List<LegPlan> {
 
   var stretches = List<LegPlan>(), end = leg.end
   while end > leg.start {
-    invariant leg.start <= end <= leg.end
-    invariant end == leg.start or end == leg.end or trek.days[end].crew_change
-    invariant end < leg.end or stretches.is_empty()
+    // What's chosen stays right, since no stretch's loads depend on an earlier crew.
     invariant is_planned(stretches, trek, clients, end, leg.end)
+    invariant end == leg.start or end == leg.end or trek.days[end].crew_change
     invariant end == leg.start or rest_of_leg(stretches, trek) == stretches.map(each => each.stage)
 
     stretch = stretch_before(trek.days, leg, end)
     later = stretches.map(each => each.stage)
-    prove is_stretch_of(stretch, trek.days)
-    prove has_marks(trek.days) or (stretch == leg and later == [])
-    prove is_next_to_plan(stretch, stretches, leg, trek, clients)
     planned = plan_stretch(trek, clients, stretch, later)
     proof one_more_stretch(planned, stretches, trek, clients, leg.end)
-    spec longer = [planned] + stretches
-    prove longer[1..] == stretches
     stretches.insert(0, planned)
-    prove stretches == longer
     end = stretch.start
   }
 

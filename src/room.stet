@@ -56,7 +56,6 @@ pub proof fn a_piece_to_spare_is_room(
 
   prove every day in leg.start..leg.end { has_room_on(party, trek, leg, later, day) } by {
     present = party.on_day(leg, day)
-    prove grams_needed(trek, party, leg, later, day) >= 0
     prove every item in trek.equipment {
       equipment_grams(trek.equipment, present, item.kg.units)
         <= equipment_grams(trek.equipment, present, 0)

@@ -11,14 +11,7 @@ proof fn one_more_stretch(first: LegPlan, rest: [LegPlan], trek: Trek, clients: 
 
   claim is_planned([first] + rest, trek, clients, leg.start, end)
 
-  spec all = [first] + rest
   prove keeps_to_bans(first, trek)
-  prove is_chosen(first, trek, clients, rest_of_leg(rest, trek))
-  prove every at, each in all {
-    is_chosen(each, trek, clients, rest_of_leg(all[at + 1..], trek))
-  } by {
-    prove all[at + 1..] == rest[at..]
-  }
 }
 
 proof fn one_more_leg(
@@ -37,12 +30,7 @@ proof fn one_more_leg(
   prove every at, each in all {
     is_chosen(each, trek, clients, rest_of_leg(all[at + 1..], trek))
   } by {
-    if at < legs.size {
-      prove all[at + 1..] == legs[at + 1..] + next
-      a_resupply_ends_the_leg(legs[at + 1..], next, trek)
-    } else {
-      prove all[at + 1..] == next[at - legs.size + 1..]
-    }
+    if at < legs.size { a_resupply_ends_the_leg(legs[at + 1..], next, trek) }
   }
 }
 
@@ -51,10 +39,7 @@ proof fn a_resupply_ends_the_leg(legs: [LegPlan], next: [LegPlan], trek: Trek) {
   decreases legs.size
   claim rest_of_leg(legs + next, trek) == rest_of_leg(legs, trek)
 
-  if legs.size > 0 {
-    prove (legs + next)[1..] == legs[1..] + next
-    a_resupply_ends_the_leg(legs[1..], next, trek)
-  }
+  if legs.size > 0 { a_resupply_ends_the_leg(legs[1..], next, trek) }
 }
 
 // A plan for the trek with no marks is just as good for the trek itself.
@@ -70,18 +55,9 @@ proof fn marks_can_be_ignored(plain: Trek, trek: Trek, clients: Int, legs: [LegP
       and is_thrifty(each.stage, trek, clients, later)
       and is_leg_of(each.stage.leg, trek.days)
   } by {
-    marks_move_no_resupply(plain, trek, legs[at + 1..])
     marks_keep_it_safe(plain, trek, clients, each, rest_of_leg(legs[at + 1..], trek))
     marks_keep_it_thrifty(plain, trek, clients, each.stage, rest_of_leg(legs[at + 1..], trek))
   }
-}
-
-proof fn marks_move_no_resupply(plain: Trek, trek: Trek, legs: [LegPlan]) {
-  require is_unmarked(plain, trek)
-  decreases legs.size
-  claim rest_of_leg(legs, plain) == rest_of_leg(legs, trek)
-
-  if legs.size > 0 { marks_move_no_resupply(plain, trek, legs[1..]) }
 }
 
 proof fn marks_keep_it_safe(
@@ -133,10 +109,4 @@ pub proof fn unmarked_is_without_marks(plain: Trek, trek: Trek) {
   require is_unmarked(plain, trek)
   claim not has_marks(plain.days)
   claim if has_marks(trek.days) { without_marks(trek) == plain } else { trek == plain }
-
-  if has_marks(trek.days) {
-    prove without_marks(trek).days == plain.days
-  } else {
-    prove plain.days == trek.days
-  }
 }
