@@ -150,7 +150,8 @@ About refusals and the choice of crew:
 - Marking crew changes never gives a group higher costs than the same trek with no marks, and never
   gets it refused.
 - A quote never costs more than the plan that was found by following the marks. Following them finds
-  no plan only if a stretch has no available crew that plainly has room, given those that follow it.
+  no plan only if a stretch has no available crew that plainly has room, when the later stretches
+  have crews that keep the rules above. That those are the very crews that were chosen is only tested.
 - A group is refused as too large to price only if its plan costs over a trillion.
 
 A crew *plainly has room* if its carriers' limits add up to each day's load, with the weight of the
