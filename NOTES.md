@@ -1,7 +1,9 @@
 # Notes
 
 ## Open questions about the spec
-None.
+- Should `round_to` ever round a price down by more than the margin can pay? The ticket asks for the
+  nearest multiple, but that can be below the costs and the commission, or even 0, against rule 6.
+  So for now, such a price goes up to the next multiple instead.
 
 ## Rules that must always hold
 1. No porter or animal carries more than the limit, on any day.
@@ -11,7 +13,8 @@ None.
 4. People, animals, tents and vehicles come in whole numbers, and there are always enough of them,
    with no spare guide, cook, handler, tent or vehicle.
 5. A load that can't be carried is reported, and never priced.
-6. Everyone in the crew is paid in full for each day, and the price always covers that.
+6. Everyone in the crew is paid in full for each day, and the price always covers that. The
+   margin is never negative, whatever the discount or the rounding.
 7. A discount comes out of the margin and nothing else. No terms change the plan or its costs.
 8. A load isn't called impossible if each leg has an available crew with room to spare for it.
 9. Another project gets the same crews, loads, prices and refusals as the command, which uses only
@@ -20,6 +23,9 @@ None.
 11. Marking crew changes never gives a group higher costs than the same trek with no marks, and
     never gets it refused.
 12. Everyone who's owed a walk home is paid for it in full, once, whatever the discount.
+13. With `round_to`, every price per person is a whole multiple of it, and differs from the
+    unrounded price by less than it.
+14. Rounding changes no crew, load or commission.
 
 ## Other rules
 - A leg runs from the first day, or a resupply, up to the next resupply. Days that are marked
@@ -56,6 +62,10 @@ None.
 - A group gets the best discount that it's large enough for. Discounts don't add up.
 - The list price is rounded up to a cent. The commission and the discount are rounded down, for each
   client, and the odd cents go to the margin.
+- `round_to` takes the price after any discount to the nearest multiple, and halfway goes up. The
+  margin gains or pays the difference. If it can't pay, the price goes up, with no note.
+- A discount is cut before the price is rounded, so rounding up gives none of it back. Rounding can
+  cancel a small discount, or take a price above the list price.
 - A trek that can't be carried with its marks or without them is refused for the stretch that got no
   crew, in the first leg that has one.
 - Where there are too few carriers, the refusal names the stretch's first day without animals if the
