@@ -11,6 +11,7 @@ pub type Percent = Decimal(2)
 pub type Weight = Kg where 0 <= it <= 1_000
 pub type Limit = Kg where 0.001 <= it <= 1_000
 pub type Rate = Money where 0 <= it <= 1_000_000
+pub type PriceStep = Money where 0.01 <= it <= 1_000_000
 pub type Share = Percent where 0 <= it <= 100
 pub type Count = Int where 0 <= it <= 1_000
 pub type Positive = Int where 1 <= it <= 1_000
@@ -93,13 +94,20 @@ pub const no_animals: Animals = Animals {
 }
 
 // Each percentage is a share of the list price.
-pub data Terms { margin_percent: Share, commission_percent: Share, discounts: List<Discount> = [] }
+pub data Terms {
+  margin_percent: Share,
+  commission_percent: Share,
+  discounts: List<Discount> = [],
+  // The price per person, after any discount, is rounded to a multiple of this.
+  round_to: PriceStep? = none,
+}
   where margin_percent + commission_percent < 100,
     "the margin and the commission must add up to less than 100 percent"
 
 pub data Discount { from_clients: Positive = 1, percent: Share }
 
 pub Trek is Json
+pub Terms is Json { null_is_none = false }
 
 // Reads a trek from JSON. An unknown name is refused, since a misspelled one would change the
 // price.

@@ -41,6 +41,17 @@ test "a walk home is a whole number of days, from 0 to 1,000" {
   expect refusal(day, day + `, "days_home": 1.5`) == `"days[0].days_home": must be a whole number`
 }
 
+test "round_to is an amount from 0.01 to 1,000,000" {
+  margin = `"margin_percent": 20`
+  field = margin + `, "round_to": `
+  expect refusal(margin, field + each("0.01", "25", "1000000")) == "accepted"
+  expect refusal(margin, field + each("0", "-5", "1000000.01"))
+    == `"terms.round_to": must be 0.01 to 1000000`
+  expect refusal(margin, field + "0.005")
+    == `"terms.round_to": must have at most 2 digits after the point`
+  expect refusal(margin, field + each("null", "true", `"ten"`)).starts_with(`"terms.round_to": `)
+}
+
 test "a damaged file is read or refused, and never crashes" (position: u16, new_byte: u8?) {
   var source = copy salkantay_json.bytes
   at = Int(position) % source.size

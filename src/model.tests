@@ -57,6 +57,7 @@ data Sketch {
   margin: (Cut, Odd?),
   commission: Cut,
   discounts: [(Clients, Cut)?; 2],
+  round_to: Amount?,
 }
 
 // Makes a trek with few enough carriers that some loads are impossible.
@@ -103,6 +104,7 @@ fn Sketch.to_trek(self) -> Trek {
     discounts: @discounts.filter_map(offer => offer.map(((from_clients, percent)) => {
       Discount { from_clients, percent: Percent(percent) }
     })),
+    round_to: @round_to.map(step => max(step.money(), 0.01)),
   }
 
   trip
@@ -324,7 +326,14 @@ fn schedule(trip: Trek, clients: Int) -> Modeled {
   :carried(found)
 }
 
-// Returns the cents of the list price, the commission, the price paid and the group's margin.
+// Returns the nearest multiple that isn't below `least`, and the higher of two that are as near.
+fn nearest_multiple(cents: Int, step: Int, least: Int) -> Int {
+  near = List.filled_by(3, at => (cents / step - 1 + at) * step).filter(each => each >= least)
+  near.min_by(each => ((each - cents).abs(), -each)) else panic("the last is above the price")
+}
+
+// Returns the cents of the list price, the commission, the rounding, the price paid and the group's
+// margin.
 fn prices(terms: Terms, cost: Int, clients: Int) -> List<Int> {
   kept = 10_000 - terms.margin_percent.units - terms.commission_percent.units
   var list = cost * 10_000 / kept / clients
@@ -333,8 +342,10 @@ fn prices(terms: Terms, cost: Int, clients: Int) -> List<Int> {
   commission = list * terms.commission_percent.units / 10_000
   offers = terms.discounts.filter(offer => offer.from_clients <= clients)
   offered = offers.map(offer => list * offer.percent.units / 10_000).max() else 0
-  paid = max(list - offered, commission + cost.ceil_div(clients))
-  [list, commission, paid, (paid - commission) * clients - cost]
+  least = commission + cost.ceil_div(clients)
+  unrounded = max(list - offered, least)
+  paid = terms.round_to.map(step => nearest_multiple(unrounded, step.units, least)) else unrounded
+  [list, commission, paid - unrounded, paid, (paid - commission) * clients - cost]
 }
 
 fn as_walkers(found: Party) -> Walkers {
@@ -364,7 +375,7 @@ fn expect_priced(trip: Trek, clients: Clients, modeled: Schedule) {
     each => each.units
   ) == bills(trip, trip.days, days)
   expect spent.walks_home.units == daily_bills(trip, walks_home(trip.days, days)).sum()
-  expect [price.list, price.commission, price.per_person, price.group_margin].map(
+  expect [price.list, price.commission, price.rounding, price.per_person, price.group_margin].map(
     each => each.units
   ) == prices(trip.terms, bills(trip, trip.days, days).sum(), clients)
 

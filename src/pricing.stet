@@ -1,6 +1,7 @@
-// Turns a group's costs into a price per person, with the margin, the commission and a discount.
+// Turns a group's costs into a price per person, with the margin, the commission, a discount and
+// rounding.
 import ./costs { Cost }
-import ../trek { Money, Positive, Share, Terms }
+import ../trek { Money, Positive, PriceStep, Share, Terms }
 
 // A Percent counts in hundredths, so this many make the whole.
 const whole = 10_000
@@ -11,6 +12,8 @@ pub data Price {
   discount: Money,
   // The part of the offered discount that the margin couldn't pay for, and that isn't given.
   discount_withheld: Money,
+  // What `round_to` adds to the price after the discount. It's negative if the price went down.
+  rounding: Money = 0,
   per_person: Money,
   commission: Money,
   group_margin: Money,
@@ -24,15 +27,19 @@ pub fn price(cost: Cost, clients: Positive, terms: Terms) -> Price {
   commission = share_of(list, terms.commission_percent)
   full_margin = (list - commission) * clients - cost
   offered = share_of(list, discount_for(terms, clients))
-  discount = min(offered, full_margin.div(clients, :down))
+  margin_each = full_margin.div(clients, :down)
+  discount = min(offered, margin_each)
+  rounding =
+    terms.round_to.map(step => rounding_for(list - discount, step, margin_each - discount)) else 0
 
   Price {
     list,
     discount,
     discount_withheld: offered - discount,
-    per_person: list - discount,
+    rounding,
+    per_person: list - discount + rounding,
     commission,
-    group_margin: full_margin - discount * clients,
+    group_margin: full_margin + (rounding - discount) * clients,
   }
 }
 
@@ -40,6 +47,16 @@ pub fn price(cost: Cost, clients: Positive, terms: Terms) -> Price {
 fn list_price(cost: Cost, clients: Positive, terms: Terms) -> Money {
   left_for_costs = whole - terms.margin_percent.units - terms.commission_percent.units
   Money.units((cost.units * whole).ceil_div(left_for_costs * clients))
+}
+
+// Returns the change that takes `amount` to the nearest multiple of `step`. It goes up from
+// halfway, and also where going down would take more than `margin_left`, so that the costs stay
+// covered.
+fn rounding_for(amount: Money, step: PriceStep, margin_left: Money) -> Money {
+  require amount >= 0 and margin_left >= 0
+
+  excess = Money.units(amount.units % step.units)
+  if excess * 2 < step and excess <= margin_left { -excess } else { step - excess }
 }
 
 // Rounds down to a cent.
