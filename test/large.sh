@@ -23,6 +23,12 @@ sed '/"days"/,/]/s/ }/, "crew_change": true, "days_home": 1000 }/' large.json > 
 [ "$(grep -cE '^ +(99[1-9]|1000) .*[0-9]$' prices)" = 10 ]
 "$PROGRAM" marked.json --clients 1000 | tail -n 1 | grep -q 'for walks home$'
 
+# The largest step is so far above these prices that each one has to go up to it.
+sed 's/"margin_percent"/"round_to": 1000000, &/' large.json > rounded.json
+"$PROGRAM" rounded.json > prices
+[ "$(grep -cE ' \+999,[0-9.]+ +1,000,000\.00$' prices)" = 10 ]
+"$PROGRAM" rounded.json --clients 1000 | grep -qE '^Group total +1,000,000,000\.00$'
+
 # These porters have a gram to spare after their own supplies, so the crew never catches up.
 sed 's/"limit_kg": 30/"limit_kg": 9.151/; s/"kg": 1[048],/"kg": 9,/' large.json > hopeless.json
 code=0

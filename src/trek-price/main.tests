@@ -94,3 +94,107 @@ test "a mark on a leg's first day changes nothing that's printed" with scenarios
     expect run_command("--clients 6", input: input) == CommandResult { stdout: salkantay_for_six }
   })
 }
+
+fn with_round_to(source: Str, amount: Str) -> Text {
+  source.replace(`"margin_percent"`, `"round_to": ` + amount + `, "margin_percent"`)
+}
+
+test "a rounded price list has a column for the change" with scenarios {
+  listing = """
+    Salkantay and the Inca Trail, 6 days, in USD
+
+    Clients  Porters  Animals  Total crew  List price  Discount  Rounding  Per person
+          2        6        3           9    1,889.65      0.00     +0.35    1,890.00
+          3        7        3          10    1,461.20      0.00     -1.20    1,460.00
+          4        8        3          11    1,246.97      0.00     +3.03    1,250.00
+          5        9        4          12    1,132.58      0.00     -2.58    1,130.00
+          6       10        4          13    1,082.62     54.13     +1.51    1,030.00
+          7       11        4          14    1,014.29     50.71     -3.58      960.00
+          8       12        4          15      986.61     49.33     +2.72      940.00
+          9       13        5          18    1,021.99     51.09     -0.90      970.00
+         10       14        6          19      987.29     78.98     +1.69      910.00
+         11       16        7          21      977.60     78.20     +0.60      900.00
+         12       17        7          22      946.49     75.71     -0.78      870.00
+    """
+
+  with_tool(() => {
+    expect run_command("", input: with_round_to(salkantay_json, "10"))
+      == CommandResult { stdout: "{listing}\n" }
+  })
+}
+
+test "a size with no price has no rounding, and still exits with 1" with scenarios {
+  input = with_round_to(salkantay_json, "50").replace(`"available": 40`, `"available": 10`)
+  with_tool(() => {
+    found = run_command("", input: input)
+    lines = found.stdout.lines()
+    expect found.exit_code == 1
+    expect lines[6].ends_with("+17.42    1,150.00") and lines[7].ends_with("+21.51    1,050.00")
+    for clients in 7..=12 {
+      expect lines[clients + 1].words().list().join(" ") == "{clients} - - - - - - no price"
+    }
+  })
+}
+
+test "a rounded breakdown has a line for the change, and its totals follow" with scenarios {
+  for_six = """
+    Agent commission              649.56
+    Margin, after any discount    983.44
+    Group total                 6,180.00
+
+    List price per person       1,082.62
+    Discount                       54.13
+    Rounding                       +1.51
+    Price per person            1,030.00
+    """
+  for_seven = """
+    Agent commission              709.94
+    Margin, after any discount  1,040.06
+    Group total                 6,720.00
+
+    List price per person       1,014.29
+    Discount                       50.71
+    Rounding                       -3.58
+    Price per person              960.00
+    """
+
+  input = with_round_to(salkantay_json, "10")
+  (days_and_costs, _) = salkantay_for_six.cut_text("Agent commission")
+  with_tool(() => {
+    expect run_command("--clients 6", input: input)
+      == CommandResult { stdout: "{days_and_costs}{for_six}\n" }
+    expect run_command("--clients 7", input: input).stdout.ends_with("{for_seven}\n")
+  })
+}
+
+test "a rounded breakdown still ends with the walks home" with scenarios {
+  ending = """
+    Margin, after any discount  1,214.30
+    Group total                 7,500.00
+
+    List price per person       1,309.53
+    Discount                       65.47
+    Rounding                       +5.94
+    Price per person            1,250.00
+
+    Note: the costs include 830.00 for walks home
+    """
+
+  with_tool(() => {
+    found = run_command("--clients 6", input: with_round_to(choquequirao_json, "25"))
+    expect found.exit_code == 0 and found.stdout.ends_with("{ending}\n")
+  })
+}
+
+test "a bad round_to is named, and exits with 2" with scenarios {
+  (amount, problem) = each(
+    ("0", "must be 0.01 to 1000000"),
+    ("-5", "must be 0.01 to 1000000"),
+    ("0.005", "must have at most 2 digits after the point"),
+    ("1000000.01", "must be 0.01 to 1000000"),
+  )
+  with_tool(() => {
+    expect run_command("", input: with_round_to(salkantay_json, amount))
+      == CommandResult { exit_code: 2, stderr: "trek-price: \"terms.round_to\": {problem}\n" }
+  })
+}

@@ -5,21 +5,26 @@ import unicode { Align }
 import trek_price/trek { Money, Trek }
 
 pub fn price_list(trek: Trek, rows: [Row]) -> Text {
-  var cells: List<List<Text>> = [
-    ["Clients", "Porters", "Animals", "Total crew", "List price", "Discount", "Per person"],
+  var headings: List<Text> = [
+    "Clients", "Porters", "Animals", "Total crew", "List price", "Discount",
   ]
+  if is_rounded(trek) { headings.push("Rounding") }
+  headings.push("Per person")
 
+  var cells: List<List<Text>> = [headings]
   var notes = ""
   for Row { clients, outcome } in rows {
     group = clients.with_noun("client", "clients")
     match outcome {
       :priced(everyone, price) => {
         counts = [clients, everyone.porters, everyone.animals, everyone.crew()].map(n => "{n}")
-        cells.push(counts + [price.list, price.discount, price.per_person].map(n => money(n)))
+        var amounts: List<Text> = [money(price.list), money(price.discount)]
+        if is_rounded(trek) { amounts.push(signed(price.rounding)) }
+        cells.push(counts + amounts + [money(price.per_person)])
         if price.discount_withheld > 0 { notes += "{group}: {withheld(price.discount_withheld)}\n" }
       }
       :refused(refusal) => {
-        cells.push(["{clients}", "-", "-", "-", "-", "-", "no price"])
+        cells.push(["{clients}"] + List.filled(headings.size - 2, "-") + ["no price"])
         notes += "{group}: {refusal_text(trek, refusal)}\n"
       }
     }
@@ -41,7 +46,8 @@ pub fn breakdown(trek: Trek, quote: Quote) -> Text {
     notes += "Note: the costs include {money(walks)} for walks home\n"
   }
 
-  tables = "{title(trek)}, for {group}\n\n{day_table(trek, quote.days())}\n{money_table(quote)}"
+  tables =
+    "{title(trek)}, for {group}\n\n{day_table(trek, quote.days())}\n{money_table(trek, quote)}"
   if notes.is_empty() { tables } else { "{tables}\n{notes}" }
 }
 
@@ -74,9 +80,9 @@ fn heaviest(loads: [Load], carrier: Carrier) -> Text {
   if weights.max() is some(kg) { "{kg}" } else { "-" }
 }
 
-fn money_table(quote: Quote) -> Text {
+fn money_table(trek: Trek, quote: Quote) -> Text {
   Quote { clients, costs: spent, price, .. } = quote
-  cells: List<List<Text>> = [
+  var cells: List<List<Text>> = [
     ["Wages", money(spent.wages)],
     ["Animal hire", money(spent.animal_hire)],
     ["Food and fodder", money(spent.food)],
@@ -88,11 +94,14 @@ fn money_table(quote: Quote) -> Text {
     [],
     ["List price per person", money(price.list)],
     ["Discount", money(price.discount)],
-    ["Price per person", money(price.per_person)],
   ]
 
+  if is_rounded(trek) { cells.push(["Rounding", signed(price.rounding)]) }
+  cells.push(["Price per person", money(price.per_person)])
   unicode.format_table(cells, [:left, :right])
 }
+
+fn is_rounded(trek: Trek) -> Bool { trek.terms.round_to is not none }
 
 fn title(trek: Trek) -> Text {
   "{safe(trek.name)}, {trek.days.size.with_noun("day", "days")}, in {safe(trek.currency)}"
@@ -103,6 +112,10 @@ fn withheld(amount: Money) -> Text {
 }
 
 fn money(amount: Money) -> Text { amount.text().with_commas() }
+
+fn signed(change: Money) -> Text {
+  if change > 0 { "+{money(change)}" } else { money(change) }
+}
 
 // Names come from the trek's file, so they mustn't be able to control the terminal.
 fn safe(name: Str) -> Text { printf.replace_control_chars(name) }

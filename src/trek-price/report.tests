@@ -32,3 +32,22 @@ test "there's no note if nobody leaves where there's a walk home" {
   trip.days[0].days_home = 10
   expect not breakdown(trip, trek_price.quote(trip, 2)).contains("Note")
 }
+
+test "a change has its sign and its commas, and none has no sign" {
+  changes: List<Money> = [0.05, -0.90, 0, 1_234.50, -123_456]
+  expect changes.map(change => signed(change))
+    == ["+0.05", "-0.90", "0.00", "+1,234.50", "-123,456.00"]
+}
+
+test "rounding is shown even where it changes nothing" {
+  var trip = simple("pp")
+  trip.group.smallest = 2
+  trip.terms.round_to = 0.01
+  expect price_list(trip, trek_price.price_list(trip)).lines()[2..] == [
+    "Clients  Porters  Animals  Total crew  List price  Discount  Rounding  Per person",
+    "      2        3        0           4      257.15      0.00      0.00      257.15",
+  ]
+  expect breakdown(trip, trek_price.quote(trip, 2))
+    .lines()
+    .has("Rounding                      0.00")
+}
