@@ -14,7 +14,7 @@ import ./src/planner {
 }
 import ./src/pricing { follows_terms, pays_for }
 import ./src/route { is_unmarked }
-import ./trek { Kg, Positive, Terms, Trek }
+import ./trek { Kg, Positive, PriceStep, Terms, Trek }
 
 // The parts of an answer. These types and their `pub` methods are all that a caller sees of src/.
 pub type Party = party.Party
@@ -204,7 +204,8 @@ pub proof fn days_are_as_planned(trek: Trek, clients: Positive) {
   }
 }
 
-// No margin, commission or discount can change who is hired, what they carry or what they're paid.
+// No margin, commission, discount or rounding can change who is hired, what they carry or what
+// they're paid.
 pub proof fn terms_change_only_the_price(trek: Trek, clients: Positive, terms: Terms) {
   spec other = Trek { ..trek, terms }
   claim if quote(trek, clients) returns first {
@@ -232,15 +233,50 @@ pub proof fn marks_do_no_harm(trek: Trek, plain: Trek, clients: Positive) {
   }
 }
 
-// Each cent that a discount saves the clients is a cent off the margin, and nothing else moves.
+// Each cent that a discount saves the clients is a cent off the margin. Before rounding, that's the
+// whole discount, and nothing else moves.
 pub proof fn discounts_come_out_of_the_margin(trek: Trek, clients: Positive) {
   spec undiscounted = Trek { ..trek, terms: Terms { ..trek.terms, discounts: [] } }
   claim if quote(trek, clients) returns cut and quote(undiscounted, clients) returns full {
     cut.costs == full.costs
       and cut.price.list == full.price.list
       and cut.price.commission == full.price.commission
-      and full.price.per_person.units - cut.price.per_person.units == cut.price.discount.units
+      and (full.price.per_person.units - full.price.rounding.units)
+          - (cut.price.per_person.units - cut.price.rounding.units)
+        == cut.price.discount.units
       and full.price.group_margin.units - cut.price.group_margin.units
-        == cut.price.discount.units * clients
+        == (full.price.per_person.units - cut.price.per_person.units) * clients
+  }
+
+  // However the two are rounded, a discount never makes the clients pay more.
+  claim if quote(trek, clients) returns cut and quote(undiscounted, clients) returns full {
+    cut.price.per_person <= full.price.per_person
+  }
+
+  if quote(trek, clients) returns cut and quote(undiscounted, clients) returns full {
+    prove cut.costs == full.costs
+    pricing.a_discount_only_lowers_the_margin(cut.costs.total(), clients, trek.terms)
+  }
+}
+
+// Rounding takes the price to a multiple that's less than a step away, and only the margin follows.
+pub proof fn rounding_moves_only_the_margin(trek: Trek, clients: Positive, step: PriceStep) {
+  spec with_step = Trek { ..trek, terms: Terms { ..trek.terms, round_to: step } }
+  spec without = Trek { ..trek, terms: Terms { ..trek.terms, round_to: none } }
+  claim if quote(with_step, clients) returns rounded and quote(without, clients) returns plain {
+    change = rounded.price.per_person.units - plain.price.per_person.units
+    rounded.price.per_person.units % step.units == 0
+      and -step.units < change < step.units
+      and rounded.price.rounding.units == change
+      and rounded.price.group_margin.units == plain.price.group_margin.units + change * clients
+  }
+
+  claim if quote(with_step, clients) returns rounded and quote(without, clients) returns plain {
+    rounded.legs == plain.legs
+      and rounded.costs == plain.costs
+      and rounded.price.list == plain.price.list
+      and rounded.price.discount == plain.price.discount
+      and rounded.price.discount_withheld == plain.price.discount_withheld
+      and rounded.price.commission == plain.price.commission
   }
 }

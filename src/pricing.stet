@@ -27,10 +27,13 @@ pub fn price(cost: Cost, clients: Positive, terms: Terms) -> Price {
   commission = share_of(list, terms.commission_percent)
   full_margin = (list - commission) * clients - cost
   offered = share_of(list, discount_for(terms, clients))
-  margin_each = full_margin.div(clients, :down)
-  discount = min(offered, margin_each)
-  rounding =
-    terms.round_to.map(step => rounding_for(list - discount, step, margin_each - discount)) else 0
+  discount = min(offered, full_margin.div(clients, :down))
+  margin = full_margin - discount * clients
+  rounding = if terms.round_to is some(step) {
+    rounding_for(list - discount, step, margin, clients)
+  } else {
+    0
+  }
 
   Price {
     list,
@@ -39,7 +42,7 @@ pub fn price(cost: Cost, clients: Positive, terms: Terms) -> Price {
     rounding,
     per_person: list - discount + rounding,
     commission,
-    group_margin: full_margin + (rounding - discount) * clients,
+    group_margin: margin + rounding * clients,
   }
 }
 
@@ -50,13 +53,18 @@ fn list_price(cost: Cost, clients: Positive, terms: Terms) -> Money {
 }
 
 // Returns the change that takes `amount` to the nearest multiple of `step`. It goes up from
-// halfway, and also where going down would take more than `margin_left`, so that the costs stay
+// halfway, and also where the group's `margin` can't pay for going down, so that the costs stay
 // covered.
-fn rounding_for(amount: Money, step: PriceStep, margin_left: Money) -> Money {
-  require amount >= 0 and margin_left >= 0
+fn rounding_for(amount: Money, step: PriceStep, margin: Money, clients: Positive) -> Money {
+  require amount >= 0 and margin >= 0
+  claim (amount.units + result.units) % step.units == 0
+  claim margin.units + result.units * clients >= 0
+  claim -step.units < 2 * result.units and result < step
+  claim 2 * result.units <= step.units
+    or margin.units + result.units * clients < step.units * clients
 
   excess = Money.units(amount.units % step.units)
-  if excess * 2 < step and excess <= margin_left { -excess } else { step - excess }
+  if excess * 2 < step and excess * clients <= margin { -excess } else { step - excess }
 }
 
 // Rounds down to a cent.
@@ -96,19 +104,38 @@ pub spec fn follows_terms(price: Price, cents: Int, clients: Positive, terms: Te
   list = price.list.units
   left_for_costs = 10_000 - terms.margin_percent.units - terms.commission_percent.units
   offered = list * discount_for(terms, clients).units / 10_000
+  unrounded_margin = price.group_margin.units - price.rounding.units * clients
   (list - 1) * clients * left_for_costs < cents * 10_000 <= list * clients * left_for_costs
     and price.commission.units == list * terms.commission_percent.units / 10_000
-    and price.per_person.units == list - price.discount.units
+    and price.per_person.units == list - price.discount.units + price.rounding.units
     and price.discount.units + price.discount_withheld.units == offered
     and price.discount >= 0
+    and unrounded_margin >= 0
     and (price.discount_withheld == 0
-      or (price.discount_withheld > 0 and price.group_margin.units < clients))
+      or (price.discount_withheld > 0 and unrounded_margin < clients))
+    and if terms.round_to is some(step) {
+      is_rounded_to(price, step.units, clients)
+    } else {
+      price.rounding == 0
+    }
+}
+
+// The price is the nearest multiple, or the higher of two that are as near. It goes further up only
+// if the multiple below it would leave a negative margin.
+spec fn is_rounded_to(price: Price, step: Int, clients: Int) -> Bool {
+  change = price.rounding.units
+  step > 0
+    and price.per_person.units % step == 0
+    and -step < 2 * change
+    and change < step
+    and (2 * change <= step or price.group_margin.units < step * clients)
 }
 
 pub proof fn a_discount_only_lowers_the_margin(cost: Cost, clients: Positive, terms: Terms) {
   spec full = price(cost, clients, Terms { ..terms, discounts: [] })
   spec cut = price(cost, clients, terms)
   claim cut.list == full.list and cut.commission == full.commission
+  claim full.discount == 0
   claim full.group_margin.units - cut.group_margin.units
     == (full.per_person.units - cut.per_person.units) * clients
 }
