@@ -33,7 +33,7 @@ Start from [examples/salkantay.json](examples/salkantay.json). Fields marked ? c
 | `porters` | How many are `available`, `wage_per_day`, and `limit_kg`, which includes their own things. |
 | `animals`? | `available`, `limit_kg`, `hire_per_day`, `fodder` (like food) and `handlers` (`animals_each`, `wage_per_day`). |
 | `permits`?, `transport`? | Each has a `name`, a `price`, `per` and `shared_by`?. |
-| `terms` | `margin_percent`, `commission_percent` and `discounts`? (`percent`, `from_clients`?), all as shares of the list price. |
+| `terms` | `margin_percent`, `commission_percent` and `discounts`? (`percent`, `from_clients`?), all as shares of the list price. It can also have `round_to`?, as below. |
 
 `per` is `group`, `client`, `crew` (guides, cooks, porters and handlers), `person` (clients and
 crew), `porter` or `animal`. So `"per": "crew", "shared_by": 4` is one for every four crew, rounded up.
@@ -53,6 +53,18 @@ save, so removing one mark can lower a price.
 Each porter, handler and animal whose last day that is gets that many more days of wage or hire, and
 of food or fodder, which is bought on the way. That holds at a crew change, a resupply, a ban and the
 trek's end. Guides and cooks travel back with the clients, and get none.
+
+### Rounding for a brochure
+
+Put `"round_to": 10` in the `terms`, and a price of 1,028.49 becomes 1,030.00. It can be any amount
+from 0.01 to 1,000,000. The price per person, after any discount, goes to the nearest multiple, and
+exactly halfway goes up. The margin gains or pays the difference, and the list price, the discount
+and the commission stay as they are. The price list and the breakdown then show the change for one
+client as `Rounding`, such as `+1.51` or `-3.58`.
+
+**A price goes up if the margin can't pay for it to go down,** even where the multiple below is
+nearer, so that it always covers the costs and the commission. That can happen with a thin margin, a
+deep discount or a large `round_to`.
 
 ## Using the library
 
@@ -86,6 +98,7 @@ fn main() {
 | `trek_price.price_list(trip)` | A row for each group size, with its head count and price, or its `Refusal`. |
 | `trek_price.quote(trip, clients)` | One group's `costs`, `price` and `legs`, which has a plan for each stretch. It fails with a `Refusal`. |
 | `quote.costs.walks_home` | How much of the wages, animal hire and food is for walks home. It's already in those, and in `costs.total()`. |
+| `quote.price.rounding` | What rounding added for one client, which is negative if the price went down, and 0 without `round_to`. It's already in `per_person` and `group_margin`. A row's price has it too. |
 | `quote.days()` | Each day's `party` (with `crew()`, `porters` and `animals`), `cargo_kg()` and `loads`. |
 | `trek_price.refusal_text(trip, refusal)` | That trek's refusal in the command's words. |
 
@@ -137,10 +150,16 @@ For every quote that `trek_price.quote` returns:
   start and those who have to be added at each later stretch.
 - What the clients pay is exactly those costs, the commission and a margin that's never negative.
 - The list price is the lowest, in cents, that covers the costs at the given percentages.
-- No margin, commission or discount changes the crew, their loads, their wages or any other cost,
-  or whether the trek is refused.
-- A discount lowers the margin by exactly its amount, and leaves the list price and the commission
-  as they were. It's cut only when the margin runs out.
+- No margin, commission, discount or rounding changes the crew, their loads, their wages or any
+  other cost, or whether the trek is refused.
+- Before any rounding, a discount lowers the margin by exactly its amount, and it's cut only when
+  that margin runs out. It leaves the list price and the commission as they were, and never raises
+  the price, rounded or not.
+- With `round_to`, the price per person is a whole multiple of it, and differs from the unrounded
+  price by less than it. It's the nearest multiple, with halfway going up, unless that would leave a
+  negative margin, and then it's the next one up.
+- `price.rounding` is exactly that difference, and 0 without `round_to`. The margin gains or pays it
+  for each client, and the list price, the discount and the commission don't change.
 
 About refusals and the choice of crew:
 
