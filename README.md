@@ -163,19 +163,20 @@ For every quote that `trek_price.quote` returns:
 
 About refusals and the choice of crew:
 
-- A load is called impossible only if there's a leg on which no available crew plainly has room.
-- No available crew that plainly has room would be cheaper for a stretch, taken as a trek by itself
-  but with the loads that it has, given the crews that follow it.
+- A load isn't called impossible if, ignoring any marks, each leg has an available crew that plainly
+  has room.
+- No available crew that plainly has room for a stretch's loads would be cheaper than the one that's
+  chosen, if that stretch were the whole trek.
 - Marking crew changes never gives a group higher costs than the same trek with no marks, and never
   gets it refused.
-- A quote never costs more than the plan that was found by following the marks. Following them finds
-  no plan only if a stretch has no available crew that plainly has room, when the later stretches
-  have crews that keep the rules above. That those are the very crews that were chosen is only tested.
+- If following the marks finds a plan, the quote never costs more than that plan.
 - A group is refused as too large to price only if its plan costs over a trillion.
 
-A crew *plainly has room* if its carriers' limits add up to each day's load, with the weight of the
-heaviest piece to spare for each of them. The proofs also cover some tighter fits, as `has_room` in
-src/room.stet says.
+A crew *plainly has room* if both of these hold on each day:
+
+- Its carriers' limits add up to the whole load.
+- For each piece of equipment, take its weight off every carrier's limit. What's left still adds up
+  to all the pieces that are at least that heavy.
 
 `trek_price.price_list` has one row for each group size, in order. A row has the price and the head
 count of that size's quote, or else the same refusal.
@@ -189,15 +190,19 @@ Crew numbers are whole because their type is.
 
 - They start from a `Trek` and end at a `Quote` or a `Row`, so they don't cover reading or printing.
 - They cover the calls that return. They don't rule out a panic, or a call that never ends.
-- They don't say that a tight fit is found, and it isn't always. Nor do they say that the
-  stretches' crews are the cheapest when taken together. See [NOTES.md](NOTES.md) for how crews are
-  chosen.
+- They don't say that every trek that can be carried gets a price. A tight fit can be missed. And
+  the cheapest crew after a mark can need more food than can be carried before it, so that the trek
+  is refused though a dearer crew would do.
+- They don't say that the stretches' crews are the cheapest when taken together, and they aren't
+  always. [NOTES.md](NOTES.md) says how crews are chosen, and [REVIEWS.md](REVIEWS.md) has examples.
 
 ## What's only tested
 
 - Which crew is chosen when the fit is tight or two cost the same, and which carrier takes what.
   On small treks, the crews, costs and prices are compared with a model that tries every crew.
 - That marks are ignored when they'd cost just the same.
+- That following the marks finds a plan whenever each stretch has a crew that plainly has room,
+  given the crews chosen after it. It's proved only where there's room whichever crews are chosen.
 - The stretch, the day and the reason that are given for an impossible load. The same model checks
   that no crew could carry that day, if the stretch has such a day.
 - That any trek is priced or refused, with no panic, and that the largest groups and very long legs
