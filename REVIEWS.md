@@ -46,3 +46,48 @@ Each rule was read against its claims, and none was false. Two parts could misle
 - The rules on refusals didn't make plain that the first case above can happen.
 - "Plainly has room" asked for the heaviest piece to spare on every carrier. No crew of porters in
   either example can have that, so as worded it promised them nothing. The claims cover much more.
+
+## 2027-01-08, a second review, at 09d91cb
+
+**No bug was found.** This one looked where the review above didn't.
+
+### What was tried
+- Changing one thing in each of 5,000 random treks, of up to 24 days and 16 clients, some with llamas
+  that carry less than a porter. No row changed on reordering the lists, repeating the discounts,
+  scaling all the weights and limits, adding a weightless item, marking a leg's first day or
+  resupplying on day 1. Marks never raised a list price or got a group refused.
+- Making those treks easier, with more carriers, higher limits, lighter food or another resupply.
+  That sometimes raised a list price, by up to 35%. Seven times it got a group refused, always on a
+  trek with marks. These look like questions 1 and 2 above, reached by other fields.
+- The edge of refusal, on 20,000 short legs. A separate packing, heaviest first, gave the fewest
+  porters. Each leg was priced with just that many available, and refused with one fewer. So the
+  passed-over crew that NOTES.md allows never came up.
+- 30,000 short legs with random marks, each followed by a leg that can't be carried. No refusal
+  blamed the first leg if that leg had a price by itself.
+- Printing: rounding in the negative hundreds and thousands, and costs just under and over a trillion
+  with a 99.99% commission. Names were empty, 3,000 letters long, or had Chinese, emoji, combining
+  accents, quotes or backslashes. A refusal had the same words in the list and with `--clients`.
+- A caller in another project that edits a trek after reading it. Undoing an edit gave the first quote
+  back. Edits that broke the rules on terms, group sizes, days or shelter panicked, as README.md says.
+  32 tasks that priced one trek all agreed.
+- Input that comes slowly down a pipe was read rightly. The command's own output, two files and a
+  trek inside a list were each refused with a message.
+- Speed by length. With a crew change every day and weightless food, 365 days took 0.1 s, and 3,000
+  took 4 s. With 300 more items of equipment, a price list took 0.03 s, or 6 s if one piece was too
+  heavy and 1,000 animals were available.
+
+### For the owner to decide
+None of these breaks a rule in README.md or NOTES.md, but each could hurt an outfitter. The worst is
+first. Each trek is examples/salkantay.json with the changes given.
+
+5. **Should a quote say when it ignores the crew changes?** Take eight days, with animals banned on
+   days 1, 4 and 8, a resupply only on day 6, crew changes on days 2 and 5, and `days_home` of 1, 2,
+   3, 4, 3, 2, 1 and 0. 11 clients pay 1,581.82, with neither mark used. Remove day 5's, and they pay
+   1,359.34, which is 14% less. README.md warns of this, but the quote has no note.
+6. **Should a piece that's too heavy be named when it's per `porter` or per `animal`?** Add a 26 kg
+   tent for every 10 porters. 6 clients get "no way was found to carry it with the porters and animals
+   available", even with 1,000 porters. Per `crew`, the tent is named. Or add a 51 kg corral for every
+   10 animals. No animal is then hired, with no note, and 6 clients pay 1,220.98 and not 1,028.49.
+7. **Should a resupply be optional, as a crew change is?** Take four days, with animals banned only on
+   day 3, no resupply, and `days_home` of 1, 2, 1 and 0. 2 clients pay 1,661.43. Add a resupply on
+   day 4, and they pay 1,711.43.
