@@ -1,9 +1,7 @@
 # Notes
 
 ## Open questions about the spec
-- Should `round_to` ever round a price down by more than the margin can pay? The ticket asks for the
-  nearest multiple, but that can be below the costs and the commission, or even 0, against rule 6.
-  So for now, such a price goes up to the next multiple instead.
+None.
 
 ## Rules that must always hold
 1. No porter or animal carries more than the limit, on any day.
@@ -63,7 +61,8 @@
 - The list price is rounded up to a cent. The commission and the discount are rounded down, for each
   client, and the odd cents go to the margin.
 - `round_to` takes the price after any discount to the nearest multiple, and halfway goes up. The
-  margin gains or pays the difference. If it can't pay, the price goes up, with no note.
+  margin gains or pays the difference. If it can't pay, the price goes up to the next multiple, with
+  no note.
 - A discount is cut before the price is rounded, so rounding up gives none of it back. Rounding can
   cancel a small discount, or take a price above the list price.
 - A trek that can't be carried with its marks or without them is refused for the stretch that got no
@@ -72,6 +71,11 @@
   porters can't carry that one, and otherwise the stretch's first day.
 - A carrier's own food is blamed only if what they eat in that one stretch, with their shelter,
   fills their load, since an extra carrier could leave at its end.
+- A breakdown notes that the crew changes were ignored, if any of them is after a leg's first day.
+- It names the first piece per animal that's above both the porters' and the animals' limits, if
+  animals are available and some day allows them.
+- Its notes come in this order: crew changes, animals, a cut discount, walks home. The price list has
+  only the one on a cut discount.
 - The library counts days from 0. The command's output and a refusal's words count them from 1.
 - A group size that has no price doesn't stop the others from being priced.
 - `--clients` may be outside the trek's range of group sizes.
