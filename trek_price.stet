@@ -14,7 +14,7 @@ import ./src/planner {
 }
 import ./src/pricing { follows_terms, pays_for }
 import ./src/route { is_unmarked }
-import ./trek { Kg, Positive, PriceStep, Terms, Trek }
+import ./trek { Animals, Kg, Positive, PriceStep, Terms, Trek }
 
 // The parts of an answer. These types and their `pub` methods are all that a caller sees of src/.
 pub type Party = party.Party
@@ -231,6 +231,16 @@ pub proof fn marks_do_no_harm(trek: Trek, plain: Trek, clients: Positive) {
     stages = legs.map(leg => leg.stage)
     marks_cost_nothing(plain, trek, stages, everyone_in(stages))
   }
+}
+
+// Having animals available never raises a group's costs, and never gets it refused.
+pub proof fn animals_do_no_harm(trek: Trek, clients: Positive) {
+  spec porters_only = Trek { ..trek, animals: Animals { ..trek.animals, available: 0 } }
+  claim if quote(porters_only, clients) returns without and quote(trek, clients) returns found {
+    all_cents(found.costs) <= all_cents(without.costs)
+  }
+
+  claim if quote(trek, clients) fails _ { not (quote(porters_only, clients) returns _) }
 }
 
 // Each cent that a discount saves the clients is a cent off the margin. Before rounding, that's the

@@ -412,6 +412,10 @@ fn unmarked(trip: Trek) -> Trek {
   Trek { ..trip, days: trip.days.map(day => Day { ..day, crew_change: false }) }
 }
 
+fn porters_only(trip: Trek) -> Trek {
+  Trek { ..trip, animals: Animals { ..trip.animals, available: 0 } }
+}
+
 fn best_schedule(trip: Trek, clients: Int) -> Modeled {
   with_marks = schedule(trip, clients)
   :carried(plain) = schedule(unmarked(trip), clients) else return with_marks
@@ -439,6 +443,12 @@ test "marks never raise a group's costs or get it refused" (sketch: Sketch) {
   trip = sketch.to_trek()
   plain = trek_price.quote(unmarked(trip), sketch.clients) catch _ { return }
   expect trek_price.quote(trip, sketch.clients).costs.total() <= plain.costs.total()
+}
+
+test "having animals never raises a group's costs or gets it refused" (sketch: Sketch) {
+  trip = sketch.to_trek()
+  without = trek_price.quote(porters_only(trip), sketch.clients) catch _ { return }
+  expect trek_price.quote(trip, sketch.clients).costs.total() <= without.costs.total()
 }
 
 test "the example is priced as the model prices it" {
