@@ -24,6 +24,8 @@ None.
 13. With `round_to`, every price per person is a whole multiple of it, and differs from the
     unrounded price by less than it.
 14. Rounding changes no crew, load or commission.
+15. Having animals available never gives a group higher costs than the same trek with none, and
+    never gets it refused.
 
 ## Other rules
 - A leg runs from the first day, or a resupply, up to the next resupply. Days that are marked
@@ -50,6 +52,9 @@ None.
   save permits, transport or a walk home.
 - A group's quote ignores all the marks if that costs the same or less, or is the only way found to
   carry the trek. It never uses just some of them.
+- A quote leaves out all the animals if that costs less, or is the only way found to carry the trek.
+  It's then that trek's plan with none available. A tie keeps the animals, even if their plan uses
+  the marks and the other doesn't.
 - Porters are hired only for what's left behind. Very rarely, a porter's own gear changes how the
   pieces fall so that a tight load fits. Such a crew can be passed over, and the trek then gets a
   dearer crew or is refused.
@@ -65,8 +70,8 @@ None.
   no note.
 - A discount is cut before the price is rounded, so rounding up gives none of it back. Rounding can
   cancel a small discount, or take a price above the list price.
-- A trek that can't be carried with its marks or without them is refused for the stretch that got no
-  crew, in the first leg that has one.
+- A trek that can't be carried in any of those ways is refused as it was entered, with its marks and
+  animals, for the stretch that got no crew, in the first leg that has one.
 - Where there are too few carriers, the refusal names the stretch's first day without animals if the
   porters can't carry that one, and otherwise the stretch's first day.
 - A carrier's own food is blamed only if what they eat in that one stretch, with their shelter,

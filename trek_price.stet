@@ -10,7 +10,7 @@ import ./src/packing
 import ./src/party { everyone_in, is_everyone }
 import ./src/planner {
   is_safe_plan, is_thrifty_plan, lacks_a_crew, unmarked_is_without_marks, plan, uses_every_mark,
-  uses_no_mark,
+  uses_no_mark, without_animals,
 }
 import ./src/pricing { follows_terms, pays_for }
 import ./src/route { is_unmarked }
@@ -75,7 +75,11 @@ pub fn quote(trek: Trek, clients: Positive) -> Quote fails Refusal {
   }
 
   // A trek isn't refused, or given a dearer crew, when there's one that plainly has room.
-  claim if succeeds { is_thrifty_plan(result.legs, trek, clients) }
+  claim if succeeds {
+    is_thrifty_plan(result.legs, trek, clients)
+      or is_thrifty_plan(result.legs, without_animals(trek), clients)
+  }
+
   claim if fails Refusal.impossible(_) { lacks_a_crew(trek, clients) }
   claim if fails Refusal.too_costly { is_too_costly(trek, clients) }
 

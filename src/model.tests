@@ -416,15 +416,14 @@ fn porters_only(trip: Trek) -> Trek {
   Trek { ..trip, animals: Animals { ..trip.animals, available: 0 } }
 }
 
+// The ways are listed in the order that settles a tie.
 fn best_schedule(trip: Trek, clients: Int) -> Modeled {
-  with_marks = schedule(trip, clients)
-  :carried(plain) = schedule(unmarked(trip), clients) else return with_marks
-  if with_marks is :carried(marked)
-      and bills(trip, trip.days, marked.days).sum() < bills(trip, trip.days, plain.days).sum() {
-    return with_marks
-  }
-
-  :carried(plain)
+  ways = [unmarked(trip), trip, unmarked(porters_only(trip)), porters_only(trip)]
+  carried =
+    ways.filter_map(way => if schedule(way, clients) is :carried(found) { found } else { none })
+  best = carried.min_by(found => bills(trip, trip.days, found.days).sum())
+    else return schedule(trip, clients)
+  :carried(best)
 }
 
 fn expect_as_modeled(trip: Trek, clients: Clients) {

@@ -17,7 +17,7 @@ import ./route {
   Leg, has_marks, without_marks, has_no_mark_inside, is_leg_of, is_stretch_of, is_unmarked,
   leg_from, stretch_before,
 }
-import ../trek { Count, Kg, Positive, Trek }
+import ../trek { Animals, Count, Kg, Positive, Trek }
 
 // The plan for one stretch. `days` has the loads for each of its days, as they are in the morning.
 pub data LegPlan { stage: Stage, days: List<List<Load>> }
@@ -26,9 +26,44 @@ type Attempt = loaded(LegPlan) | left_behind(Cargo)
 
 type Candidate { plan: LegPlan, cents: i128 }
 
-// Returns a plan for each stretch, in order, or fails with ImpossibleLoad. The crew changes are
-// used only if that's cheaper than ignoring them all, or is the only way found to carry the trek.
+// Returns a plan for each stretch, in order, or fails with ImpossibleLoad. The animals are all left
+// out if that's cheaper, or is the only way found to carry the trek.
 pub fn plan(trek: Trek, clients: Positive) -> List<LegPlan> {
+  claim if succeeds { is_safe_plan(result, trek, clients) }
+  claim if succeeds {
+    is_thrifty_plan(result, trek, clients)
+      or is_thrifty_plan(result, without_animals(trek), clients)
+  }
+
+  claim if succeeds { uses_every_mark(result, trek) or uses_no_mark(result, trek) }
+  claim if fails { lacks_a_crew(trek, clients) }
+
+  // Animals that would save money aren't left out, and those that would cost money aren't used.
+  claim if plan_with_optional_marks(trek, clients) returns mixed {
+    succeeds and (result == mixed or plan_cents(trek, result) < plan_cents(trek, mixed))
+  }
+
+  claim if plan_with_optional_marks(without_animals(trek), clients) returns porters_only {
+    succeeds and plan_cents(trek, result) <= plan_cents(trek, porters_only)
+  }
+
+  if trek.animals.available == 0 { return plan_with_optional_marks(trek, clients) }
+
+  porters_only = plan_with_optional_marks(without_animals(trek), clients) catch _ {
+    return plan_with_optional_marks(trek, clients)
+  }
+
+  mixed = plan_with_optional_marks(trek, clients) catch _ { return porters_only }
+  if plan_cents(trek, porters_only) < plan_cents(trek, mixed) { porters_only } else { mixed }
+}
+
+pub fn without_animals(trek: Trek) -> Trek {
+  Trek { ..trek, animals: Animals { ..trek.animals, available: 0 } }
+}
+
+// The crew changes are used only if that's cheaper than ignoring them all, or is the only way found
+// to carry the trek.
+fn plan_with_optional_marks(trek: Trek, clients: Positive) -> List<LegPlan> {
   claim if succeeds { is_safe_plan(result, trek, clients) }
   claim if succeeds { is_thrifty_plan(result, trek, clients) }
   claim if succeeds { uses_every_mark(result, trek) or uses_no_mark(result, trek) }

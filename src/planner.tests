@@ -1,6 +1,6 @@
 import ./impossible { ImpossibleLoad }
 import ./samples { salkantay, simple }
-import ../trek { Equipment }
+import ../trek { Equipment, Fee }
 
 // Returns the porters and the animals on each stretch.
 fn crews(trip: Trek, clients: Positive) -> List<(Int, Int)> {
@@ -43,6 +43,16 @@ test "a long walk home for the animals can make porters cheaper" {
 test "animals take the heavy first days, and porters finish the leg" {
   expect crews(simple("aaaaaap"), 2) == [(2, 2)]
   expect crews(simple("paaaaaa"), 2) == [(6, 0)]
+}
+
+test "the animals are kept if leaving them out would cost the same" {
+  // An animal saves 63 on the second day, but three new porters then need permits for the third.
+  var trip = simple("pAP")
+  trip.client_food.kg_per_day = 8
+  trip.permits = [Fee { name: "porter permit", price: 21, per: :porter }]
+  expect crews(trip, 2) == [(3, 0), (0, 1), (3, 0)]
+  trip.permits[0].price = 21.01
+  expect crews(trip, 2) == [(3, 0), (3, 0), (3, 0)]
 }
 
 test "a piece too heavy for a porter needs an animal" {
