@@ -89,3 +89,16 @@ test "a crew change can make a trek possible" {
   trip.porters.available = 10
   expect quote(trip, 6) fails :impossible(ImpossibleLoad { day: 0, reason: :too_few })
 }
+
+test "the crew after a mark is a dearer one, if the cheapest can't be fed before it" {
+  var trip = example_with("aaa|aaa")
+  trip.porters.available = 4
+  trip.animals.available = 6
+  found = quote(trip, 10)
+  expect porters(found) == [4, 4, 4, 3, 3, 3]
+  expect animals(found) == [6, 6, 6, 4, 4, 4]
+  expect (found.costs.total(), found.price.per_person) == (6_176, 811.71)
+
+  expect quote(trip, 9).price.per_person == 807.88
+  expect quote(trip, each(11, 12)) fails :impossible(ImpossibleLoad { day: 0, reason: :too_few })
+}
