@@ -450,6 +450,27 @@ test "having animals never raises a group's costs or gets it refused" (sketch: S
   expect trek_price.quote(trip, sketch.clients).costs.total() <= without.costs.total()
 }
 
+fn is_priced(trip: Trek, clients: Clients) -> Bool { listed(trip, clients) is :priced(_, _) }
+
+// Makes one leg of stretches that allow animals, where much of the load is food for those who stay
+// on.
+fn Sketch.with_stretches(self, lengths: [Few]) -> Trek {
+  letters = lengths.map(days => "a".repeat(days)).join("|")
+  Trek { ..@to_trek(), days: samples.itinerary(letters) }
+}
+
+test "with one mark, no rate decides if a load is impossible" (sketch: Sketch, lengths: [Few; 2]) {
+  var trip = sketch.with_stretches(lengths)
+  for available in 0..=12 {
+    trip.porters.available = available
+    var dear_porters = copy trip, dear_animals = copy trip
+    dear_porters.porters.wage_per_day = 1_000_000
+    dear_animals.animals.hire_per_day = 1_000_000
+    expect is_priced(dear_porters, sketch.clients) == is_priced(trip, sketch.clients)
+    expect is_priced(dear_animals, sketch.clients) == is_priced(trip, sketch.clients)
+  }
+}
+
 test "the example is priced as the model prices it" {
   expect_as_modeled(samples.salkantay(), each(2, 6))
 }
