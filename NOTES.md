@@ -26,6 +26,8 @@ None.
 14. Rounding changes no crew, load or commission.
 15. Having animals available never gives a group higher costs than the same trek with none, and
     never gets it refused.
+16. If no leg has more than one mark, no wage, hire or price decides whether a load is called
+    impossible.
 
 ## Other rules
 - A leg runs from the first day, or a resupply, up to the next resupply. Days that are marked
@@ -50,6 +52,9 @@ None.
   carry its loads and would be cheapest if it were the whole trek, counting permits, transport and
   everyone's walk home. A tie goes to fewer animals. That's so even where keeping porters on would
   save permits, transport or a walk home.
+- When a stretch gets no crew, the one just after it in that leg instead has its cheapest crew that
+  lets both be carried, and a tie goes to fewer animals. Stretches further on keep their crews. With
+  no such crew, following the marks fails, and the refusal is the one from before any was tried.
 - A group's quote ignores all the marks if that costs the same or less, or is the only way found to
   carry the trek. It never uses just some of them.
 - A quote leaves out all the animals if that costs less, or is the only way found to carry the trek.

@@ -290,13 +290,36 @@ fn every_crew(trip: Trek, stretch: [Day], clients: Int) -> List<List<Walkers>> {
   crews
 }
 
-// `after` is those who walk each of the leg's days after the stretch.
-fn cheapest(trip: Trek, stretch: [Day], after: [Walkers], clients: Int) -> List<Walkers>? {
+// Returns the crews that can carry the stretch, cheapest first. `after` is those who walk each of
+// the leg's days after it.
+fn able_crews(trip: Trek, stretch: [Day], after: [Walkers], clients: Int) -> List<List<Walkers>> {
   able = every_crew(trip, stretch, clients).filter(days => {
     List.filled_by(days.size, day => can_carry(trip, days[day..] + after)).all(can => can)
   })
 
-  able.min_by(days => bills(trip, stretch, days).sum())
+  able.sorted_by(days => bills(trip, stretch, days).sum())
+}
+
+// Returns who walks from the stretch's first day to the end of its leg. Only the crew for `next`,
+// which is the first days of `after`, may change, and only if it has to.
+fn extended(
+  trip: Trek,
+  stretch: [Day],
+  next: [Day],
+  after: [Walkers],
+  clients: Int,
+) -> List<Walkers>? {
+  if able_crews(trip, stretch, after, clients).first() is some(days) { return days + after }
+  if next.is_empty() { return none }
+
+  further = after[next.size..]
+  for crew in able_crews(trip, next, further, clients) {
+    if able_crews(trip, stretch, crew + further, clients).first() is some(days) {
+      return days + crew + further
+    }
+  }
+
+  none
 }
 
 // Who walks on each day, the grams that they carry, and the first day of each stretch.
@@ -312,10 +335,10 @@ fn schedule(trip: Trek, clients: Int) -> Modeled {
   for (leg_start, leg_end) in cut(trip, 0, trip.days.size, day => day.resupply) {
     stretches = cut(trip, leg_start, leg_end, day => day.crew_change)
     var after = List<Walkers>()
-    for (start, end) in reverse stretches {
-      days = cheapest(trip, trip.days[start..end], after, clients)
+    for at, (start, end) in reverse stretches {
+      next = trip.days[end..(stretches.get(at + 1).map(each => each.1) else end)]
+      after = extended(trip, trip.days[start..end], next, after, clients)
         else return :stuck(Stuck { start, end, after })
-      after = days + after
     }
 
     found.days += after
@@ -469,6 +492,18 @@ test "with one mark, no rate decides if a load is impossible" (sketch: Sketch, l
     expect is_priced(dear_porters, sketch.clients) == is_priced(trip, sketch.clients)
     expect is_priced(dear_animals, sketch.clients) == is_priced(trip, sketch.clients)
   }
+}
+
+test "at the edge of refusal, stretches get the model's crews" (sketch: Sketch, lengths: [Few; 3]) {
+  var trip = sketch.with_stretches(lengths)
+  trip.porters.available = 0
+  while trip.porters.available < 12 and not is_priced(trip, sketch.clients) {
+    trip.porters.available += 1
+  }
+
+  expect_as_modeled(trip, sketch.clients)
+  trip.porters.available = trek.Count.of(trip.porters.available - 1) else return
+  expect_as_modeled(trip, sketch.clients)
 }
 
 test "the example is priced as the model prices it" {

@@ -26,6 +26,9 @@ type Attempt = loaded(LegPlan) | left_behind(Cargo)
 
 type Candidate { plan: LegPlan, cents: i128 }
 
+// The plans for a stretch and the one just after it.
+type Pair { first: LegPlan, second: Candidate }
+
 // Returns a plan for each stretch, in order, or fails with ImpossibleLoad. The animals are all left
 // out if that's cheaper, or is the only way found to carry the trek.
 pub fn plan(trek: Trek, clients: Positive) -> List<LegPlan> {
@@ -137,7 +140,14 @@ fn plan_leg(trek: Trek, clients: Positive, leg: Leg) -> List<LegPlan> {
 
     stretch = stretch_before(trek.days, leg, end)
     later = stretches.map(each => each.stage)
-    planned = plan_stretch(trek, clients, stretch, later)
+    planned = plan_stretch(trek, clients, stretch, later) catch load {
+      // Another crew for the next stretch may leave less food to carry in this one.
+      next = later.first() else fail load
+      pair = cheapest_pair(trek, clients, stretch, next.leg, later[1..]) else fail load
+      stretches[0] = pair.second.plan
+      pair.first
+    }
+
     proof one_more_stretch(planned, stretches, trek, clients, leg.end)
     stretches.insert(0, planned)
     end = stretch.start
@@ -177,9 +187,9 @@ fn cheapest_crew(trek: Trek, clients: Positive, leg: Leg, later: [Stage]) -> Leg
     none_would_do(trek, clients, leg, later)
   }
 
-  most_animals = if leg.animal_days() > 0 { trek.animals.available } else { 0 }
+  most_porters = trek.porters.available
   var best: Candidate? = none
-  for animals in 0..most_animals + 1 {
+  for animals in 0..most_animals(trek, leg) + 1 {
     invariant if best is some(found) { found.cents == cents_alone(trek, found.plan.stage) }
     invariant every other: Party {
       if other.animals < animals and would_do(other, trek, clients, leg, later) {
@@ -187,7 +197,7 @@ fn cheapest_crew(trek: Trek, clients: Positive, leg: Leg, later: [Stage]) -> Leg
       }
     }
 
-    if add_porters(trek, clients, leg, later, animals, best?.cents) is some(cheaper) {
+    if add_porters(trek, clients, leg, later, animals, most_porters, best?.cents) is some(cheaper) {
       best = cheaper
     }
   }
@@ -195,17 +205,42 @@ fn cheapest_crew(trek: Trek, clients: Positive, leg: Leg, later: [Stage]) -> Leg
   best?.plan
 }
 
+// Gives `next` its cheapest crew that lets `leg`, the stretch just before it, be carried too. A tie
+// goes to the one with fewer animals. Here `later` is the stages that follow `next`.
+fn cheapest_pair(trek: Trek, clients: Positive, leg: Leg, next: Leg, later: [Stage]) -> Pair? {
+  var best: Pair? = none, most_porters: Int = trek.porters.available
+  for animals in 0..most_animals(trek, next) + 1 {
+    second = add_porters(trek, clients, next, later, animals, most_porters, best?.second.cents)
+      else continue
+    first = plan_stretch(trek, clients, leg, [second.plan.stage] + later) catch _ {
+      // With more animals and as many porters, there would be at least as much food to carry.
+      most_porters = second.plan.stage.party.porters - 1
+      continue
+    }
+
+    best = Pair { first, second }
+  }
+
+  best
+}
+
+fn most_animals(trek: Trek, leg: Leg) -> Count {
+  if leg.animal_days() > 0 { trek.animals.available } else { 0 }
+}
+
 // Hires porters for what's left behind, and then more for what those porters need, until
-// everything is loaded. Gives up if they run out, or if the crew costs as much as `to_beat`.
+// everything is loaded. Gives up past `most_porters`, or if the crew costs as much as `to_beat`.
 fn add_porters(
   trek: Trek,
   clients: Positive,
   leg: Leg,
   later: [Stage],
   animals: Count,
+  most_porters: Int,
   to_beat: i128?,
 ) -> Candidate? {
   require animals <= trek.animals.available and (animals == 0 or leg.animal_days() > 0)
+  require most_porters <= trek.porters.available
   claim if result is some(found) {
     found.plan.stage.leg == leg and is_loaded(found.plan, trek, clients, later)
   }
@@ -224,7 +259,7 @@ fn add_porters(
 
   limit = trek.porters.limit_kg
   var porters: Size = 0
-  while porters <= trek.porters.available {
+  while porters <= most_porters {
     invariant every other: Party {
       if other.animals == animals and would_do(other, trek, clients, leg, later) {
         porters <= other.porters

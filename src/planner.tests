@@ -109,6 +109,29 @@ test "animals can join at a crew change, and the porters before it needn't be fe
   expect crews(simple("p|aaaaaa"), 2) == [(4, 0), (0, 2)]
 }
 
+test "of two crews that let the stretch before be carried, a tie goes to fewer animals" {
+  // Two animals are cheapest for the last day, but their fodder can't be carried there.
+  var trip = simple("aaa|a")
+  trip.porters.available = 3
+  trip.animals.available = 2
+  trip.animals.fodder.kg_per_day = 10
+  trip.animals.handlers.wage_per_day = 52.99
+  expect crews(trip, 3) == [(3, 2), (1, 1)]
+  trip.animals.handlers.wage_per_day = 53
+  expect crews(trip, 3) == [(2, 2), (3, 0)]
+}
+
+test "only the stretch just after the one with no crew is given another" {
+  // The first day can't also take the last day's fodder, so porters alone would have to finish.
+  var trip = simple("a|aa|a")
+  trip.porters.available = 2
+  trip.animals.available = 1
+  trip.animals.fodder.kg_per_day = 10
+  expect plan(trip, 2) fails ImpossibleLoad { day: 0, reason: :too_few }
+  trip.animals.hire_per_day = 500
+  expect crews(trip, 2) == [(2, 1), (1, 1), (2, 0)]
+}
+
 test "a refusal is about the stretch with no crew, in the first leg that has one" {
   // Nobody is found for the days without animals, and a leg's last stretch is tried first.
   var trip = simple("p|a|p|aP|p")

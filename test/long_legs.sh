@@ -42,3 +42,18 @@ for extra in '' ', "crew_change": true, "days_home": 2'; do
     done
   done
 done
+
+# With the example's own 40 porters and 12 animals, sizes 2 to 40 take under a second for 14 days
+# with a mark on each. The larger groups are refused, so they're tried in every way.
+extra=', "crew_change": true'
+for with_animals in 7 13 14; do
+  one_leg "$with_animals" $((14 - with_animals)) |
+    sed -e '/"porters"/s/1000/40/; s/"available": 1000/"available": 12/' \
+      -e 's/"largest": 12/"largest": 40/' > trek.json
+  code=0
+  timeout 1 "$PROGRAM" trek.json > prices || code=$?
+  if [ "$(grep -cE '^ +[0-9]+ ' prices)" != 39 ] || [ "$code" != 1 ]; then
+    echo "14 marked days, $with_animals with animals: exit code $code, or a row is missing"
+    exit 1
+  fi
+done
