@@ -407,6 +407,15 @@ fn expect_priced(trip: Trek, clients: Clients, modeled: Schedule) {
     and each == price
 }
 
+// `crews` is all those who could be there on one day.
+fn first_too_heavy(trip: Trek, crews: [Walkers]) -> Equipment? {
+  var limits: List<Kg> = [trip.porters.limit_kg]
+  if crews.any(crew => crew.animals > 0) { limits.push(trip.animals.limit_kg) }
+  trip.equipment.first_where(item => {
+    crews.any(crew => crew.heads(item.per) > 0) and limits.all(limit => item.kg > limit)
+  })
+}
+
 fn expect_refused(trip: Trek, clients: Clients, stuck: Stuck) {
   Stuck { start, end, after } = stuck
   :refused(:impossible(load)) = listed(trip, clients) else panic("no crew can carry this")
@@ -420,6 +429,11 @@ fn expect_refused(trip: Trek, clients: Clients, stuck: Stuck) {
   })
 
   expect if hopeless.is_empty() { load.day == start } else { hopeless.has(load.day) }
+
+  // The numbers available aren't blamed while someone who could be there has a piece that nobody
+  // there can lift.
+  heavy = first_too_heavy(trip, crews.map(days => days[load.day - start]))
+  if load.reason == :too_few { expect heavy is none }
 
   // Any other reason says that more of the same carriers wouldn't help.
   if load.reason != :too_few {
@@ -503,6 +517,20 @@ test "at the edge of refusal, stretches get the model's crews" (sketch: Sketch, 
 
   expect_as_modeled(trip, sketch.clients)
   trip.porters.available = trek.Count.of(trip.porters.available - 1) else return
+  expect_as_modeled(trip, sketch.clients)
+}
+
+type Heavy = u8 where 9 <= it <= 55
+
+test "a piece that nobody can lift is named, whoever it's for" (
+  sketch: Sketch,
+  pieces: [(Heavy, Per); 2],
+) {
+  var trip = sketch.to_trek()
+  for at, (kg, per) in pieces {
+    trip.equipment.push(Equipment { name: "heavy {at}", kg: weight(kg, none), per, shared_by: 10 })
+  }
+
   expect_as_modeled(trip, sketch.clients)
 }
 
