@@ -79,6 +79,11 @@ None.
   animals, for the stretch that got no crew, in the first leg that has one.
 - Where there are too few carriers, the refusal names the stretch's first day without animals if the
   porters can't carry that one, and otherwise the stretch's first day.
+- Such a refusal keeps its day, but names the first piece per porter or per animal that's too heavy
+  there, if there's one. A piece per porter counts only if porters are available, and one per animal
+  only if animals are available and could be there that day.
+- A piece is too heavy for a day if it's above the porters' limit, even with none available, and also
+  above the animals' limit if they could be there.
 - A carrier's own food is blamed only if what they eat in that one stretch, with their shelter,
   fills their load, since an extra carrier could leave at its end.
 - A breakdown notes that the crew changes were ignored, if any of them is after a leg's first day.

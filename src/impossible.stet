@@ -1,6 +1,6 @@
 // Explains why no crew was found for a stretch, so that the outfitter knows what to change.
 import ./route { Leg }
-import ../trek { Per, Trek }
+import ../trek { Equipment, Per, Trek }
 
 // `day` is counted from 0.
 pub data ImpossibleLoad { day: Size, reason: Reason }
@@ -17,23 +17,43 @@ pub fn explain(trek: Trek, leg: Leg, stuck_on: Size) -> ImpossibleLoad {
     if obstacle(trek, leg, day) is some(reason) { return ImpossibleLoad { day, reason } }
   }
 
-  ImpossibleLoad { day: stuck_on, reason: :too_few }
+  // A piece per porter or per animal only rules out that kind of carrier, so it doesn't pick the
+  // day.
+  has_animals = can_have_animals(trek, leg, stuck_on)
+  piece = trek.equipment.first_where(item => {
+    is_too_heavy(item, trek, has_animals)
+      and ((item.per == :porter and trek.porters.available > 0)
+        or (item.per == :animal and has_animals))
+  })
+
+  ImpossibleLoad {
+    day: stuck_on,
+    reason: if piece is some(item) { :too_heavy(item.name) } else { :too_few },
+  }
 }
 
 // Returns a reason that hiring more wouldn't remove, if there's one on this day.
 fn obstacle(trek: Trek, leg: Leg, day: Size) -> Reason? {
-  has_animals = day < leg.animals_until and trek.animals.available > 0
-  limit = max(trek.porters.limit_kg, if has_animals { trek.animals.limit_kg } else { 0 })
-  if trek.equipment.first_where(item => item.kg > limit and is_always_taken(item.per))
-      is some(item) {
-    return :too_heavy(item.name)
-  }
+  has_animals = can_have_animals(trek, leg, day)
+  piece = trek.equipment.first_where(item => {
+    is_too_heavy(item, trek, has_animals) and is_always_taken(item.per)
+  })
+
+  if piece is some(item) { return :too_heavy(item.name) }
 
   // An extra carrier could leave at the stretch's end, so their food is only counted that far.
   porters_help = grams_per_porter(trek, leg.end - day) < trek.porters.limit_kg.units
   animals_help =
     has_animals and grams_per_animal(trek, leg.animals_until - day) < trek.animals.limit_kg.units
   if porters_help or animals_help { none } else { :own_supplies }
+}
+
+fn can_have_animals(trek: Trek, leg: Leg, day: Size) -> Bool {
+  day < leg.animals_until and trek.animals.available > 0
+}
+
+fn is_too_heavy(item: Equipment, trek: Trek, has_animals: Bool) -> Bool {
+  item.kg > max(trek.porters.limit_kg, if has_animals { trek.animals.limit_kg } else { 0 })
 }
 
 table is_always_taken(per: Per) -> Bool {

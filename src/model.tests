@@ -435,6 +435,13 @@ fn expect_refused(trip: Trek, clients: Clients, stuck: Stuck) {
   heavy = first_too_heavy(trip, crews.map(days => days[load.day - start]))
   if load.reason == :too_few { expect heavy is none }
 
+  // A piece per porter or per animal rules out only that kind, so more of the other might help.
+  if load.reason is :too_heavy(name)
+      and trip.equipment.any(item => item.name == name and item.per is :porter | :animal) {
+    expect heavy?.name == name
+    return
+  }
+
   // Any other reason says that more of the same carriers wouldn't help.
   if load.reason != :too_few {
     var plenty = copy trip
