@@ -13,7 +13,7 @@ import ./src/planner {
   uses_no_mark, without_animals,
 }
 import ./src/pricing { follows_terms, pays_for }
-import ./src/route { is_unmarked }
+import ./src/route { is_unmarked, passes_a_mark }
 import ./trek { Animals, Kg, Positive, PriceStep, Terms, Trek }
 
 // The parts of an answer. These types and their `pub` methods are all that a caller sees of src/.
@@ -32,7 +32,14 @@ pub type ImpossibleLoad = impossible.ImpossibleLoad
 pub type Reason = impossible.Reason
 
 // `legs` has a plan for each stretch. A leg is one stretch unless its crew changes are used.
-pub data Quote { clients: Positive, legs: List<LegPlan>, costs: Costs, price: Price }
+pub data Quote {
+  clients: Positive,
+  legs: List<LegPlan>,
+  costs: Costs,
+  price: Price,
+  // The trek has a crew change after a leg's first day, and the plan uses none of them.
+  ignores_crew_changes: Bool = false,
+}
 
 // Those who are on the trail on one day, and what each carrier takes that morning. The loads are
 // borrowed from the quote, since a large group's would be a lot to copy.
@@ -74,6 +81,10 @@ pub fn quote(trek: Trek, clients: Positive) -> Quote fails Refusal {
     uses_every_mark(result.legs, trek) or uses_no_mark(result.legs, trek)
   }
 
+  claim if succeeds {
+    result.ignores_crew_changes != uses_every_mark(result.legs, trek)
+  }
+
   // A trek isn't refused, or given a dearer crew, when there's one that plainly has room.
   claim if succeeds {
     is_thrifty_plan(result.legs, trek, clients)
@@ -86,7 +97,8 @@ pub fn quote(trek: Trek, clients: Positive) -> Quote fails Refusal {
   legs = plan(trek, clients) catch load { fail Refusal.impossible(load) }
   group_costs = costs_of(trek, legs.map(leg => leg.stage)) catch _ { fail Refusal.too_costly }
   price = pricing.price(group_costs.total(), clients, trek.terms)
-  Quote { clients, legs, costs: group_costs, price }
+  ignores_crew_changes = legs.any(planned => passes_a_mark(planned.stage.leg, trek.days))
+  Quote { clients, legs, costs: group_costs, price, ignores_crew_changes }
 }
 
 // Returns a row for each group size, from the smallest. One that's refused doesn't stop the rest.

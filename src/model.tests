@@ -390,6 +390,9 @@ fn expect_priced(trip: Trek, clients: Clients, modeled: Schedule) {
     leg => leg.days.map(loads => loads.sum(load => load.cargo.weight().units))
   ) == cargo
 
+  marks = cut(trip, 0, trip.days.size, day => day.crew_change).map(each => each.0)
+  expect found.ignores_crew_changes == marks.any(day => not starts.has(day))
+
   expect found.days().map(day => as_walkers(day.party)) == days
   expect found.days().map(day => day.cargo_kg().units) == cargo
 

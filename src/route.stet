@@ -41,6 +41,14 @@ pub fn stretch_before(days: [Day], leg: Leg, end: Size) -> Leg {
 
 pub fn has_marks(days: [Day]) -> Bool { days.any(day => day.crew_change) }
 
+// Says whether any of the leg's days but its first is a crew change.
+pub fn passes_a_mark(leg: Leg, days: [Day]) -> Bool {
+  require leg.end <= days.size
+  claim result != has_no_mark_inside(leg, days)
+
+  has_marks(days[leg.start + 1..leg.end])
+}
+
 pub fn without_marks(trek: Trek) -> Trek {
   claim is_unmarked(result, trek)
 

@@ -102,3 +102,19 @@ test "the crew after a mark is a dearer one, if the cheapest can't be fed before
   expect quote(trip, 9).price.per_person == 807.88
   expect quote(trip, each(11, 12)) fails :impossible(ImpossibleLoad { day: 0, reason: :too_few })
 }
+
+test "a quote says when it ignores the crew changes" {
+  var trip = example_with("aaaP|pp")
+  followed = quote(trip, 6)
+  expect followed.price.per_person == 1_008.59 and not followed.ignores_crew_changes
+
+  trip.days[3].days_home = 3
+  ignored = quote(trip, 6)
+  expect porters(ignored) == [0, 0, 0, 10, 10, 10]
+  expect ignored.price.per_person == 1_028.49 and ignored.ignores_crew_changes
+}
+
+test "a mark on a leg's first day isn't said to be ignored" {
+  expect quote(example_with("aaa|Ppp"), 6) == quote(salkantay(), 6)
+  expect not quote(salkantay(), 6).ignores_crew_changes
+}

@@ -95,6 +95,17 @@ test "a mark on a leg's first day changes nothing that's printed" with scenarios
   })
 }
 
+test "ignored crew changes add a note to the example's breakdown" with scenarios {
+  input = salkantay_json
+    .replace(`"resupply": true`, `"resupply": true, "days_home": 3`)
+    .replace(`"Wiñay Wayna"`, `"Wiñay Wayna", "crew_change": true`)
+  note = "Note: the crew changes were ignored, because following them all gave no cheaper plan"
+  with_tool(() => {
+    expect run_command("--clients 6", input: input)
+      == CommandResult { stdout: "{salkantay_for_six}\n{note}\n" }
+  })
+}
+
 fn with_round_to(source: Str, amount: Str) -> Text {
   source.replace(`"margin_percent"`, `"round_to": ` + amount + `, "margin_percent"`)
 }

@@ -41,6 +41,10 @@ pub fn breakdown(trek: Trek, quote: Quote) -> Text {
   cut = quote.price.discount_withheld
   walks = quote.costs.walks_home
   var notes = ""
+  if quote.ignores_crew_changes {
+    notes += "Note: the crew changes were ignored, because following them all gave no cheaper plan\n"
+  }
+
   if cut > 0 { notes += "Note: {withheld(cut)}\n" }
   if walks > 0 {
     notes += "Note: the costs include {money(walks)} for walks home\n"
