@@ -39,6 +39,8 @@ pub data Quote {
   price: Price,
   // The trek has a crew change after a leg's first day, and the plan uses none of them.
   ignores_crew_changes: Bool = false,
+  // The name of the first piece per animal that's too heavy for anyone, so that no animal is used.
+  animals_ruled_out_by: Text? = none,
 }
 
 // Those who are on the trail on one day, and what each carrier takes that morning. The loads are
@@ -98,7 +100,8 @@ pub fn quote(trek: Trek, clients: Positive) -> Quote fails Refusal {
   group_costs = costs_of(trek, legs.map(leg => leg.stage)) catch _ { fail Refusal.too_costly }
   price = pricing.price(group_costs.total(), clients, trek.terms)
   ignores_crew_changes = legs.any(planned => passes_a_mark(planned.stage.leg, trek.days))
-  Quote { clients, legs, costs: group_costs, price, ignores_crew_changes }
+  animals_ruled_out_by = impossible.piece_ruling_out_animals(trek)
+  Quote { clients, legs, costs: group_costs, price, ignores_crew_changes, animals_ruled_out_by }
 }
 
 // Returns a row for each group size, from the smallest. One that's refused doesn't stop the rest.

@@ -1,4 +1,5 @@
-// Explains why no crew was found for a stretch, so that the outfitter knows what to change.
+// Explains why no crew was found for a stretch, or why no animal can be used, so that the outfitter
+// knows what to change.
 import ./route { Leg }
 import ../trek { Equipment, Per, Trek }
 
@@ -30,6 +31,18 @@ pub fn explain(trek: Trek, leg: Leg, stuck_on: Size) -> ImpossibleLoad {
     day: stuck_on,
     reason: if piece is some(item) { :too_heavy(item.name) } else { :too_few },
   }
+}
+
+// Returns the name of the first piece per animal that nobody can carry, if the trek could otherwise
+// have animals.
+pub fn piece_ruling_out_animals(trek: Trek) -> Text? {
+  if trek.animals.available == 0 or not trek.days.any(day => day.animals_allowed) { return none }
+
+  piece = try trek.equipment.first_where(item => {
+    item.per == :animal and is_too_heavy(item, trek, has_animals: true)
+  })
+
+  piece.name
 }
 
 // Returns a reason that hiring more wouldn't remove, if there's one on this day.

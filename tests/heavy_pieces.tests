@@ -1,7 +1,7 @@
 // The owner's worked cases for pieces per porter or per animal that are too heavy.
 import trek_price { quote, refusal_text }
 import trek_price/trek { Equipment, Per, Trek, Weight }
-import ../src/samples { salkantay }
+import ../src/samples { itinerary, salkantay }
 
 fn example_with(name: Str, kg: Weight, per: Per) -> Trek {
   var trip = salkantay()
@@ -33,4 +33,25 @@ test "a piece per animal that's too heavy is named, if there are no porters inst
   trip.porters.available = 0
   expect refusal_for_six(trip)
     == "impossible load on day 1 (Soraypampa): one corral weighs more than anyone there can carry"
+}
+
+test "a quote names the first piece that rules out the animals" {
+  var trip = example_with("corral", 51, :animal)
+  trip.equipment.push(Equipment { name: "trough", kg: 60, per: :animal })
+  found = quote(trip, 6)
+  expect found.price.per_person == 1_220.98 and found.animals_ruled_out_by == "corral"
+
+  lighter = quote(example_with("corral", 50, :animal), 6)
+  expect lighter.price.per_person == 1_064.80 and lighter.animals_ruled_out_by is none
+}
+
+test "no piece is named if a porter could take it, or there could be no animals anyway" {
+  var trip = example_with("corral", 51, :animal)
+  match each(0..3) {
+    0 => trip.porters.limit_kg = 51
+    1 => trip.animals.available = 0
+    else => trip.days = itinerary("pppPpp")
+  }
+
+  expect quote(trip, 6).animals_ruled_out_by is none
 }

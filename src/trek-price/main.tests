@@ -106,6 +106,16 @@ test "ignored crew changes add a note to the example's breakdown" with scenarios
   })
 }
 
+test "a breakdown ends with the piece that rules out the animals" with scenarios {
+  corral = `{ "name": "corral", "kg": 51, "per": "animal", "shared_by": 10 },`
+  input = salkantay_json.replace(`"equipment": [`, `"equipment": [` + corral)
+  note = "Note: no animals can be used, because one corral weighs more than anyone can carry"
+  with_tool(() => {
+    found = run_command("--clients 6", input: input)
+    expect found.exit_code == 0 and found.stdout.ends_with(" 1,220.98\n\n{note}\n")
+  })
+}
+
 fn with_round_to(source: Str, amount: Str) -> Text {
   source.replace(`"margin_percent"`, `"round_to": ` + amount + `, "margin_percent"`)
 }

@@ -45,6 +45,11 @@ pub fn breakdown(trek: Trek, quote: Quote) -> Text {
     notes += "Note: the crew changes were ignored, because following them all gave no cheaper plan\n"
   }
 
+  if quote.animals_ruled_out_by is some(piece) {
+    reason = "one {safe(piece)} weighs more than anyone can carry"
+    notes += "Note: no animals can be used, because {reason}\n"
+  }
+
   if cut > 0 { notes += "Note: {withheld(cut)}\n" }
   if walks > 0 {
     notes += "Note: the costs include {money(walks)} for walks home\n"

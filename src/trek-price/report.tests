@@ -1,4 +1,4 @@
-import trek_price/trek { Discount }
+import trek_price/trek { Discount, Equipment }
 import ../samples { simple }
 
 test "a discount that was cut is pointed out" {
@@ -25,6 +25,24 @@ test "walks home are the breakdown's last line, after any note on the discount" 
 
   trip.terms.discounts = [Discount { percent: 30 }]
   expect breakdown(trip, trek_price.quote(trip, 2)).ends_with("the margin ran out\n{walks}\n")
+}
+
+test "the notes on crew changes and animals come first, and aren't in the price list" {
+  var trip = simple("a|a")
+  trip.days[0].days_home = 20
+  trip.days[1].days_home = 10
+  trip.equipment.push(Equipment { name: "big\ncorral", kg: 51, per: :animal })
+  trip.terms.discounts = [Discount { percent: 30 }]
+  expect breakdown(trip, trek_price.quote(trip, 2)).lines().last_items(5) == [
+    "",
+    "Note: the crew changes were ignored, because following them all gave no cheaper plan",
+    "Note: no animals can be used, because one big\u{FFFD}corral weighs more than anyone can carry",
+    "Note: the discount was cut by 100.70 per person, because the margin ran out",
+    "Note: the costs include 1,050.00 for walks home",
+  ]
+
+  listing = price_list(trip, trek_price.price_list(trip))
+  expect not listing.contains("crew changes") and not listing.contains("corral")
 }
 
 test "there's no note if nobody leaves where there's a walk home" {
