@@ -9,8 +9,8 @@ import ./src/impossible
 import ./src/packing
 import ./src/party { everyone_in, is_everyone }
 import ./src/planner {
-  is_safe_plan, is_thrifty_plan, lacks_a_crew, unmarked_is_without_marks, plan, uses_every_mark,
-  uses_no_mark, without_animals,
+  is_safe_plan, is_thrifty_plan, lacks_a_crew, lacks_crews_as_marked, marks_only_help,
+  terms_change_no_plan, plan, uses_every_mark, uses_no_mark, without_animals,
 }
 import ./src/pricing { follows_terms, pays_for }
 import ./src/route { is_unmarked, passes_a_mark }
@@ -94,7 +94,10 @@ pub fn quote(trek: Trek, clients: Positive) -> Quote fails Refusal {
   }
 
   claim if fails Refusal.impossible(_) { lacks_a_crew(trek, clients) }
+  claim if fails Refusal.impossible(_) { lacks_crews_as_marked(trek, clients) }
   claim if fails Refusal.too_costly { is_too_costly(trek, clients) }
+  claim if is_too_costly(trek, clients) { fails Refusal.too_costly }
+  claim if fails Refusal.impossible(load) { plan(trek, clients) fails cause and cause == load }
 
   legs = plan(trek, clients) catch load { fail Refusal.impossible(load) }
   group_costs = costs_of(trek, legs.map(leg => leg.stage)) catch _ { fail Refusal.too_costly }
@@ -221,6 +224,10 @@ pub proof fn days_are_as_planned(trek: Trek, clients: Positive) {
     found.days().size == trek.days.size
       and every planned in found.legs { has_days_of(found.days(), planned) }
   }
+
+  if quote(trek, clients) returns found {
+    prove are_consecutive(found.legs) and end_of(found.legs) == trek.days.size
+  }
 }
 
 // No margin, commission, discount or rounding can change who is hired, what they carry or what
@@ -234,6 +241,31 @@ pub proof fn terms_change_only_the_price(trek: Trek, clients: Positive, terms: T
   }
 
   claim if quote(trek, clients) fails refusal { quote(other, clients) fails refusal }
+
+  terms_change_no_plan(trek, clients, terms)
+  if plan(trek, clients) returns legs {
+    stages = legs.map(leg => leg.stage)
+    prove cents_spent(other, stages, everyone_in(stages))
+      == cents_spent(trek, stages, everyone_in(stages))
+    prove if costs_of(trek, stages) returns spent {
+      costs_of(other, stages) returns same and same == spent
+    }
+  }
+
+  prove if quote(trek, clients) returns first and quote(other, clients) returns second {
+    second.legs == first.legs
+  }
+
+  prove if quote(trek, clients) returns first and quote(other, clients) returns second {
+    second.costs == first.costs
+  }
+
+  prove is_too_costly(other, clients) == is_too_costly(trek, clients)
+  prove if quote(trek, clients) returns _ { not (quote(other, clients) fails _) }
+  prove if quote(other, clients) returns _ { not (quote(trek, clients) fails _) }
+  prove if quote(trek, clients) fails first and quote(other, clients) fails second {
+    first == second
+  }
 }
 
 // Marking crew changes never raises a group's costs, and never gets it refused.
@@ -245,7 +277,7 @@ pub proof fn marks_do_no_harm(trek: Trek, plain: Trek, clients: Positive) {
 
   claim if quote(trek, clients) fails _ { not (quote(plain, clients) returns _) }
 
-  unmarked_is_without_marks(plain, trek)
+  marks_only_help(plain, trek, clients)
   if plan(plain, clients) returns legs {
     stages = legs.map(leg => leg.stage)
     marks_cost_nothing(plain, trek, stages, everyone_in(stages))
@@ -282,8 +314,11 @@ pub proof fn discounts_come_out_of_the_margin(trek: Trek, clients: Positive) {
     cut.price.per_person <= full.price.per_person
   }
 
+  terms_change_only_the_price(trek, clients, undiscounted.terms)
   if quote(trek, clients) returns cut and quote(undiscounted, clients) returns full {
     prove cut.costs == full.costs
+    prove cut.price == pricing.price(cut.costs.total(), clients, trek.terms)
+    prove full.price == pricing.price(cut.costs.total(), clients, undiscounted.terms)
     pricing.a_discount_only_lowers_the_margin(cut.costs.total(), clients, trek.terms)
   }
 }
@@ -308,4 +343,6 @@ pub proof fn rounding_moves_only_the_margin(trek: Trek, clients: Positive, step:
       and rounded.price.discount_withheld == plain.price.discount_withheld
       and rounded.price.commission == plain.price.commission
   }
+
+  terms_change_only_the_price(without, clients, with_step.terms)
 }

@@ -1,5 +1,5 @@
 // Works out what has to be carried on each day, including what the crew and the animals use.
-import ./party { Party, Stage, adds_porters, fewest_for, includes, users }
+import ./party { Party, Stage, fewest_for, includes, users }
 import ./route { Leg }
 import ../trek { Kg, Trek, Weight }
 
@@ -187,7 +187,7 @@ proof fn stayers_are_fed_onward(
   }
 }
 
-pub proof fn more_porters_need_more_food(
+pub proof fn more_mouths_need_more_food(
   more: Party,
   party: Party,
   trek: Trek,
@@ -195,11 +195,11 @@ pub proof fn more_porters_need_more_food(
   later: [Stage],
   day: Int,
 ) {
-  require adds_porters(more, party)
+  require includes(more, party)
   claim grams_needed(trek, party, leg, later, day) <= grams_needed(trek, more, leg, later, day)
 
-  more_porters_eat_more(more, party, trek, leg, day)
-  more_porters_take_more_on(
+  more_mouths_eat_more_in_a_leg(more, party, trek, leg, day)
+  more_mouths_take_more_on(
     more.on_day(leg, leg.end - 1),
     party.on_day(leg, leg.end - 1),
     trek,
@@ -207,8 +207,8 @@ pub proof fn more_porters_need_more_food(
   )
 }
 
-proof fn more_porters_take_more_on(more: Party, party: Party, trek: Trek, later: [Stage]) {
-  require adds_porters(more, party)
+proof fn more_mouths_take_more_on(more: Party, party: Party, trek: Trek, later: [Stage]) {
+  require includes(more, party)
   decreases later.size
   claim grams_onward(trek, party, later) <= grams_onward(trek, more, later)
 
@@ -216,8 +216,8 @@ proof fn more_porters_take_more_on(more: Party, party: Party, trek: Trek, later:
     larger = more.staying_for(next.party)
     smaller = party.staying_for(next.party)
     last = next.leg.end - 1
-    more_porters_eat_more(larger, smaller, trek, next.leg, next.leg.start)
-    more_porters_take_more_on(
+    more_mouths_eat_more_in_a_leg(larger, smaller, trek, next.leg, next.leg.start)
+    more_mouths_take_more_on(
       larger.on_day(next.leg, last),
       smaller.on_day(next.leg, last),
       trek,
@@ -226,12 +226,38 @@ proof fn more_porters_take_more_on(more: Party, party: Party, trek: Trek, later:
   }
 }
 
-proof fn more_porters_eat_more(more: Party, party: Party, trek: Trek, leg: Leg, day: Int) {
-  require adds_porters(more, party)
+proof fn more_mouths_eat_more_in_a_leg(more: Party, party: Party, trek: Trek, leg: Leg, day: Int) {
+  require includes(more, party)
   decreases leg.end - day
   claim grams_eaten(trek, party, leg, day) <= grams_eaten(trek, more, leg, day)
 
-  if day < leg.end { more_porters_eat_more(more, party, trek, leg, day + 1) }
+  if day < leg.end {
+    more_mouths_eat_more_in_a_leg(more, party, trek, leg, day + 1)
+  }
+}
+
+pub proof fn larger_next_crew_needs_more_food(
+  party: Party,
+  trek: Trek,
+  leg: Leg,
+  next: Stage,
+  larger: Party,
+  later: [Stage],
+) {
+  require includes(larger, next.party)
+  claim every day: Int {
+    grams_needed(trek, party, leg, [next] + later, day)
+      <= grams_needed(trek, party, leg, [Stage { leg: next.leg, party: larger }] + later, day)
+  }
+
+  spec finishers = party.on_day(leg, leg.end - 1)
+  spec more = finishers.staying_for(larger)
+  spec fewer = finishers.staying_for(next.party)
+  more_mouths_need_more_food(more, fewer, trek, next.leg, later, next.leg.start)
+  prove grams_onward(trek, finishers, [next] + later)
+    == grams_needed(trek, fewer, next.leg, later, next.leg.start)
+  prove grams_onward(trek, finishers, [Stage { leg: next.leg, party: larger }] + later)
+    == grams_needed(trek, more, next.leg, later, next.leg.start)
 }
 
 pub proof fn nothing_weighs_anything(cargo: Cargo) {

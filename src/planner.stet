@@ -8,16 +8,16 @@ import ./impossible
 import ./packing {
   Load, capacity, food_grams, grams, has_a_load_each, is_within_limit, pack, pieces,
 }
-import ./party { Party, Stage, adds_porters, everyone_in, fewest_for, is_staffed, users }
+import ./party { Party, Stage, adds_porters, everyone_in, fewest_for, includes, is_staffed, users }
 import ./room {
   extra_porters_would_take_what_is_left, has_room, more_porters_could_lift_it,
-  those_who_stay_have_room, would_take,
+  smaller_next_crew_leaves_room, those_who_stay_have_room, would_take,
 }
 import ./route {
-  Leg, has_marks, without_marks, has_no_mark_inside, is_leg_of, is_stretch_of, is_unmarked,
-  leg_from, stretch_before,
+  Leg, has_marks, without_marks, has_no_mark_inside, is_cut_in_two, is_just_before, is_leg_of,
+  is_stretch_of, is_unmarked, leg_from, stretch_before,
 }
-import ../trek { Animals, Count, Kg, Positive, Trek }
+import ../trek { Animals, Count, Kg, Positive, Terms, Trek }
 
 // The plan for one stretch. `days` has the loads for each of its days, as they are in the morning.
 pub data LegPlan { stage: Stage, days: List<List<Load>> }
@@ -39,7 +39,13 @@ pub fn plan(trek: Trek, clients: Positive) -> List<LegPlan> {
   }
 
   claim if succeeds { uses_every_mark(result, trek) or uses_no_mark(result, trek) }
-  claim if fails { lacks_a_crew(trek, clients) }
+  claim if fails {
+    lacks_a_crew(trek, clients) and lacks_crews_as_marked(trek, clients)
+  }
+
+  claim if plan_as_marked(trek, clients) returns marked {
+    succeeds and plan_cents(trek, result) <= plan_cents(trek, marked)
+  }
 
   // Animals that would save money aren't left out, and those that would cost money aren't used.
   claim if plan_with_optional_marks(trek, clients) returns mixed {
@@ -70,7 +76,9 @@ fn plan_with_optional_marks(trek: Trek, clients: Positive) -> List<LegPlan> {
   claim if succeeds { is_safe_plan(result, trek, clients) }
   claim if succeeds { is_thrifty_plan(result, trek, clients) }
   claim if succeeds { uses_every_mark(result, trek) or uses_no_mark(result, trek) }
-  claim if fails { lacks_a_crew(trek, clients) }
+  claim if fails {
+    lacks_a_crew(trek, clients) and lacks_crews_as_marked(trek, clients)
+  }
 
   // Marks that would save money aren't ignored, and those that would cost money aren't used.
   claim if plan_as_marked(trek, clients) returns marked {
@@ -108,6 +116,7 @@ fn plan_as_marked(trek: Trek, clients: Positive) -> List<LegPlan> {
     any leg: Leg { is_a_leg(leg, trek) and is_stuck_in(leg, trek, clients) }
   }
 
+  claim if fails { lacks_crews_as_marked(trek, clients) }
   claim if fails and not has_marks(trek.days) { lacks_a_crew(trek, clients) }
 
   var legs = List<LegPlan>(), start: Size = 0
@@ -126,10 +135,14 @@ fn plan_as_marked(trek: Trek, clients: Positive) -> List<LegPlan> {
 
 // Goes from the last stretch to the first, since who stays on decides what food is carried.
 fn plan_leg(trek: Trek, clients: Positive, leg: Leg) -> List<LegPlan> {
-  proved require is_leg_of(leg, trek.days)
+  proved require is_a_leg(leg, trek)
   claim if succeeds { is_planned(result, trek, clients, leg.start, leg.end) }
   claim if fails { is_stuck_in(leg, trek, clients) }
-  claim if fails and not has_marks(trek.days) { none_would_do(trek, clients, leg, []) }
+  claim if fails { not two_crews_would_do(leg, trek, clients) } by {
+    two_crews_are_never_stuck(leg, trek, clients)
+  }
+
+  claim if fails and has_no_mark_inside(leg, trek.days) { none_would_do(trek, clients, leg, []) }
 
   var stretches = List<LegPlan>(), end = leg.end
   while end > leg.start {
@@ -137,6 +150,9 @@ fn plan_leg(trek: Trek, clients: Positive, leg: Leg) -> List<LegPlan> {
     invariant is_planned(stretches, trek, clients, end, leg.end)
     invariant end == leg.start or end == leg.end or trek.days[end].crew_change
     invariant end == leg.start or rest_of_leg(stretches, trek) == stretches.map(each => each.stage)
+    invariant if stretches.first() is some(newest) {
+      is_thrifty(newest.stage, trek, clients, rest_of_leg(stretches[1..], trek))
+    }
 
     stretch = stretch_before(trek.days, leg, end)
     later = stretches.map(each => each.stage)
@@ -144,7 +160,16 @@ fn plan_leg(trek: Trek, clients: Positive, leg: Leg) -> List<LegPlan> {
       // Another crew for the next stretch may leave less food to carry in this one.
       next = later.first() else fail load
       pair = cheapest_pair(trek, clients, stretch, next.leg, later[1..]) else fail load
+      prove later[1..] == rest_of_leg(stretches[1..], trek)
+      prove later == [next] + later[1..]
+      prove is_just_before(stretch, next.leg, trek.days)
+      prove gives_way(pair.second.plan.stage, next, stretch, trek, clients, later[1..])
+      proof another_first_crew(pair.second.plan, stretches, trek, clients, end, leg.end)
+      spec before = stretches
       stretches[0] = pair.second.plan
+      prove stretches == [stretches[0]] + before[1..]
+      prove rest_of_leg(stretches, trek) == [stretches[0].stage] + later[1..]
+      prove rest_of_leg(stretches, trek) == stretches.map(each => each.stage)
       pair.first
     }
 
@@ -208,12 +233,44 @@ fn cheapest_crew(trek: Trek, clients: Positive, leg: Leg, later: [Stage]) -> Leg
 // Gives `next` its cheapest crew that lets `leg`, the stretch just before it, be carried too. A tie
 // goes to the one with fewer animals. Here `later` is the stages that follow `next`.
 fn cheapest_pair(trek: Trek, clients: Positive, leg: Leg, next: Leg, later: [Stage]) -> Pair? {
+  claim if result is some(pair) {
+    second = pair.second.plan
+    pair.first.stage.leg == leg
+      and is_loaded(pair.first, trek, clients, [second.stage] + later)
+      and is_thrifty(pair.first.stage, trek, clients, [second.stage] + later)
+      and second.stage.leg == next
+      and is_loaded(second, trek, clients, later)
+  }
+
+  claim if result is some(pair) {
+    is_thrifty_after(leg, pair.second.plan.stage, trek, clients, later)
+  } else {
+    no_pair_would_do(trek, clients, leg, next, later)
+  }
+
   var best: Pair? = none, most_porters: Int = trek.porters.available
   for animals in 0..most_animals(trek, next) + 1 {
+    invariant most_porters <= trek.porters.available
+    invariant if best is some(pair) {
+      pair.second.cents == cents_alone(trek, pair.second.plan.stage)
+    }
+
+    invariant every other: Party {
+      if would_do_after(leg, other, trek, clients, next, later) {
+        if other.animals < animals {
+          best is some(pair)
+            and pair.second.cents <= cents_alone(trek, Stage { leg: next, party: other })
+        } else {
+          other.porters <= most_porters
+        }
+      }
+    }
+
     second = add_porters(trek, clients, next, later, animals, most_porters, best?.second.cents)
       else continue
     first = plan_stretch(trek, clients, leg, [second.plan.stage] + later) catch _ {
       // With more animals and as many porters, there would be at least as much food to carry.
+      proof no_larger_crew_would_do(leg, second.plan.stage, trek, clients, later)
       most_porters = second.plan.stage.party.porters - 1
       continue
     }
@@ -251,9 +308,20 @@ fn add_porters(
   }
 
   claim every other: Party {
-    if other.animals == animals and would_do(other, trek, clients, leg, later) {
+    if other.animals == animals
+        and other.porters <= most_porters
+        and would_do(other, trek, clients, leg, later) {
       (result?.cents else to_beat) is some(lowest)
         and lowest <= cents_alone(trek, Stage { leg, party: other })
+    }
+  }
+
+  claim if result is some(found) {
+    party = found.plan.stage.party
+    party.animals == animals and party.porters <= most_porters and every other: Party {
+      if other.animals == animals and would_do(other, trek, clients, leg, later) {
+        party.porters <= other.porters
+      }
     }
   }
 
@@ -390,7 +458,7 @@ pub spec fn is_safe_plan(legs: [LegPlan], trek: Trek, clients: Int) -> Bool {
 
 pub spec fn is_thrifty_plan(legs: [LegPlan], trek: Trek, clients: Int) -> Bool {
   every at, each in legs {
-    is_thrifty(each.stage, trek, clients, rest_of_leg(legs[at + 1..], trek))
+    is_thrifty_or_gives_way(each.stage, trek, clients, rest_of_leg(legs[at + 1..], trek))
   }
 }
 
@@ -451,16 +519,44 @@ pub spec fn lacks_a_crew(trek: Trek, clients: Int) -> Bool {
   }
 }
 
+// Some leg isn't carried by crews that plainly have room, either whole or cut at its only mark.
+pub spec fn lacks_crews_as_marked(trek: Trek, clients: Int) -> Bool {
+  any leg: Leg {
+    is_a_leg(leg, trek)
+      and if has_no_mark_inside(leg, trek.days) {
+        none_would_do(trek, clients, leg, [])
+      } else {
+        not two_crews_would_do(leg, trek, clients)
+      }
+  }
+}
+
+// The leg has just two stretches, and there's a pair of crews that would do for them.
+spec fn two_crews_would_do(leg: Leg, trek: Trek, clients: Int) -> Bool {
+  opaque
+
+  any first: Leg {
+    any second: Leg {
+      is_cut_in_two(leg, first, second, trek.days)
+        and not no_pair_would_do(trek, clients, first, second, [])
+    }
+  }
+}
+
 spec fn is_a_leg(leg: Leg, trek: Trek) -> Bool {
   is_leg_of(leg, trek.days) and (leg.start == 0 or trek.days[leg.start].resupply)
 }
 
-// Some stretch of the leg has no crew that would do, given those that were chosen after it.
+// Some stretch of the leg has no crew that would do, given those that were chosen after it, or with
+// any other for the next stretch.
 spec fn is_stuck_in(leg: Leg, trek: Trek, clients: Int) -> Bool {
   any stretch: Leg {
     any chosen: List<LegPlan> {
       is_next_to_plan(stretch, chosen, leg, trek, clients)
         and none_would_do(trek, clients, stretch, rest_of_leg(chosen, trek))
+        and if chosen.first() is some(next) {
+          no_pair_would_do(trek, clients, stretch, next.stage.leg, rest_of_leg(chosen[1..], trek))
+        }
     }
   }
 }
@@ -492,7 +588,7 @@ spec fn is_chosen(planned: LegPlan, trek: Trek, clients: Int, later: [Stage]) ->
   opaque
 
   is_safe(planned, trek, clients, later)
-    and is_thrifty(planned.stage, trek, clients, later)
+    and is_thrifty_or_gives_way(planned.stage, trek, clients, later)
     and has_no_mark_inside(planned.stage.leg, trek.days)
 }
 
@@ -532,6 +628,66 @@ pub spec fn is_thrifty(stage: Stage, trek: Trek, clients: Int, later: [Stage]) -
 
 spec fn would_do(party: Party, trek: Trek, clients: Int, leg: Leg, later: [Stage]) -> Bool {
   can_be_hired(party, trek, clients, leg) and has_room(party, trek, leg, later)
+}
+
+// A stage has a dearer crew only if its cheapest leaves the stretch before it with none.
+spec fn is_thrifty_or_gives_way(stage: Stage, trek: Trek, clients: Int, later: [Stage]) -> Bool {
+  opaque
+
+  is_thrifty(stage, trek, clients, later) or any before: Leg {
+    any cheapest: Stage { gives_way(stage, cheapest, before, trek, clients, later) }
+  }
+}
+
+spec fn gives_way(
+  stage: Stage,
+  cheapest: Stage,
+  before: Leg,
+  trek: Trek,
+  clients: Int,
+  later: [Stage],
+) -> Bool {
+  is_just_before(before, stage.leg, trek.days)
+    and cheapest.leg == stage.leg
+    and is_thrifty(cheapest, trek, clients, later)
+    and none_would_do(trek, clients, before, [cheapest] + later)
+    and is_thrifty_after(before, stage, trek, clients, later)
+}
+
+// As `is_thrifty`, but among the crews that leave `before` with one that would do.
+spec fn is_thrifty_after(
+  before: Leg,
+  stage: Stage,
+  trek: Trek,
+  clients: Int,
+  later: [Stage],
+) -> Bool {
+  opaque
+
+  every party: Party {
+    if would_do_after(before, party, trek, clients, stage.leg, later) {
+      cents_alone(trek, stage) <= cents_alone(trek, Stage { leg: stage.leg, party })
+    }
+  }
+}
+
+spec fn no_pair_would_do(trek: Trek, clients: Int, leg: Leg, next: Leg, later: [Stage]) -> Bool {
+  opaque
+
+  every party: Party { not would_do_after(leg, party, trek, clients, next, later) }
+}
+
+// `party` would do for `leg`, and some crew would then do for the stretch before it.
+spec fn would_do_after(
+  before: Leg,
+  party: Party,
+  trek: Trek,
+  clients: Int,
+  leg: Leg,
+  later: [Stage],
+) -> Bool {
+  would_do(party, trek, clients, leg, later)
+    and not none_would_do(trek, clients, before, [Stage { leg, party }] + later)
 }
 
 spec fn carries_every_day(planned: LegPlan, trek: Trek, later: [Stage]) -> Bool {

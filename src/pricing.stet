@@ -136,6 +136,7 @@ pub proof fn a_discount_only_lowers_the_margin(cost: Cost, clients: Positive, te
   spec cut = price(cost, clients, terms)
   claim cut.list == full.list and cut.commission == full.commission
   claim full.discount == 0
+  claim cut.per_person <= full.per_person
   claim full.group_margin.units - cut.group_margin.units
     == (full.per_person.units - cut.per_person.units) * clients
 }

@@ -1,11 +1,14 @@
 // Says when a crew plainly has room for its load, however the pieces fall. The planner claims never
 // to overlook such a crew, so that it can't keep its other claims by refusing every trek.
-import ./cargo { Cargo, Lot, grams_needed, more_porters_need_more_food, provides_for }
+import ./cargo {
+  Cargo, Lot, grams_needed, larger_next_crew_needs_more_food, more_mouths_need_more_food,
+  provides_for,
+}
 import ./packing {
   all_are_heavy, capacity, did_their_share, grams, grams_from, has_same_items, sure_capacity,
   sure_grams,
 }
-import ./party { Party, Stage, adds_porters, fewest_for, more_porters_need_more, users }
+import ./party { Party, Stage, adds_porters, fewest_for, includes, more_porters_need_more, users }
 import ./route { Leg }
 import ../trek { Equipment, Trek, Weight }
 
@@ -92,6 +95,22 @@ pub proof fn those_who_stay_have_room(
   claim has_room(staying, trek, rest, later)
 }
 
+pub proof fn smaller_next_crew_leaves_room(
+  party: Party,
+  trek: Trek,
+  leg: Leg,
+  next: Stage,
+  larger: Party,
+  later: [Stage],
+) {
+  require includes(larger, next.party)
+  claim if has_room(party, trek, leg, [Stage { leg: next.leg, party: larger }] + later) {
+    has_room(party, trek, leg, [next] + later)
+  }
+
+  larger_next_crew_needs_more_food(party, trek, leg, next, larger, later)
+}
+
 // A crew that has room could lift the cargo of one with fewer porters.
 pub proof fn more_porters_could_lift_it(
   roomy: Party,
@@ -111,7 +130,7 @@ pub proof fn more_porters_could_lift_it(
   claim grams(whole) <= capacity(trek, roomy.porters, present.animals)
 
   more_porters_bring_more(trek.equipment, whole.lots, present, roomy.on_day(leg, day), 0)
-  more_porters_need_more_food(roomy, party, trek, leg, later, day)
+  more_mouths_need_more_food(roomy, party, trek, leg, later, day)
 }
 
 // `roomy` has more porters than `party`, and the extra ones could lift and carry all of `left`.
@@ -162,7 +181,7 @@ pub proof fn extra_porters_would_take_what_is_left(
   }
 
   // If food is left then every carrier is full. If not, the lightest piece's bound covers them all.
-  more_porters_need_more_food(roomy, party, trek, leg, later, day)
+  more_mouths_need_more_food(roomy, party, trek, leg, later, day)
   if left.food == 0 {
     if left.lots.filter(lot => lot.count > 0).min_by(lot => lot.kg_each.units) is some(lightest) {
       all_are_heavy(left.lots, lightest.kg_each.units)

@@ -79,6 +79,24 @@ pub spec fn is_stretch_of(leg: Leg, days: [Day]) -> Bool {
     and every day in leg.start + 1..leg.end { not days[day].resupply }
 }
 
+// `before` is the whole stretch that ends where `leg` starts, with no resupply between them.
+pub spec fn is_just_before(before: Leg, leg: Leg, days: [Day]) -> Bool {
+  before.end == leg.start < days.size
+    and not days[leg.start].resupply
+    and is_stretch_of(before, days)
+    and has_no_mark_inside(before, days)
+    and (before.start == 0 or days[before.start].resupply or days[before.start].crew_change)
+}
+
+// The leg has just one mark after its first day, and these are its stretches.
+pub spec fn is_cut_in_two(leg: Leg, first: Leg, second: Leg, days: [Day]) -> Bool {
+  first.start == leg.start
+    and is_just_before(first, second, days)
+    and is_stretch_of(second, days)
+    and has_no_mark_inside(second, days)
+    and second.end == leg.end
+}
+
 // `plain` is the same as `trek`, but that no day is a crew change.
 pub spec fn is_unmarked(plain: Trek, trek: Trek) -> Bool {
   plain == Trek { ..trek, days: plain.days }

@@ -14,6 +14,119 @@ proof fn one_more_stretch(first: LegPlan, rest: [LegPlan], trek: Trek, clients: 
   prove keeps_to_bans(first, trek)
 }
 
+// No stretch's loads depend on an earlier crew, so the first can be given another.
+proof fn another_first_crew(
+  first: LegPlan,
+  legs: [LegPlan],
+  trek: Trek,
+  clients: Int,
+  start: Int,
+  end: Int,
+) {
+  require legs.size > 0 and first.stage.leg == legs[0].stage.leg
+  require is_planned(legs, trek, clients, start, end)
+  require is_loaded(first, trek, clients, rest_of_leg(legs[1..], trek))
+  require is_thrifty_or_gives_way(first.stage, trek, clients, rest_of_leg(legs[1..], trek))
+
+  claim is_planned([first] + legs[1..], trek, clients, start, end)
+
+  prove is_chosen(legs[0], trek, clients, rest_of_leg(legs[1..], trek))
+  prove keeps_to_bans(first, trek)
+  prove is_chosen(first, trek, clients, rest_of_leg(legs[1..], trek))
+}
+
+// If `stage` leaves the stretch before it with no crew, then so does any crew that's no smaller.
+proof fn no_larger_crew_would_do(
+  before: Leg,
+  stage: Stage,
+  trek: Trek,
+  clients: Int,
+  later: [Stage],
+) {
+  require can_be_hired(stage.party, trek, clients, stage.leg)
+  require none_would_do(trek, clients, before, [stage] + later)
+  claim every larger: Party {
+    if larger.porters >= stage.party.porters and larger.animals >= stage.party.animals {
+      not would_do_after(before, larger, trek, clients, stage.leg, later)
+    }
+  } by {
+    if can_be_hired(larger, trek, clients, stage.leg) {
+      prove includes(larger, stage.party)
+      prove every party: Party {
+        not would_do(
+          party,
+          trek,
+          clients,
+          before,
+          [Stage { leg: stage.leg, party: larger }] + later,
+        )
+      } by {
+        smaller_next_crew_leaves_room(party, trek, before, stage, larger, later)
+        prove not would_do(party, trek, clients, before, [stage] + later)
+      }
+    }
+  }
+}
+
+proof fn two_crews_are_never_stuck(leg: Leg, trek: Trek, clients: Int) {
+  require is_a_leg(leg, trek) and is_stuck_in(leg, trek, clients)
+  claim not two_crews_would_do(leg, trek, clients)
+
+  prove every first: Leg, second: Leg, stretch: Leg, chosen: List<LegPlan> {
+    if is_cut_in_two(leg, first, second, trek.days)
+        and is_next_to_plan(stretch, chosen, leg, trek, clients) {
+      if chosen.is_empty() {
+        stretch == second
+      } else {
+        stretch == first and chosen.size == 1 and chosen[0].stage.leg == second
+      }
+    }
+  } by {
+    one_of_the_two(leg, first, second, stretch, chosen, trek, clients)
+  }
+}
+
+proof fn one_of_the_two(
+  leg: Leg,
+  first: Leg,
+  second: Leg,
+  stretch: Leg,
+  chosen: [LegPlan],
+  trek: Trek,
+  clients: Int,
+) {
+  require is_a_leg(leg, trek) and is_cut_in_two(leg, first, second, trek.days)
+  require is_next_to_plan(stretch, chosen, leg, trek, clients)
+  claim if chosen.is_empty() {
+    stretch == second
+  } else {
+    stretch == first and chosen.size == 1 and chosen[0].stage.leg == second
+  }
+
+  prove every each in chosen {
+    is_stretch_of(each.stage.leg, trek.days) and has_no_mark_inside(each.stage.leg, trek.days)
+  }
+
+  none_goes_past_the_end(chosen, stretch.end, leg.end)
+  prove trek.days[first.end].crew_change
+  if chosen.size > 0 {
+    prove stretch.end == first.end
+    prove stretch == first
+    prove chosen[0].stage.leg.end == second.end
+    prove chosen[0].stage.leg == second
+  }
+}
+
+proof fn none_goes_past_the_end(legs: [LegPlan], start: Int, end: Int) {
+  require covers(legs, start, end)
+  decreases legs.size
+  claim start <= end and every each in legs { each.stage.leg.end <= end }
+
+  if legs.size > 0 {
+    none_goes_past_the_end(legs[1..], legs[0].stage.leg.end, end)
+  }
+}
+
 proof fn one_more_leg(
   legs: [LegPlan],
   next: [LegPlan],
@@ -56,6 +169,7 @@ proof fn marks_can_be_ignored(plain: Trek, trek: Trek, clients: Int, legs: [LegP
       and is_leg_of(each.stage.leg, trek.days)
   } by {
     marks_keep_it_safe(plain, trek, clients, each, rest_of_leg(legs[at + 1..], trek))
+    prove every before: Leg { not is_just_before(before, each.stage.leg, plain.days) }
     marks_keep_it_thrifty(plain, trek, clients, each.stage, rest_of_leg(legs[at + 1..], trek))
   }
 }
@@ -105,8 +219,54 @@ proof fn marks_leave_the_legs_alone(plain: Trek, trek: Trek, clients: Int) {
   }
 }
 
-pub proof fn unmarked_is_without_marks(plain: Trek, trek: Trek) {
+proof fn unmarked_is_without_marks(plain: Trek, trek: Trek) {
   require is_unmarked(plain, trek)
   claim not has_marks(plain.days)
   claim if has_marks(trek.days) { without_marks(trek) == plain } else { trek == plain }
+}
+
+proof fn optional_marks_only_help(plain: Trek, trek: Trek, clients: Positive) {
+  require is_unmarked(plain, trek)
+  claim if plan_with_optional_marks(plain, clients) returns unmarked
+      and plan_with_optional_marks(trek, clients) returns marked {
+    plan_cents(trek, marked) <= plan_cents(trek, unmarked)
+  }
+
+  claim if plan_with_optional_marks(trek, clients) fails _ {
+    not (plan_with_optional_marks(plain, clients) returns _)
+  }
+
+  unmarked_is_without_marks(plain, trek)
+}
+
+pub proof fn marks_only_help(plain: Trek, trek: Trek, clients: Positive) {
+  require is_unmarked(plain, trek)
+  claim if plan(plain, clients) returns unmarked and plan(trek, clients) returns marked {
+    plan_cents(trek, marked) <= plan_cents(trek, unmarked)
+  }
+
+  claim if plan(trek, clients) fails _ { not (plan(plain, clients) returns _) }
+
+  optional_marks_only_help(plain, trek, clients)
+  optional_marks_only_help(without_animals(plain), without_animals(trek), clients)
+}
+
+proof fn terms_change_no_marks(trek: Trek, clients: Positive, terms: Terms) {
+  spec other = Trek { ..trek, terms }
+  claim if plan_with_optional_marks(trek, clients) returns legs {
+    plan_with_optional_marks(other, clients) returns same and same == legs
+  }
+
+  claim if plan_with_optional_marks(trek, clients) fails load {
+    plan_with_optional_marks(other, clients) fails load
+  }
+}
+
+pub proof fn terms_change_no_plan(trek: Trek, clients: Positive, terms: Terms) {
+  spec other = Trek { ..trek, terms }
+  claim if plan(trek, clients) returns legs { plan(other, clients) returns same and same == legs }
+  claim if plan(trek, clients) fails load { plan(other, clients) fails load }
+
+  terms_change_no_marks(trek, clients, terms)
+  terms_change_no_marks(without_animals(trek), clients, terms)
 }
