@@ -242,6 +242,7 @@ pub proof fn terms_change_only_the_price(trek: Trek, clients: Positive, terms: T
 
   claim if quote(trek, clients) fails refusal { quote(other, clients) fails refusal }
 
+  // Both get the same plan, and it costs the same.
   terms_change_no_plan(trek, clients, terms)
   if plan(trek, clients) returns legs {
     stages = legs.map(leg => leg.stage)
@@ -260,6 +261,7 @@ pub proof fn terms_change_only_the_price(trek: Trek, clients: Positive, terms: T
     second.costs == first.costs
   }
 
+  // So if either is refused, the other is too, and for the same reason.
   prove is_too_costly(other, clients) == is_too_costly(trek, clients)
   prove if quote(trek, clients) returns _ { not (quote(other, clients) fails _) }
   prove if quote(other, clients) returns _ { not (quote(trek, clients) fails _) }
@@ -316,7 +318,6 @@ pub proof fn discounts_come_out_of_the_margin(trek: Trek, clients: Positive) {
 
   terms_change_only_the_price(trek, clients, undiscounted.terms)
   if quote(trek, clients) returns cut and quote(undiscounted, clients) returns full {
-    prove cut.costs == full.costs
     prove cut.price == pricing.price(cut.costs.total(), clients, trek.terms)
     prove full.price == pricing.price(cut.costs.total(), clients, undiscounted.terms)
     pricing.a_discount_only_lowers_the_margin(cut.costs.total(), clients, trek.terms)

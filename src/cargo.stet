@@ -254,10 +254,6 @@ pub proof fn larger_next_crew_needs_more_food(
   spec more = finishers.staying_for(larger)
   spec fewer = finishers.staying_for(next.party)
   more_mouths_need_more_food(more, fewer, trek, next.leg, later, next.leg.start)
-  prove grams_onward(trek, finishers, [next] + later)
-    == grams_needed(trek, fewer, next.leg, later, next.leg.start)
-  prove grams_onward(trek, finishers, [Stage { leg: next.leg, party: larger }] + later)
-    == grams_needed(trek, more, next.leg, later, next.leg.start)
 }
 
 pub proof fn nothing_weighs_anything(cargo: Cargo) {

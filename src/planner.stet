@@ -161,15 +161,11 @@ fn plan_leg(trek: Trek, clients: Positive, leg: Leg) -> List<LegPlan> {
       next = later.first() else fail load
       pair = cheapest_pair(trek, clients, stretch, next.leg, later[1..]) else fail load
       prove later[1..] == rest_of_leg(stretches[1..], trek)
-      prove later == [next] + later[1..]
-      prove is_just_before(stretch, next.leg, trek.days)
+
+      // The crew that's replaced was the cheapest, and is what allows a dearer one.
       prove gives_way(pair.second.plan.stage, next, stretch, trek, clients, later[1..])
       proof another_first_crew(pair.second.plan, stretches, trek, clients, end, leg.end)
-      spec before = stretches
       stretches[0] = pair.second.plan
-      prove stretches == [stretches[0]] + before[1..]
-      prove rest_of_leg(stretches, trek) == [stretches[0].stage] + later[1..]
-      prove rest_of_leg(stretches, trek) == stretches.map(each => each.stage)
       pair.first
     }
 
@@ -250,7 +246,6 @@ fn cheapest_pair(trek: Trek, clients: Positive, leg: Leg, next: Leg, later: [Sta
 
   var best: Pair? = none, most_porters: Int = trek.porters.available
   for animals in 0..most_animals(trek, next) + 1 {
-    invariant most_porters <= trek.porters.available
     invariant if best is some(pair) {
       pair.second.cents == cents_alone(trek, pair.second.plan.stage)
     }

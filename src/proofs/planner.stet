@@ -32,7 +32,6 @@ proof fn another_first_crew(
 
   prove is_chosen(legs[0], trek, clients, rest_of_leg(legs[1..], trek))
   prove keeps_to_bans(first, trek)
-  prove is_chosen(first, trek, clients, rest_of_leg(legs[1..], trek))
 }
 
 // If `stage` leaves the stretch before it with no crew, then so does any crew that's no smaller.
@@ -51,7 +50,6 @@ proof fn no_larger_crew_would_do(
     }
   } by {
     if can_be_hired(larger, trek, clients, stage.leg) {
-      prove includes(larger, stage.party)
       prove every party: Party {
         not would_do(
           party,
@@ -62,7 +60,6 @@ proof fn no_larger_crew_would_do(
         )
       } by {
         smaller_next_crew_leaves_room(party, trek, before, stage, larger, later)
-        prove not would_do(party, trek, clients, before, [stage] + later)
       }
     }
   }
@@ -71,60 +68,6 @@ proof fn no_larger_crew_would_do(
 proof fn two_crews_are_never_stuck(leg: Leg, trek: Trek, clients: Int) {
   require is_a_leg(leg, trek) and is_stuck_in(leg, trek, clients)
   claim not two_crews_would_do(leg, trek, clients)
-
-  prove every first: Leg, second: Leg, stretch: Leg, chosen: List<LegPlan> {
-    if is_cut_in_two(leg, first, second, trek.days)
-        and is_next_to_plan(stretch, chosen, leg, trek, clients) {
-      if chosen.is_empty() {
-        stretch == second
-      } else {
-        stretch == first and chosen.size == 1 and chosen[0].stage.leg == second
-      }
-    }
-  } by {
-    one_of_the_two(leg, first, second, stretch, chosen, trek, clients)
-  }
-}
-
-proof fn one_of_the_two(
-  leg: Leg,
-  first: Leg,
-  second: Leg,
-  stretch: Leg,
-  chosen: [LegPlan],
-  trek: Trek,
-  clients: Int,
-) {
-  require is_a_leg(leg, trek) and is_cut_in_two(leg, first, second, trek.days)
-  require is_next_to_plan(stretch, chosen, leg, trek, clients)
-  claim if chosen.is_empty() {
-    stretch == second
-  } else {
-    stretch == first and chosen.size == 1 and chosen[0].stage.leg == second
-  }
-
-  prove every each in chosen {
-    is_stretch_of(each.stage.leg, trek.days) and has_no_mark_inside(each.stage.leg, trek.days)
-  }
-
-  none_goes_past_the_end(chosen, stretch.end, leg.end)
-  prove trek.days[first.end].crew_change
-  if chosen.size > 0 {
-    prove stretch.end == first.end
-    prove stretch == first
-    prove chosen[0].stage.leg.end == second.end
-    prove chosen[0].stage.leg == second
-  }
-}
-
-proof fn none_goes_past_the_end(legs: [LegPlan], start: Int, end: Int) {
-  require covers(legs, start, end)
-  decreases legs.size
-  claim start <= end and every each in legs { each.stage.leg.end <= end }
-
-  if legs.size > 0 {
-    none_goes_past_the_end(legs[1..], legs[0].stage.leg.end, end)
-  }
 }
 
 proof fn one_more_leg(
