@@ -47,6 +47,12 @@ pub fn plan(trek: Trek, clients: Positive) -> List<LegPlan> {
     succeeds and plan_cents(trek, result) <= plan_cents(trek, marked)
   }
 
+  claim if succeeds {
+    (plan_with_optional_marks(trek, clients) returns mixed and result == mixed)
+      or (plan_with_optional_marks(without_animals(trek), clients) returns porters_only
+        and result == porters_only)
+  }
+
   // Animals that would save money aren't left out, and those that would cost money aren't used.
   claim if plan_with_optional_marks(trek, clients) returns mixed {
     succeeds and (result == mixed or plan_cents(trek, result) < plan_cents(trek, mixed))
@@ -163,7 +169,7 @@ fn plan_leg(trek: Trek, clients: Positive, leg: Leg) -> List<LegPlan> {
       prove later[1..] == rest_of_leg(stretches[1..], trek)
 
       // The crew that's replaced was the cheapest, and is what allows a dearer one.
-      prove gives_way(pair.second.plan.stage, next, stretch, trek, clients, later[1..])
+      prove gives_way(pair.second.plan.stage, stretches[0], stretch, trek, clients, later[1..])
       proof another_first_crew(pair.second.plan, stretches, trek, clients, end, leg.end)
       stretches[0] = pair.second.plan
       pair.first
@@ -630,22 +636,23 @@ spec fn is_thrifty_or_gives_way(stage: Stage, trek: Trek, clients: Int, later: [
   opaque
 
   is_thrifty(stage, trek, clients, later) or any before: Leg {
-    any cheapest: Stage { gives_way(stage, cheapest, before, trek, clients, later) }
+    any cheapest: LegPlan { gives_way(stage, cheapest, before, trek, clients, later) }
   }
 }
 
 spec fn gives_way(
   stage: Stage,
-  cheapest: Stage,
+  cheapest: LegPlan,
   before: Leg,
   trek: Trek,
   clients: Int,
   later: [Stage],
 ) -> Bool {
   is_just_before(before, stage.leg, trek.days)
-    and cheapest.leg == stage.leg
-    and is_thrifty(cheapest, trek, clients, later)
-    and none_would_do(trek, clients, before, [cheapest] + later)
+    and cheapest.stage.leg == stage.leg
+    and is_loaded(cheapest, trek, clients, later)
+    and is_thrifty(cheapest.stage, trek, clients, later)
+    and none_would_do(trek, clients, before, [cheapest.stage] + later)
     and is_thrifty_after(before, stage, trek, clients, later)
 }
 
