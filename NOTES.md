@@ -44,8 +44,8 @@ None.
   next resupply. Those who join bring theirs. Equipment is for those who are there that day.
 - Food can be split between loads, but a piece of equipment can't. The heaviest pieces are packed
   first, each on the first carrier with room. Loads aren't evened out.
-- That packing misses some tight fits, and the trek then gets an extra carrier, or is refused if
-  there's none to hire.
+- That packing misses some tight fits, and the trek then gets more carriers than it needs, or is
+  refused if they aren't available. A larger group can get several more.
 - A trek with nothing to carry gets no porters or animals.
 - Clients, guides, cooks and handlers carry nothing that's listed.
 - A leg's stretches are chosen from last to first. Each gets the mix of porters and animals that can

@@ -121,9 +121,10 @@ The search for a crew and the packing are private.
 - The number of porters or animals `available` is a limit for one stretch. Places that are given up
   and later filled go to new people. The price list counts everyone who takes part, so it can show
   more porters than are available.
-- A tight load can get an extra carrier, or be refused if there's none to hire. The heaviest pieces
-  are packed first, and porters are hired only for what's left behind. Two porters who take 20 kg
-  could each carry 8 + 6 + 6 kg, but both 8s go on one, and a third porter is needed.
+- A tight load can get several more carriers than it needs, or be refused if they aren't available.
+  The heaviest pieces are packed first, and porters are hired only for what's left behind. With
+  pieces of 8, 6 and 6 kg per client and a 20 kg limit, 12 porters could carry for 12 clients. But
+  the 8s are packed in pairs, so they get 14, and are refused if only 13 are available.
 - Each stretch gets the crew that would be cheapest if it were the whole trek, with everyone sent
   home by its end. A leg's stretches are chosen from last to first. Nobody is kept on just to save a
   permit or a walk home, unless ignoring all the marks does that.

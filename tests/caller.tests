@@ -103,7 +103,7 @@ test "a misspelled field is named, and the caller can go on" {
   expect name_or_problem(example_json) == "Salkantay and the Inca Trail"
 }
 
-test "a tight load gets an extra porter, or is refused if there's none to hire" {
+test "a tight load gets extra porters, or is refused if there are too few to hire" {
   // Two porters could each take 8 + 6 + 6 kg, but the first is given both duffels.
   var trip = built_in_code()
   trip.client_food.kg_per_day = 0
@@ -114,6 +114,12 @@ test "a tight load gets an extra porter, or is refused if there's none to hire" 
 
   trip.porters.available = 2
   expect quote(trip, 2) fails :impossible(ImpossibleLoad { day: 0, reason: :too_few })
+
+  // Twelve would do for twelve clients.
+  trip.porters.available = 40
+  expect quote(trip, 12).days()[0].party.porters == 14
+  trip.porters.available = 13
+  expect quote(trip, 12) fails :impossible(ImpossibleLoad { day: 0, reason: :too_few })
 }
 
 test "a price list counts everyone, so it can show more porters than are available" {
