@@ -2,7 +2,7 @@
 
 A Stet package, `trek_price`, that prices a guided trek, and a small command that drives it. Every
 porter also needs food and shelter, so it keeps adding crew until everything can be carried, with
-pack animals where they're allowed and make that stretch cheaper. It then adds wages, food, permits,
+pack animals where they're allowed and don't raise the costs. It then adds wages, food, permits,
 transport, margin and agent commission, and gives a price per person for each group size.
 
 ## Running the command
@@ -47,12 +47,24 @@ bring their own. A mark on a leg's first day changes nothing.
 
 **The marks are used all or none.** A group's quote ignores every one of them if that costs the same
 or less, or is the only way found to carry the trek. One costly mark can outweigh what the others
-save, so removing one mark can lower a price.
+save, so removing one mark can lower a price. The breakdown has a note when they're ignored, unless
+each is on a leg's first day.
 
 `days_home` is the days' walk home from where that day ends, from 0 to 1,000, and 0 unless given.
 Each porter, handler and animal whose last day that is gets that many more days of wage or hire, and
 of food or fodder, which is bought on the way. That holds at a crew change, a resupply, a ban and the
 trek's end. Guides and cooks travel back with the clients, and get none.
+
+### Leaving the animals out
+
+**Animals are left out all or none.** Mules can be cheapest for one stretch and still raise the trek's
+costs, as when porters are paid home and others hired a day later. A group's quote leaves out every
+animal if that makes the whole trek's costs lower, or is the only way found to carry it. It then has
+the plan and price of that trek with none available. A tie keeps the animals. They're never dropped
+from just the stretches where they add to the trek's costs.
+
+A piece per `animal` that's above both the porters' and the animals' limits rules out every animal.
+If animals are available and some day allows them, the breakdown has a note that names the first.
 
 ### Rounding for a brochure
 
@@ -99,6 +111,8 @@ fn main() {
 | `trek_price.quote(trip, clients)` | One group's `costs`, `price` and `legs`, which has a plan for each stretch. It fails with a `Refusal`. |
 | `quote.costs.walks_home` | How much of the wages, animal hire and food is for walks home. It's already in those, and in `costs.total()`. |
 | `quote.price.rounding` | What rounding added for one client, which is negative if the price went down, and 0 without `round_to`. It's already in `per_person` and `group_margin`. A row's price has it too. |
+| `quote.ignores_crew_changes` | True if the quote ignores the marks, and any of them is after a leg's first day. |
+| `quote.animals_ruled_out_by` | The name of the piece in the breakdown's note on animals, or none if it has no such note. |
 | `quote.days()` | Each day's `party` (with `crew()`, `porters` and `animals`), `cargo_kg()` and `loads`. |
 | `trek_price.refusal_text(trip, refusal)` | That trek's refusal in the command's words. |
 
@@ -127,8 +141,12 @@ The search for a crew and the packing are private.
   the 8s are packed in pairs, so they get 14, and are refused if only 13 are available.
 - Each stretch gets the crew that would be cheapest if it were the whole trek, with everyone sent
   home by its end. A leg's stretches are chosen from last to first. Nobody is kept on just to save a
-  permit or a walk home, unless ignoring all the marks does that.
-- A trek with marks is planned twice, with and without them, so it takes longer.
+  permit or a walk home, unless ignoring all the marks or leaving out all the animals does that.
+- Besides leaving out the animals, there's one exception. When a stretch gets no crew, the stretch
+  just after it in that leg instead has its cheapest crew that lets both be carried, and a tie goes
+  to fewer animals. **Stretches further on keep their crews.** So a leg with two or more marks can be
+  refused though it could be carried, and there a change of rate can get it a price.
+- A trek is planned with and without its marks, and with and without its animals, so up to four times.
 
 ## What's proved
 
@@ -166,11 +184,20 @@ About refusals and the choice of crew:
 
 - A load isn't called impossible if, ignoring any marks, each leg has an available crew that plainly
   has room.
+- Nor is it if, following the marks, each leg has just one or two stretches, and there are available
+  crews that plainly have room for them together. That's so whatever the rates.
 - No available crew that plainly has room for a stretch's loads would be cheaper than the one that's
-  chosen, if that stretch were the whole trek.
+  chosen, if that stretch were the whole trek. There are two exceptions:
+  - The quote may have the plan of the same trek with no animals available, but only if that costs
+    less, or no plan was found with them.
+  - A stretch may have a dearer crew if its cheapest leaves the stretch just before it, in that leg,
+    with no crew that plainly has room. No cheaper crew would then plainly have room and leave one.
+- Having animals available never gives a group higher costs than the same trek with none, and never
+  gets it refused.
 - Marking crew changes never gives a group higher costs than the same trek with no marks, and never
   gets it refused.
 - If following the marks finds a plan, the quote never costs more than that plan.
+- `ignores_crew_changes` is true just when a marked day doesn't start a stretch.
 - A group is refused as too large to price only if its plan costs over a trillion.
 
 A crew *plainly has room* if both of these hold on each day:
@@ -192,20 +219,24 @@ Crew numbers are whole because their type is.
 - They start from a `Trek` and end at a `Quote` or a `Row`, so they don't cover reading or printing.
 - They cover the calls that return. They don't rule out a panic, or a call that never ends.
 - They don't say that every trek that can be carried gets a price. A tight fit can be missed. And
-  the cheapest crew after a mark can need more food than can be carried before it, so that the trek
-  is refused though a dearer crew would do.
+  in a leg with two or more marks, a crew two or more stretches on can need more food than can be
+  carried, so that the trek is refused though a dearer crew would do.
 - They don't say that the stretches' crews are the cheapest when taken together, and they aren't
-  always. [NOTES.md](NOTES.md) says how crews are chosen, and [REVIEWS.md](REVIEWS.md) has examples.
+  always. [NOTES.md](NOTES.md) says how crews are chosen.
 
 ## What's only tested
 
 - Which crew is chosen when the fit is tight or two cost the same, and which carrier takes what.
   On small treks, the crews, costs and prices are compared with a model that tries every crew.
 - That marks are ignored when they'd cost just the same.
-- That following the marks finds a plan whenever each stretch has a crew that plainly has room,
-  given the crews chosen after it. It's proved only where there's room whichever crews are chosen.
+- That if no leg has more than one mark, no wage, hire or price decides whether a load is called
+  impossible, even where the fit is tight.
+- That following two or more marks in a leg finds a plan whenever each stretch has a crew that plainly
+  has room, given the crews chosen after it. It's proved only where there's room whichever are chosen.
 - The stretch, the day and the reason that are given for an impossible load. The same model checks
-  that no crew could carry that day, if the stretch has such a day.
+  that no crew could carry that day, if the stretch has such a day, and that the numbers available
+  aren't blamed where a piece is too heavy.
+- Which piece is named as ruling out the animals.
 - That any trek is priced or refused, with no panic, and that the largest groups and very long legs
   finish in good time.
 - The totals that `cargo_kg()` and `crew()` give a caller, and a refusal's words.

@@ -1,5 +1,7 @@
 # Reviews
 
+The owner has since answered questions 1 to 7 below. NOTES.md has the rules as they are today.
+
 ## 2027-01-08, at 791fd00
 
 **No bug was found.**
