@@ -1,6 +1,6 @@
 import ./impossible { ImpossibleLoad }
 import ./samples { salkantay, simple }
-import ../trek { Equipment, Fee }
+import ../trek { Equipment, Fee, Staff }
 
 // Returns the porters and the animals on each stretch.
 fn crews(trip: Trek, clients: Positive) -> List<(Int, Int)> {
@@ -119,6 +119,24 @@ test "of two crews that let the stretch before be carried, a tie goes to fewer a
   expect crews(trip, 3) == [(3, 2), (1, 1)]
   trip.animals.handlers.wage_per_day = 53
   expect crews(trip, 3) == [(2, 2), (3, 0)]
+}
+
+test "dear animals are kept after a mark, if it's the porters who can't be fed before it" {
+  var trip = simple("a|a")
+  trip.equipment.push(Equipment { name: "crew kit", kg: 10.253, per: :crew })
+  trip.equipment.push(Equipment { name: "mug", kg: 0.42, per: :person })
+  trip.client_food.kg_per_day = 0
+  trip.crew_food.kg_per_day = 3
+  trip.guides.clients_each = 1
+  trip.cooks = Staff { clients_each: 1, wage_per_day: 0 }
+  trip.porters.limit_kg = 33
+  trip.animals.available = 3
+  trip.animals.limit_kg = 47
+  trip.animals.hire_per_day = 1_000_000
+  trip.animals.fodder.kg_per_day = 0
+  trip.animals.handlers.animals_each = 1
+  trip.porters.available = 4
+  expect crews(trip, 3) == [(4, 3), (2, 3)]
 }
 
 test "only the stretch just after the one with no crew is given another" {
