@@ -346,4 +346,10 @@ pub proof fn rounding_moves_only_the_margin(trek: Trek, clients: Positive, step:
   }
 
   terms_change_only_the_price(without, clients, with_step.terms)
+  if quote(with_step, clients) returns rounded and quote(without, clients) returns plain {
+    // Both are priced from the same costs.
+    prove rounded.price == pricing.price(plain.costs.total(), clients, with_step.terms)
+      and plain.price == pricing.price(plain.costs.total(), clients, without.terms)
+    pricing.rounding_comes_last(plain.costs.total(), clients, with_step.terms)
+  }
 }

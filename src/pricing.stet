@@ -140,3 +140,12 @@ pub proof fn a_discount_only_lowers_the_margin(cost: Cost, clients: Positive, te
   claim full.group_margin.units - cut.group_margin.units
     == (full.per_person.units - cut.per_person.units) * clients
 }
+
+pub proof fn rounding_comes_last(cost: Cost, clients: Positive, terms: Terms) {
+  spec plain = price(cost, clients, Terms { ..terms, round_to: none })
+  spec rounded = price(cost, clients, terms)
+  claim rounded.list == plain.list and rounded.commission == plain.commission
+  claim rounded.discount == plain.discount and rounded.discount_withheld == plain.discount_withheld
+  claim rounded.per_person.units == plain.per_person.units + rounded.rounding.units
+  claim rounded.group_margin.units == plain.group_margin.units + rounded.rounding.units * clients
+}
