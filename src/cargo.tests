@@ -1,4 +1,4 @@
-import ./samples { simple }
+import ./samples { simple, stage_of }
 
 fn cargo_of(duffels: Size, tents: Size, food: Weight) -> Cargo {
   Cargo { lots: [Lot { kg_each: 10, count: duffels }, Lot { kg_each: 4, count: tents }], food }
@@ -31,25 +31,17 @@ test "animals and handlers are provided for until they turn back" {
   expect cargo_on(trip, party, leg, [], 2) == cargo_of(2, tents: 1, food: 6)
 }
 
-// A stage for two clients.
-fn stage(
-  trip: Trek,
-  start: Size,
-  animals_until: Size,
-  end: Size,
-  porters: u8,
-  animals: u8,
-) -> Stage {
-  Stage { leg: Leg { start, animals_until, end }, party: Party(trip, 2, porters, animals) }
-}
-
 fn first_food(trip: Trek, stages: [Stage]) -> Kg {
   cargo_on(trip, stages[0].party, stages[0].leg, stages[1..], 0).food
 }
 
 test "food is carried for porters until they leave, and not for those who join later" {
   trip = simple("pppp")
-  stages = [stage(trip, 0, 0, 1, 4, 0), stage(trip, 1, 1, 2, 2, 0), stage(trip, 2, 2, 4, 6, 0)]
+  stages = [
+    stage_of(trip, 0, 1, porters: 4, animals: 0),
+    stage_of(trip, 1, 2, porters: 2, animals: 0),
+    stage_of(trip, 2, 4, porters: 6, animals: 0),
+  ]
 
   // The clients and the guide eat 20 kg. Two porters stay for one day, and two for all four.
   expect first_food(trip, stages) == 20 + 2 + 8
@@ -57,7 +49,11 @@ test "food is carried for porters until they leave, and not for those who join l
 
 test "fodder is carried past a crew change, but not past a ban" {
   trip = simple("aapa")
-  stages = [stage(trip, 0, 1, 1, 0, 4), stage(trip, 1, 2, 3, 5, 2), stage(trip, 3, 4, 4, 0, 4)]
+  stages = [
+    stage_of(trip, 0, 1, porters: 0, animals: 4),
+    stage_of(trip, 1, 3, porters: 5, animals: 2),
+    stage_of(trip, 3, 4, porters: 0, animals: 4),
+  ]
 
   // Four animals and two handlers eat 14 kg on the first day, and half of them stay for the second.
   expect first_food(trip, stages) == 20 + 14 + 7

@@ -1,11 +1,10 @@
-import ./route { Leg }
-import ./samples { salkantay, simple }
+import ./samples { salkantay, simple, stage_of }
 
 test "each heading is added up over the stages" {
   trip = salkantay()
   stages = [
-    Stage { leg: Leg { start: 0, animals_until: 3, end: 3 }, party: Party(trip, 4, 0, 5) },
-    Stage { leg: Leg { start: 3, animals_until: 3, end: 6 }, party: Party(trip, 4, 11, 0) },
+    stage_of(trip, 0, 3, porters: 0, animals: 5, clients: 4),
+    stage_of(trip, 3, 6, porters: 11, animals: 0, clients: 4),
   ]
 
   expect costs_of(trip, stages) == Costs {
@@ -21,7 +20,7 @@ test "each heading is added up over the stages" {
 
 test "animals and handlers are paid and fed until they turn back" {
   trip = simple("aap")
-  stage = Stage { leg: Leg { start: 0, animals_until: 2, end: 3 }, party: Party(trip, 2, 1, 2) }
+  stage = stage_of(trip, 0, 3, porters: 1, animals: 2)
   expect costs_of(trip, [stage])
     == Costs { wages: 290, animal_hire: 40, food: 108, permits: 0, transport: 0 }
 }
@@ -29,7 +28,7 @@ test "animals and handlers are paid and fed until they turn back" {
 test "a cost too large to price is refused" {
   fee = Fee { name: "permit", price: 1_000_000, per: :client }
   trip = Trek { ..simple("p"), permits: List.filled(1_000, fee) }
-  stage = Stage { leg: Leg { start: 0, animals_until: 0, end: 1 }, party: Party(trip, 1_000, 1, 0) }
+  stage = stage_of(trip, 0, 1, porters: 1, animals: 0, clients: 1_000)
   expect costs_of(trip, [stage]) fails TooCostly {}
 }
 
@@ -37,7 +36,7 @@ test "a walk home is paid and fed at the full rates, except for the guide" {
   var trip = simple("aap")
   trip.days[1].days_home = 2  // for the handler and the two animals
   trip.days[2].days_home = 3  // for the porter
-  stage = Stage { leg: Leg { start: 0, animals_until: 2, end: 3 }, party: Party(trip, 2, 1, 2) }
+  stage = stage_of(trip, 0, 3, porters: 1, animals: 2)
   expect costs_of(trip, [stage])
     == Costs { wages: 430, animal_hire: 80, food: 141, permits: 0, transport: 0, walks_home: 213 }
 }

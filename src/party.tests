@@ -1,11 +1,11 @@
-import ./samples
+import ./samples { salkantay, simple, stage_of }
 
 test "guides, cooks and handlers are rounded up" {
-  expect Party(samples.salkantay(), 8, 3, 4)
+  expect Party(salkantay(), 8, 3, 4)
     == Party { clients: 8, guides: 1, cooks: 1, porters: 3, handlers: 1, animals: 4 }
-  expect Party(samples.salkantay(), 13, 0, 5)
+  expect Party(salkantay(), 13, 0, 5)
     == Party { clients: 13, guides: 2, cooks: 2, porters: 0, handlers: 2, animals: 5 }
-  expect Party(samples.simple("p"), 1, 2, 0)
+  expect Party(simple("p"), 1, 2, 0)
     == Party { clients: 1, guides: 1, cooks: 0, porters: 2, handlers: 0, animals: 0 }
 }
 
@@ -16,18 +16,18 @@ test "shared things are counted for the right heads, and rounded up" {
 }
 
 test "handlers leave with their animals" {
-  party = Party(samples.simple("aap"), 2, 3, 4)
+  party = Party(simple("aap"), 2, 3, 4)
   leg = Leg { start: 0, animals_until: 2, end: 3 }
   expect party.on_day(leg, 1) == party
-  expect party.on_day(leg, 2) == Party(samples.simple("aap"), 2, 3, 0)
+  expect party.on_day(leg, 2) == Party(simple("aap"), 2, 3, 0)
 }
 
 test "those who join along the way are counted, and those who stay aren't counted again" {
-  trip = samples.simple("aApAa")
+  trip = simple("aApAa")
   stages = [
-    Stage { leg: Leg { start: 0, animals_until: 1, end: 1 }, party: Party(trip, 2, 3, 2) },
-    Stage { leg: Leg { start: 1, animals_until: 2, end: 3 }, party: Party(trip, 2, 1, 4) },
-    Stage { leg: Leg { start: 3, animals_until: 5, end: 5 }, party: Party(trip, 2, 2, 1) },
+    stage_of(trip, 0, 1, porters: 3, animals: 2),
+    stage_of(trip, 1, 3, porters: 1, animals: 4),
+    stage_of(trip, 3, 5, porters: 2, animals: 1),
   ]
 
   // The second stage's animals turn back, so the third hires its own.

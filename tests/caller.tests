@@ -3,10 +3,7 @@ import trek_price { ImpossibleLoad, Refusal, price_list, quote, refusal_text }
 import trek_price/trek {
   Count, Day, Discount, Equipment, GroupSizes, Limit, Porters, Ration, Staff, Terms, Trek,
 }
-
-const example_json: Str = embed "../examples/salkantay.json"
-
-fn example() -> Trek { trek.read(example_json) }
+import ../src/samples { salkantay, salkantay_json }
 
 fn built_in_code() -> Trek {
   Trek {
@@ -27,7 +24,7 @@ fn built_in_code() -> Trek {
 }
 
 test "the example's price list has its prices and head counts" {
-  rows = price_list(example())
+  rows = price_list(salkantay())
   expect rows.size == 11
   expect [0, 4, 10].map(at => rows[at].clients) == [2, 6, 12]
   expect rows[0].outcome is :priced(_, price) and price.per_person == 1_889.65
@@ -38,7 +35,7 @@ test "the example's price list has its prices and head counts" {
 }
 
 test "a quote has its costs, its price, and each day's crew and loads" {
-  trip = example()
+  trip = salkantay()
   found = quote(trip, 6)
   expect (found.costs.wages, found.price.list, found.price.discount) == (1_920, 1_082.62, 54.13)
 
@@ -69,7 +66,7 @@ test "a number can be checked before it's put in a trek" {
 }
 
 test "a refusal has its day, its reason and the command's words" {
-  var trip = example()
+  var trip = salkantay()
   trip.porters.available = 9
   rows = price_list(trip)
   expect rows.filter(row => row.outcome is :priced(_, _)).map(row => row.clients) == [2, 3, 4, 5]
@@ -84,7 +81,7 @@ test "a refusal has its day, its reason and the command's words" {
 }
 
 test "a discount of half is cut down to the margin, and leaves the wages alone" {
-  var trip = example()
+  var trip = salkantay()
   trip.terms.discounts = [Discount { percent: 50 }]
   found = quote(trip, 6)
   price = found.price
@@ -98,9 +95,9 @@ fn name_or_problem(source: Str) -> Text {
 }
 
 test "a misspelled field is named, and the caller can go on" {
-  misspelled = example_json.replace(`"available": 40`, `"available": 40, "limt_kg": 20`)
+  misspelled = salkantay_json.replace(`"available": 40`, `"available": 40, "limt_kg": 20`)
   expect name_or_problem(misspelled).contains("limt_kg isn't allowed here")
-  expect name_or_problem(example_json) == "Salkantay and the Inca Trail"
+  expect name_or_problem(salkantay_json) == "Salkantay and the Inca Trail"
 }
 
 test "a tight load gets extra porters, or is refused if there are too few to hire" {
@@ -124,7 +121,7 @@ test "a tight load gets extra porters, or is refused if there are too few to hir
 
 test "a price list counts everyone, so it can show more porters than are available" {
   // Animals take over on the second day, so the third day's porters are new people.
-  var trip = example()
+  var trip = salkantay()
   trip.porters.available = 5
   trip.days = [
     Day { name: "pass" },
@@ -137,12 +134,12 @@ test "a price list counts everyone, so it can show more porters than are availab
 }
 
 test "walks home are paid to those who leave at a resupply or at the end" {
-  var trip = example()
+  var trip = salkantay()
   trip.days[1].days_home = 5  // Nobody leaves here.
   trip.days[2].days_home = 2
   trip.days[5].days_home = 1
   found = quote(trip, 6)
-  expect found.legs == quote(example(), 6).legs
+  expect found.legs == quote(salkantay(), 6).legs
 
   spent = found.costs
   expect (spent.walks_home, spent.wages, spent.animal_hire, spent.food) == (646, 2_350, 300, 933)

@@ -1,9 +1,7 @@
 // The owner's worked cases for crew changes, at the example's rates, as a caller sees them.
 import trek_price { ImpossibleLoad, Quote, price_list, quote }
 import trek_price/trek { Kg, Positive, Trek }
-import ../src/samples { itinerary, salkantay }
-
-fn example_with(letters: Str) -> Trek { Trek { ..salkantay(), days: itinerary(letters) } }
+import ../src/samples { itinerary, salkantay, salkantay_over }
 
 fn porters(found: Quote) -> List<Int> { found.days().map(day => day.party.porters) }
 
@@ -19,7 +17,7 @@ fn head_count(trip: Trek, clients: Positive) -> (Int, Int, Int) {
 }
 
 test "mules take over from the porters on the second day" {
-  trip = example_with("p|aaaaaa")
+  trip = salkantay_over("p|aaaaaa")
   found = quote(trip, 6)
   expect porters(found) == [11, 0, 0, 0, 0, 0, 0]
   expect animals(found) == [0, 6, 6, 6, 6, 6, 6]
@@ -30,15 +28,15 @@ test "mules take over from the porters on the second day" {
   spent = found.costs
   expect (spent.wages, spent.animal_hire, spent.food, spent.walks_home) == (1_607, 540, 901, 0)
   expect found.price.per_person == 1_056.32
-  expect quote(example_with("paaaaaa"), 6).price.per_person == 1_912.68
+  expect quote(salkantay_over("paaaaaa"), 6).price.per_person == 1_912.68
 }
 
 test "the porters are paid home from the change, and the mules from the end" {
-  var trip = example_with("p|aaaaaa")
+  var trip = salkantay_over("p|aaaaaa")
   trip.days[0].days_home = 1
   trip.days[6].days_home = 2
   found = quote(trip, 6)
-  expect found.legs == quote(example_with("p|aaaaaa"), 6).legs
+  expect found.legs == quote(salkantay_over("p|aaaaaa"), 6).legs
 
   spent = found.costs
   expect (spent.wages, spent.animal_hire, spent.food, spent.walks_home) == (2_134, 720, 1_024, 830)
@@ -49,7 +47,7 @@ test "the porters are paid home from the change, and the mules from the end" {
 }
 
 test "porters are let go, unless their walk home costs more than keeping them" {
-  var trip = example_with("ppp|p")
+  var trip = salkantay_over("ppp|p")
   let_go = quote(trip, 8)
   expect porters(let_go) == [13, 13, 13, 9]
   expect (cargo(let_go)[0], let_go.price.per_person) == (315.6, 870.61)
@@ -61,7 +59,7 @@ test "porters are let go, unless their walk home costs more than keeping them" {
 }
 
 test "new animals are hired after a ban, and the number available is for one stretch" {
-  var trip = example_with("aaa|p|aaa")
+  var trip = salkantay_over("aaa|p|aaa")
   trip.animals.available = 5
   found = quote(trip, 6)
   expect animals(found) == [5, 5, 5, 0, 4, 4, 4]
@@ -71,7 +69,7 @@ test "new animals are hired after a ban, and the number available is for one str
 }
 
 test "the last porters to join are the first to leave, and bring their own food" {
-  var trip = example_with("aa|pp|p")
+  var trip = salkantay_over("aa|pp|p")
   trip.animals.available = 2
   found = quote(trip, 6)
   expect porters(found) == [6, 6, 10, 10, 7]
@@ -81,7 +79,7 @@ test "the last porters to join are the first to leave, and bring their own food"
 }
 
 test "a crew change can make a trek possible" {
-  var trip = example_with("p|aaaaaa")
+  var trip = salkantay_over("p|aaaaaa")
   trip.porters.available = 11
   expect quote(trip, 6).price.per_person == 1_056.32
   expect quote(Trek { ..trip, days: itinerary("paaaaaa") }, 6) fails :impossible(_)
@@ -91,7 +89,7 @@ test "a crew change can make a trek possible" {
 }
 
 test "the crew after a mark is a dearer one, if the cheapest can't be fed before it" {
-  var trip = example_with("aaa|aaa")
+  var trip = salkantay_over("aaa|aaa")
   trip.porters.available = 4
   trip.animals.available = 6
   found = quote(trip, 10)
@@ -104,7 +102,7 @@ test "the crew after a mark is a dearer one, if the cheapest can't be fed before
 }
 
 test "a quote says when it ignores the crew changes" {
-  var trip = example_with("aaaP|pp")
+  var trip = salkantay_over("aaaP|pp")
   followed = quote(trip, 6)
   expect followed.price.per_person == 1_008.59 and not followed.ignores_crew_changes
 
@@ -115,6 +113,6 @@ test "a quote says when it ignores the crew changes" {
 }
 
 test "a mark on a leg's first day isn't said to be ignored" {
-  expect quote(example_with("aaa|Ppp"), 6) == quote(salkantay(), 6)
+  expect quote(salkantay_over("aaa|Ppp"), 6) == quote(salkantay(), 6)
   expect not quote(salkantay(), 6).ignores_crew_changes
 }

@@ -1,19 +1,14 @@
 // The owner's worked cases for rounding, as a caller sees them.
 import trek_price { Price, price_list, quote }
 import trek_price/trek { PriceStep, Terms, Trek }
-import ../src/samples { salkantay }
-
-fn example_with(round_to: PriceStep) -> Trek {
-  trip = salkantay()
-  Trek { ..trip, terms: Terms { ..trip.terms, round_to } }
-}
+import ../src/samples { salkantay, salkantay_rounded_to }
 
 fn prices(trip: Trek) -> List<Price> {
   price_list(trip).filter_map(row => if row.outcome is :priced(_, price) { price } else { none })
 }
 
 test "a price list has the rounded prices, and the change to each" {
-  found = prices(example_with(10))
+  found = prices(salkantay_rounded_to(10))
   expect found.map(price => price.per_person)
     == [1_890, 1_460, 1_250, 1_130, 1_030, 960, 940, 970, 910, 900, 870]
   expect found.map(price => price.rounding)
@@ -21,7 +16,7 @@ test "a price list has the rounded prices, and the change to each" {
 }
 
 test "a quote has the same price, and its margin gains or pays the change" {
-  trip = example_with(10)
+  trip = salkantay_rounded_to(10)
   six = quote(trip, 6).price
   seven = quote(trip, 7).price
   expect [six, seven] == prices(trip)[4..6]
@@ -31,13 +26,13 @@ test "a quote has the same price, and its margin gains or pays the change" {
 }
 
 test "halfway goes up, and a multiple stays" {
-  expect prices(example_with(0.10))[..2].map(price => (price.per_person, price.rounding))
+  expect prices(salkantay_rounded_to(0.10))[..2].map(price => (price.per_person, price.rounding))
     == [(1_889.70, 0.05), (1_461.20, 0)]
 }
 
 test "rounding changes no crew, load, cost or commission" (round_to: PriceStep) {
   plain = quote(salkantay(), 6)
-  rounded = quote(example_with(round_to), 6)
+  rounded = quote(salkantay_rounded_to(round_to), 6)
   expect rounded.legs == plain.legs and rounded.costs == plain.costs
   expect rounded.price.commission == plain.price.commission
   expect plain.price.rounding == 0
