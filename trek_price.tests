@@ -1,5 +1,5 @@
 import ./src/samples { salkantay, simple }
-import ./trek { Discount, Fee, GroupSizes, Share }
+import ./trek { Fee, GroupSizes }
 
 test "a quote worked out by hand" {
   // Two clients need 3 porters for 2 days, and each day costs 140 in wages and 40 in food.
@@ -30,17 +30,6 @@ test "a cost too large to price isn't called an impossible load" {
   trip.porters.available = 1_000
   trip.permits = List.filled(2_000, Fee { name: "permit", price: 1_000_000, per: :client })
   expect quote(trip, 500) fails :too_costly
-}
-
-type Clients = u8 where 1 <= it <= 20
-
-test "a discount changes neither the crew nor its wages" (clients: Clients, percent: Share) {
-  var trip = salkantay()
-  trip.terms.discounts = []
-  full = quote(trip, clients)
-  trip.terms.discounts = [Discount { percent }]
-  cut = quote(trip, clients)
-  expect cut.legs == full.legs and cut.costs == full.costs
 }
 
 // The arithmetic has to hold up for any numbers that the types allow.

@@ -1,7 +1,8 @@
-// These import the package by name, so they see only what another project would.
+// The calls that another project makes. The other files here each test one rule, and like this one
+// they import the package by name, so they see only what a caller can.
 import trek_price { ImpossibleLoad, Refusal, price_list, quote, refusal_text }
 import trek_price/trek {
-  Count, Day, Discount, Equipment, GroupSizes, Limit, Porters, Ration, Staff, Terms, Trek,
+  Count, Day, Equipment, GroupSizes, Limit, Porters, Ration, Staff, Terms, Trek,
 }
 import ../src/samples { salkantay, salkantay_json }
 
@@ -80,15 +81,6 @@ test "a refusal has its day, its reason and the command's words" {
     == "impossible load on day 4 (Dead Woman's Pass): no way was found to carry it with the porters and animals available"
 }
 
-test "a discount of half is cut down to the margin, and leaves the wages alone" {
-  var trip = salkantay()
-  trip.terms.discounts = [Discount { percent: 50 }]
-  found = quote(trip, 6)
-  price = found.price
-  expect (price.per_person, price.discount, price.discount_withheld) == (866.10, 216.52, 324.79)
-  expect (price.group_margin, found.costs.wages) == (0.04, 1_920)
-}
-
 fn name_or_problem(source: Str) -> Text {
   trip = trek.read(source) catch e { return "{e}" }
   trip.name
@@ -98,50 +90,4 @@ test "a misspelled field is named, and the caller can go on" {
   misspelled = salkantay_json.replace(`"available": 40`, `"available": 40, "limt_kg": 20`)
   expect name_or_problem(misspelled).contains("limt_kg isn't allowed here")
   expect name_or_problem(salkantay_json) == "Salkantay and the Inca Trail"
-}
-
-test "a tight load gets extra porters, or is refused if there are too few to hire" {
-  // Two porters could each take 8 + 6 + 6 kg, but the first is given both duffels.
-  var trip = built_in_code()
-  trip.client_food.kg_per_day = 0
-  trip.crew_food.kg_per_day = 0
-  trip.equipment[1].kg = 0
-  trip.equipment += List.filled(2, Equipment { name: "box", kg: 6, per: :client })
-  expect quote(trip, 2).days()[0].loads.map(load => load.cargo.weight()) == [16, 18, 6]
-
-  trip.porters.available = 2
-  expect quote(trip, 2) fails :impossible(ImpossibleLoad { day: 0, reason: :too_few })
-
-  // Twelve would do for twelve clients.
-  trip.porters.available = 40
-  expect quote(trip, 12).days()[0].party.porters == 14
-  trip.porters.available = 13
-  expect quote(trip, 12) fails :impossible(ImpossibleLoad { day: 0, reason: :too_few })
-}
-
-test "a price list counts everyone, so it can show more porters than are available" {
-  // Animals take over on the second day, so the third day's porters are new people.
-  var trip = salkantay()
-  trip.porters.available = 5
-  trip.days = [
-    Day { name: "pass" },
-    Day { name: "valley", animals_allowed: true, resupply: true },
-    Day { name: "ridge", resupply: true },
-  ]
-
-  expect quote(trip, 2).days().map(day => day.party.porters) == [5, 0, 5]
-  expect price_list(trip)[0].outcome is :priced(everyone, _) and everyone.porters == 10
-}
-
-test "walks home are paid to those who leave at a resupply or at the end" {
-  var trip = salkantay()
-  trip.days[1].days_home = 5  // Nobody leaves here.
-  trip.days[2].days_home = 2
-  trip.days[5].days_home = 1
-  found = quote(trip, 6)
-  expect found.legs == quote(salkantay(), 6).legs
-
-  spent = found.costs
-  expect (spent.walks_home, spent.wages, spent.animal_hire, spent.food) == (646, 2_350, 300, 933)
-  expect found.price.per_person == 1_174.61
 }

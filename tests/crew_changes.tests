@@ -1,20 +1,8 @@
-// The owner's worked cases for crew changes, at the example's rates, as a caller sees them.
-import trek_price { ImpossibleLoad, Quote, price_list, quote }
-import trek_price/trek { Kg, Positive, Trek }
+// Who joins and leaves at a mark, and when the marks are ignored.
+import trek_price { ImpossibleLoad, quote }
+import trek_price/trek { Trek }
 import ../src/samples { itinerary, salkantay, salkantay_over }
-
-fn porters(found: Quote) -> List<Int> { found.days().map(day => day.party.porters) }
-
-fn animals(found: Quote) -> List<Int> { found.days().map(day => day.party.animals) }
-
-fn cargo(found: Quote) -> List<Kg> { found.days().map(day => day.cargo_kg()) }
-
-// Returns the porters, the animals and the crew in the price list's row.
-fn head_count(trip: Trek, clients: Positive) -> (Int, Int, Int) {
-  row = price_list(trip)[clients - trip.group.smallest]
-  :priced(everyone, _) = row.outcome else panic("the group has no price")
-  (everyone.porters, everyone.animals, everyone.crew())
-}
+import ./answers { animals, cargo, head_count, porters }
 
 test "mules take over from the porters on the second day" {
   trip = salkantay_over("p|aaaaaa")
@@ -29,43 +17,6 @@ test "mules take over from the porters on the second day" {
   expect (spent.wages, spent.animal_hire, spent.food, spent.walks_home) == (1_607, 540, 901, 0)
   expect found.price.per_person == 1_056.32
   expect quote(salkantay_over("paaaaaa"), 6).price.per_person == 1_912.68
-}
-
-test "the porters are paid home from the change, and the mules from the end" {
-  var trip = salkantay_over("p|aaaaaa")
-  trip.days[0].days_home = 1
-  trip.days[6].days_home = 2
-  found = quote(trip, 6)
-  expect found.legs == quote(salkantay_over("p|aaaaaa"), 6).legs
-
-  spent = found.costs
-  expect (spent.wages, spent.animal_hire, spent.food, spent.walks_home) == (2_134, 720, 1_024, 830)
-  expect found.price.per_person == 1_244.06
-
-  trip.terms.discounts = [trek.Discount { percent: 100 }]
-  expect quote(trip, 6).costs == spent
-}
-
-test "porters are let go, unless their walk home costs more than keeping them" {
-  var trip = salkantay_over("ppp|p")
-  let_go = quote(trip, 8)
-  expect porters(let_go) == [13, 13, 13, 9]
-  expect (cargo(let_go)[0], let_go.price.per_person) == (315.6, 870.61)
-
-  trip.days[2].days_home = 3
-  kept = quote(trip, 8)
-  expect porters(kept) == [13, 13, 13, 13]
-  expect (cargo(kept)[0], kept.costs.walks_home, kept.price.per_person) == (320, 0, 900.47)
-}
-
-test "new animals are hired after a ban, and the number available is for one stretch" {
-  var trip = salkantay_over("aaa|p|aaa")
-  trip.animals.available = 5
-  found = quote(trip, 6)
-  expect animals(found) == [5, 5, 5, 0, 4, 4, 4]
-  expect porters(found) == [0, 0, 0, 9, 0, 0, 0]
-  expect (cargo(found)[3], found.price.per_person) == (221.2, 972.29)
-  expect head_count(trip, 6) == (9, 9, 14)
 }
 
 test "the last porters to join are the first to leave, and bring their own food" {

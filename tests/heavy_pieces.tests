@@ -1,7 +1,7 @@
-// The owner's worked cases for pieces per porter or per animal that are too heavy.
+// When a piece per porter or per animal is named as too heavy.
 import trek_price { quote, refusal_text }
-import trek_price/trek { Equipment, Per, Trek, Weight }
-import ../src/samples { itinerary, salkantay, salkantay_carrying }
+import trek_price/trek { Equipment, Trek }
+import ../src/samples { itinerary, salkantay_carrying }
 
 fn refusal_for_six(trip: Trek) -> Text? {
   _ = quote(trip, 6) catch refusal { return refusal_text(trip, refusal) }

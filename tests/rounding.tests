@@ -1,6 +1,6 @@
-// The owner's worked cases for rounding, as a caller sees them.
+// Rounding the price per person, which changes only the margin.
 import trek_price { Price, price_list, quote }
-import trek_price/trek { PriceStep, Terms, Trek }
+import trek_price/trek { PriceStep, Trek }
 import ../src/samples { salkantay, salkantay_rounded_to }
 
 fn prices(trip: Trek) -> List<Price> {
