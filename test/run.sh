@@ -32,3 +32,8 @@ expect_text err 'no such file or folder'
 
 expect_exit 0 "$PROGRAM" --help
 expect_text out usage
+
+# Every write to /dev/full fails, as on a full disk.
+price_to_full_disk() { "$PROGRAM" "$examples/salkantay.json" > /dev/full; }
+expect_exit 3 price_to_full_disk
+head -n 1 err | grep -q '^trek-price: the output is incomplete:'

@@ -5,6 +5,7 @@ import trek_price/trek {
   Count, Day, Equipment, GroupSizes, Limit, Porters, Ration, Staff, Terms, Trek,
 }
 import ../src/samples { salkantay, salkantay_json }
+import ./answers { porters }
 
 fn built_in_code() -> Trek {
   Trek {
@@ -90,4 +91,23 @@ test "a misspelled field is named, and the caller can go on" {
   misspelled = salkantay_json.replace(`"available": 40`, `"available": 40, "limt_kg": 20`)
   expect name_or_problem(misspelled).contains("limt_kg isn't allowed here")
   expect name_or_problem(salkantay_json) == "Salkantay and the Inca Trail"
+}
+
+// Returns `source` without the text from `first` up to `next`.
+fn without(source: Str, first: Str, next: Str) -> Text {
+  (before, _) = source.cut_text(first)
+  (_, after) = source.cut_text(next)
+  before + next + (after else panic("the example has no {next}"))
+}
+
+test "the animals, cooks, permits, transport and discounts can be left out of the file" {
+  var source = without(salkantay_json, `"cooks"`, `"porters"`)
+  source = without(source, `"animals"`, `"terms"`)  // The permits and transport are between these.
+  (undiscounted, _) = source.cut_text(",\n    \"discounts\"")
+  found = quote(trek.read(undiscounted + "}}"), 6)
+  expect porters(found) == [9, 9, 9, 9, 9, 9]
+  expect found.price.per_person == 795.72
+
+  spent = found.costs
+  expect (spent.wages, spent.animal_hire, spent.permits, spent.transport) == (2_418, 0, 0, 0)
 }

@@ -67,3 +67,16 @@ test "a mark on a leg's first day isn't said to be ignored" {
   expect quote(salkantay_over("aaa|Ppp"), 6) == quote(salkantay(), 6)
   expect not quote(salkantay(), 6).ignores_crew_changes
 }
+
+test "a quote can follow the marks and leave out the animals, and one mark fewer can be cheaper" {
+  var trip = salkantay_over("p|aap|aAap", days_home: [1, 2, 3, 4, 3, 2, 1, 0])
+  found = quote(trip, 11)
+  expect porters(found) == [20, 18, 18, 18, 12, 16, 16, 16]
+  expect animals(found) == [0, 0, 0, 0, 0, 0, 0, 0]
+  expect found.price.per_person == 1_538.08 and not found.ignores_crew_changes
+
+  trip.days[4].crew_change = false
+  one_mark = quote(trip, 11)
+  expect animals(one_mark) == [0, 2, 2, 0, 0, 2, 2, 0]
+  expect one_mark.price.per_person == 1_359.34
+}

@@ -1,6 +1,6 @@
 // Rounding the price per person, which changes only the margin.
 import trek_price { Price, price_list, quote }
-import trek_price/trek { PriceStep, Trek }
+import trek_price/trek { Discount, PriceStep, Trek }
 import ../src/samples { salkantay, salkantay_rounded_to }
 
 fn prices(trip: Trek) -> List<Price> {
@@ -36,4 +36,12 @@ test "rounding changes no crew, load, cost or commission" (round_to: PriceStep) 
   expect rounded.legs == plain.legs and rounded.costs == plain.costs
   expect rounded.price.commission == plain.price.commission
   expect plain.price.rounding == 0
+}
+
+test "a discount is cut before rounding, so rounding up gives none of it back" {
+  var trip = salkantay_rounded_to(50)
+  trip.terms.discounts = [Discount { percent: 40 }]
+  price = quote(trip, 6).price
+  expect (price.discount, price.discount_withheld, price.rounding) == (216.52, 216.52, 33.90)
+  expect (price.per_person, price.group_margin) == (900, 203.44)
 }

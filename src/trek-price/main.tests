@@ -74,6 +74,19 @@ test "--clients shows one group's days and costs, or why it has no price" with s
   })
 }
 
+test "--clients may be outside the trek's group sizes" with scenarios {
+  (clients, animals, porters, price) = each((1, 2, 5, "3,104.29"), (20, 10, 25, "825.24"))
+  with_tool(() => {
+    found = run_command("salkantay.json --clients {clients}")
+    expect found.exit_code == 0 and found.stdout.ends_with(" {price}\n")
+
+    // In a day's line, the porters and the animals come before the three weights.
+    carriers =
+      found.stdout.lines()[3..9].map(day => day.words().list().last_items(5)[..2].join(" "))
+    expect carriers == List.filled(3, "0 {animals}") + List.filled(3, "{porters} 0")
+  })
+}
+
 test "the example with a crew change and walks home has its breakdown" with scenarios {
   expect choquequirao_for_six.lines().last() == "Note: the costs include 830.00 for walks home"
   with_tool(() => {

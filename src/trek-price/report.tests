@@ -1,5 +1,5 @@
 import trek_price/trek { Discount, Equipment }
-import ../samples { simple }
+import ../samples { salkantay_over, salkantay_rounded_to, simple }
 
 test "a discount that was cut is pointed out" {
   var trip = simple("pp")
@@ -43,6 +43,19 @@ test "the notes on crew changes and animals come first, and aren't in the price 
 
   listing = price_list(trip, trek_price.price_list(trip))
   expect not listing.contains("crew changes") and not listing.contains("corral")
+}
+
+test "there's no note on marks that are followed, or on animals that just cost more" {
+  trip = salkantay_over("p|aap|aAap", days_home: [1, 2, 3, 4, 3, 2, 1, 0])
+  expect breakdown(trip, trek_price.quote(trip, 11))
+    .ends_with(" 1,538.08\n\nNote: the costs include 1,144.00 for walks home\n")
+}
+
+test "a cut discount is still pointed out once the price is rounded up" {
+  var trip = salkantay_rounded_to(50)
+  trip.terms.discounts = [Discount { percent: 40 }]
+  note = "Note: the discount was cut by 216.52 per person, because the margin ran out"
+  expect breakdown(trip, trek_price.quote(trip, 6)).ends_with(" 900.00\n\n{note}\n")
 }
 
 test "there's no note if nobody leaves where there's a walk home" {
