@@ -2,6 +2,8 @@
 import trek_price { quote }
 import ../src/samples { salkantay, salkantay_over }
 import ./answers { animals, porters }
+import ./model/model { porters_only }
+import ./model/sketch { Sketch }
 
 test "porters aren't paid home so that mules can walk one day" {
   var trip = salkantay_over("ppAPp", [1, 2, 2, 1, 0])
@@ -28,4 +30,10 @@ test "animals that carry less than a porter are still hired where they're cheape
   expect porters(found) == [1, 1, 1, 10, 10, 10]
   expect animals(found) == [11, 11, 11, 0, 0, 0]
   expect found.price.per_person == 1_186.94
+}
+
+test "having animals never raises a group's costs or gets it refused" (sketch: Sketch) {
+  trip = sketch.to_trek()
+  without = quote(porters_only(trip), sketch.clients) catch _ { return }
+  expect quote(trip, sketch.clients).costs.total() <= without.costs.total()
 }

@@ -1,6 +1,6 @@
 // Picks out the parts of an answer that the tests compare. The lists have an item for each day.
-import trek_price { Quote, price_list }
-import trek_price/trek { Kg, Positive, Trek }
+import trek_price { Outcome, Quote, price_list }
+import trek_price/trek { GroupSizes, Kg, Positive, Trek }
 
 pub fn porters(found: Quote) -> List<Int> { found.days().map(day => day.party.porters) }
 
@@ -14,3 +14,10 @@ pub fn head_count(trip: Trek, clients: Positive) -> (Int, Int, Int) {
   :priced(everyone, _) = row.outcome else panic("the group has no price")
   (everyone.porters, everyone.animals, everyone.crew())
 }
+
+// What a price list says of a group, which needn't be one of the trek's sizes.
+pub fn listed(trip: Trek, clients: Positive) -> Outcome {
+  price_list(Trek { ..trip, group: GroupSizes { smallest: clients, largest: clients } })[0].outcome
+}
+
+pub fn is_priced(trip: Trek, clients: Positive) -> Bool { listed(trip, clients) is :priced(_, _) }

@@ -1,5 +1,5 @@
-// The calls that another project makes. The other files here each test one rule, and like this one
-// they import the package by name, so they see only what a caller can.
+// The calls that another project makes. Like all the tests in this folder, these import the package
+// by name, so they see only what a caller can.
 import trek_price { ImpossibleLoad, Refusal, price_list, quote, refusal_text }
 import trek_price/trek {
   Count, Day, Equipment, GroupSizes, Limit, Porters, Ration, Staff, Terms, Trek,

@@ -2,7 +2,9 @@
 import trek_price { ImpossibleLoad, quote }
 import trek_price/trek { Trek }
 import ../src/samples { itinerary, salkantay, salkantay_over }
-import ./answers { animals, cargo, head_count, porters }
+import ./answers { animals, cargo, head_count, is_priced, porters }
+import ./model/model { unmarked }
+import ./model/sketch { Few, Sketch, most_porters }
 
 test "mules take over from the porters on the second day" {
   trip = salkantay_over("p|aaaaaa")
@@ -79,4 +81,22 @@ test "a quote can follow the marks and leave out the animals, and one mark fewer
   one_mark = quote(trip, 11)
   expect animals(one_mark) == [0, 2, 2, 0, 0, 2, 2, 0]
   expect one_mark.price.per_person == 1_359.34
+}
+
+test "marks never raise a group's costs or get it refused" (sketch: Sketch) {
+  trip = sketch.to_trek()
+  plain = quote(unmarked(trip), sketch.clients) catch _ { return }
+  expect quote(trip, sketch.clients).costs.total() <= plain.costs.total()
+}
+
+test "with one mark, no rate decides if a load is impossible" (sketch: Sketch, lengths: [Few; 2]) {
+  var trip = sketch.with_stretches(lengths)
+  for available in 0..=most_porters {
+    trip.porters.available = available
+    var dear_porters = copy trip, dear_animals = copy trip
+    dear_porters.porters.wage_per_day = 1_000_000
+    dear_animals.animals.hire_per_day = 1_000_000
+    expect is_priced(dear_porters, sketch.clients) == is_priced(trip, sketch.clients)
+    expect is_priced(dear_animals, sketch.clients) == is_priced(trip, sketch.clients)
+  }
 }
