@@ -18,9 +18,9 @@ import ./trek { Animals, Kg, Positive, PriceStep, Terms, Trek }
 
 // The parts of an answer. These types and their `pub` methods are all that a caller sees of src/.
 pub type Party = party.Party
-pub type Leg = route.Leg
+pub type Stretch = route.Stretch
 pub type Stage = party.Stage
-pub type LegPlan = planner.LegPlan
+pub type StretchPlan = planner.StretchPlan
 pub type Load = packing.Load
 pub type Carrier = packing.Carrier
 pub type Cargo = cargo.Cargo
@@ -31,10 +31,15 @@ pub type Price = pricing.Price
 pub type ImpossibleLoad = impossible.ImpossibleLoad
 pub type Reason = impossible.Reason
 
-// `legs` has a plan for each stretch. A leg is one stretch unless its crew changes are used.
+// A leg runs from one resupply to the next, and the crew changes that are used cut it into
+// stretches. In an answer, a `Leg` is always a stretch, and a `LegPlan` is the plan for one.
+pub type Leg = route.Leg
+pub type LegPlan = planner.LegPlan
+
 pub data Quote {
   clients: Positive,
-  legs: List<LegPlan>,
+  // A plan for each stretch, in order.
+  legs: List<StretchPlan>,
   costs: Costs,
   price: Price,
   // The trek has a crew change after a leg's first day, and the plan uses none of them.
@@ -61,13 +66,13 @@ pub fn quote(trek: Trek, clients: Positive) -> Quote fails Refusal {
   }
 
   claim if succeeds {
-    stages = result.legs.map(leg => leg.stage)
+    stages = result.legs.map(each => each.stage)
     is_costed(result.costs, trek, stages, everyone_in(stages))
   }
 
   // The outfitter is never out of pocket, whatever the headings say.
   claim if succeeds {
-    stages = result.legs.map(leg => leg.stage)
+    stages = result.legs.map(each => each.stage)
     (result.price.per_person.units - result.price.commission.units) * clients
       >= cents_spent(trek, stages, everyone_in(stages))
   }
@@ -78,7 +83,7 @@ pub fn quote(trek: Trek, clients: Positive) -> Quote fails Refusal {
   }
 
   // So what `plan` claims of when the marks are used holds for a quote too.
-  claim if succeeds { plan(trek, clients) returns legs and result.legs == legs }
+  claim if succeeds { plan(trek, clients) returns plans and result.legs == plans }
   claim if succeeds {
     uses_every_mark(result.legs, trek) or uses_no_mark(result.legs, trek)
   }
@@ -99,12 +104,19 @@ pub fn quote(trek: Trek, clients: Positive) -> Quote fails Refusal {
   claim if is_too_costly(trek, clients) { fails Refusal.too_costly }
   claim if fails Refusal.impossible(load) { plan(trek, clients) fails cause and cause == load }
 
-  legs = plan(trek, clients) catch load { fail Refusal.impossible(load) }
-  group_costs = costs_of(trek, legs.map(leg => leg.stage)) catch _ { fail Refusal.too_costly }
+  plans = plan(trek, clients) catch load { fail Refusal.impossible(load) }
+  group_costs = costs_of(trek, plans.map(each => each.stage)) catch _ { fail Refusal.too_costly }
   price = pricing.price(group_costs.total(), clients, trek.terms)
-  ignores_crew_changes = legs.any(planned => passes_a_mark(planned.stage.leg, trek.days))
+  ignores_crew_changes = plans.any(planned => passes_a_mark(planned.stage.leg, trek.days))
   animals_ruled_out_by = impossible.piece_ruling_out_animals(trek)
-  Quote { clients, legs, costs: group_costs, price, ignores_crew_changes, animals_ruled_out_by }
+  Quote {
+    clients,
+    legs: plans,
+    costs: group_costs,
+    price,
+    ignores_crew_changes,
+    animals_ruled_out_by,
+  }
 }
 
 // Returns a row for each group size, from the smallest. One that's refused doesn't stop the rest.
@@ -129,7 +141,7 @@ pub fn price_list(trek: Trek) -> List<Row> {
 
 fn outcome_for(trek: Trek, clients: Positive) -> Outcome {
   found = quote(trek, clients) catch refusal { return :refused(refusal) }
-  :priced(everyone_in(found.legs.map(leg => leg.stage)), found.price)
+  :priced(everyone_in(found.legs.map(each => each.stage)), found.price)
 }
 
 // Returns a plan for each of the trek's days, in order.
@@ -140,16 +152,16 @@ pub fn Quote.days(self) -> List<DayPlan> {
 
   var days = List<DayPlan>()
   for planned in @legs {
-    Stage { leg, party: starters } = planned.stage
+    Stage { leg: stretch, party: starters } = planned.stage
     spec before = days
     for at, loads in planned.days {
       invariant days.size == before.size + at
       invariant every day in 0..at {
-        days[before.size + day].party == starters.on_day(leg, leg.start + day)
+        days[before.size + day].party == starters.on_day(stretch, stretch.start + day)
           and days[before.size + day].loads == planned.days[day]
       }
 
-      days.push(DayPlan { party: starters.on_day(leg, leg.start + at), loads })
+      days.push(DayPlan { party: starters.on_day(stretch, stretch.start + at), loads })
     }
   }
 
@@ -175,8 +187,8 @@ pub fn refusal_text(trek: Trek, refusal: Refusal) -> Text {
 }
 
 spec fn is_too_costly(trek: Trek, clients: Positive) -> Bool {
-  if plan(trek, clients) returns legs {
-    stages = legs.map(leg => leg.stage)
+  if plan(trek, clients) returns plans {
+    stages = plans.map(each => each.stage)
     cents_spent(trek, stages, everyone_in(stages)) > 100_000_000_000_000
   } else {
     false
@@ -186,25 +198,26 @@ spec fn is_too_costly(trek: Trek, clients: Positive) -> Bool {
 spec fn summarizes(outcome: Outcome, found: Quote) -> Bool {
   outcome is :priced(everyone, price)
     and price == found.price
-    and is_everyone(everyone, found.legs.map(leg => leg.stage))
+    and is_everyone(everyone, found.legs.map(each => each.stage))
 }
 
-// Each leg starts where the one before it ends, and has loads for each of its days.
-spec fn are_consecutive(legs: [LegPlan]) -> Bool {
-  every at, planned in legs {
-    leg = planned.stage.leg
-    leg.start == end_of(legs[..at]) and planned.days.size == leg.end - leg.start
+// Each stretch starts where the one before it ends, and has loads for each of its days.
+spec fn are_consecutive(plans: [StretchPlan]) -> Bool {
+  every at, planned in plans {
+    stretch = planned.stage.leg
+    stretch.start == end_of(plans[..at]) and planned.days.size == stretch.end - stretch.start
   }
 }
 
-spec fn end_of(legs: [LegPlan]) -> Int { legs.last()?.stage.leg.end else 0 }
+spec fn end_of(plans: [StretchPlan]) -> Int { plans.last()?.stage.leg.end else 0 }
 
-// Each day of the leg is in its place, with those who are there and the loads that were planned.
+// Each day of the stretch is in its place, with those who are there and the loads that were
+// planned.
 spec fn has_days_of(days: [DayPlan], planned: LegPlan) -> Bool {
-  leg = planned.stage.leg
-  leg.end <= days.size and every day in leg.start..leg.end {
-    days[day].party == planned.stage.party.on_day(leg, day)
-      and planned.days.get(day - leg.start) is some(loads)
+  stretch = planned.stage.leg
+  stretch.end <= days.size and every day in stretch.start..stretch.end {
+    days[day].party == planned.stage.party.on_day(stretch, day)
+      and planned.days.get(day - stretch.start) is some(loads)
       and days[day].loads == loads
   }
 }
@@ -217,8 +230,8 @@ spec fn all_cents(group: Costs) -> Int {
     + group.transport.units
 }
 
-// `days` leaves out no day and changes none, so all that `quote` claims of its legs holds there
-// too.
+// `days` leaves out no day and changes none, so all that `quote` claims of its stretches holds
+// there too.
 pub proof fn days_are_as_planned(trek: Trek, clients: Positive) {
   claim if quote(trek, clients) returns found {
     found.days().size == trek.days.size
@@ -244,8 +257,8 @@ pub proof fn terms_change_only_the_price(trek: Trek, clients: Positive, terms: T
 
   // Both get the same plan, and it costs the same.
   terms_change_no_plan(trek, clients, terms)
-  if plan(trek, clients) returns legs {
-    stages = legs.map(leg => leg.stage)
+  if plan(trek, clients) returns plans {
+    stages = plans.map(each => each.stage)
     prove cents_spent(other, stages, everyone_in(stages))
       == cents_spent(trek, stages, everyone_in(stages))
     prove if costs_of(trek, stages) returns spent {
@@ -280,8 +293,8 @@ pub proof fn marks_do_no_harm(trek: Trek, plain: Trek, clients: Positive) {
   claim if quote(trek, clients) fails _ { not (quote(plain, clients) returns _) }
 
   marks_only_help(plain, trek, clients)
-  if plan(plain, clients) returns legs {
-    stages = legs.map(leg => leg.stage)
+  if plan(plain, clients) returns plans {
+    stages = plans.map(each => each.stage)
     marks_cost_nothing(plain, trek, stages, everyone_in(stages))
   }
 }

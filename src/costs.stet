@@ -1,7 +1,7 @@
 // Adds up what a trek costs the outfitter, before any margin or commission.
 import ./home { days_home, days_owed, marks_change_no_walk }
 import ./party { Party, Stage, adds_porters, everyone_in, fewest_for, users }
-import ./route { Leg, is_unmarked }
+import ./route { Stretch, is_unmarked }
 import ../trek { Fee, Money, Per, Rate, Trek }
 
 // A price may be 10,000 times its cost, and that still has to fit in a Money.
@@ -70,15 +70,15 @@ pub fn total_cents(trek: Trek, stages: [Stage]) -> i128 {
 fn wage_cents(trek: Trek, stage: Stage) -> i128 {
   claim result == cents_earned_in(trek, stage)
 
-  Stage { leg, party } = stage
-  cents(trek.guides.wage_per_day, party.guides * leg.days())
+  Stage { leg: stretch, party } = stage
+  cents(trek.guides.wage_per_day, party.guides * stretch.days())
     + (if trek.cooks is some(cooks) {
-      cents(cooks.wage_per_day, party.cooks * leg.days())
+      cents(cooks.wage_per_day, party.cooks * stretch.days())
     } else {
       0
     })
-    + cents(trek.porters.wage_per_day, party.porters * leg.days())
-    + cents(trek.animals.handlers.wage_per_day, party.handlers * leg.animal_days())
+    + cents(trek.porters.wage_per_day, party.porters * stretch.days())
+    + cents(trek.animals.handlers.wage_per_day, party.handlers * stretch.animal_days())
 }
 
 fn hire_cents(trek: Trek, stage: Stage) -> i128 {
@@ -94,12 +94,12 @@ fn food_cents(trek: Trek, stage: Stage) -> i128 {
   proof days_in_closed_form(stage, :client, stage.leg.start)
   proof days_in_closed_form(stage, :crew, stage.leg.start)
   proof days_in_closed_form(stage, :animal, stage.leg.start)
-  Stage { leg, party } = stage
-  crew_days =
-    (party.guides + party.cooks + party.porters) * leg.days() + party.handlers * leg.animal_days()
-  cents(trek.client_food.cost_per_day, party.clients * leg.days())
+  Stage { leg: stretch, party } = stage
+  crew_days = (party.guides + party.cooks + party.porters) * stretch.days()
+    + party.handlers * stretch.animal_days()
+  cents(trek.client_food.cost_per_day, party.clients * stretch.days())
     + cents(trek.crew_food.cost_per_day, crew_days)
-    + cents(trek.animals.fodder.cost_per_day, party.animals * leg.animal_days())
+    + cents(trek.animals.fodder.cost_per_day, party.animals * stretch.animal_days())
 }
 
 fn home_cents(trek: Trek, stages: [Stage]) -> HomeCents {
@@ -158,12 +158,13 @@ spec fn cents_earned(trek: Trek, stages: [Stage]) -> Int {
 spec fn cents_earned_in(trek: Trek, stage: Stage) -> Int {
   opaque
 
-  Stage { leg, party } = stage
+  Stage { leg: stretch, party } = stage
   each_day = party.guides * trek.guides.wage_per_day.units
     + party.cooks * (trek.cooks?.wage_per_day.units else 0)
     + party.porters * trek.porters.wage_per_day.units
   each_animal_day = party.handlers * trek.animals.handlers.wage_per_day.units
-  each_day * (leg.end - leg.start) + each_animal_day * (leg.animals_until - leg.start)
+  each_day * (stretch.end - stretch.start)
+    + each_animal_day * (stretch.animals_until - stretch.start)
 }
 
 spec fn cents_for_hire(trek: Trek, stage: Stage) -> Int {
@@ -221,13 +222,13 @@ proof fn days_in_closed_form(stage: Stage, per: Per, day: Int) {
   require 0 <= day <= stage.leg.end
   decreases stage.leg.end - day
 
-  spec leg = stage.leg
-  spec animal_days = max(leg.animals_until - day, 0)
+  spec stretch = stage.leg
+  spec animal_days = max(stretch.animals_until - day, 0)
   claim days_on_trail(stage, per, day)
     == users(stage.party, per) * animal_days
-      + users(stage.party.on_day(leg, leg.end), per) * (leg.end - day - animal_days)
+      + users(stage.party.on_day(stretch, stretch.end), per) * (stretch.end - day - animal_days)
 
-  if day < leg.end { days_in_closed_form(stage, per, day + 1) }
+  if day < stretch.end { days_in_closed_form(stage, per, day + 1) }
 }
 
 // What a stage would cost if it were the whole trek, which is how crews are compared.
@@ -237,24 +238,24 @@ pub spec fn cents_alone(trek: Trek, stage: Stage) -> Int {
   cents_spent(trek, [stage], stage.party)
 }
 
-pub proof fn more_porters_cost_more(more: Party, party: Party, trek: Trek, leg: Leg) {
+pub proof fn more_porters_cost_more(more: Party, party: Party, trek: Trek, stretch: Stretch) {
   require adds_porters(more, party)
 
-  spec smaller = Stage { leg, party }
-  spec larger = Stage { leg, party: more }
+  spec smaller = Stage { leg: stretch, party }
+  spec larger = Stage { leg: stretch, party: more }
   claim cents_alone(trek, smaller) <= cents_alone(trek, larger)
 
-  spec extra_days = (more.porters - party.porters) * (leg.end - leg.start)
+  spec extra_days = (more.porters - party.porters) * (stretch.end - stretch.start)
   prove extra_days >= 0
   prove every per: Per {
-    days_on_trail(larger, per, leg.start) - days_on_trail(smaller, per, leg.start)
+    days_on_trail(larger, per, stretch.start) - days_on_trail(smaller, per, stretch.start)
       == if per is :crew | :person | :porter { extra_days } else { 0 }
   } by {
-    days_in_closed_form(smaller, per, leg.start)
-    days_in_closed_form(larger, per, leg.start)
+    days_in_closed_form(smaller, per, stretch.start)
+    days_in_closed_form(larger, per, stretch.start)
   }
 
-  // Each extra porter is paid for every day of the leg.
+  // Each extra porter is paid for every day of the stretch.
   prove cents_earned_in(trek, larger)
     == cents_earned_in(trek, smaller) + extra_days * trek.porters.wage_per_day.units
 
@@ -263,18 +264,23 @@ pub proof fn more_porters_cost_more(more: Party, party: Party, trek: Trek, leg: 
     == cents_for_food(trek, smaller) + extra_days * trek.crew_food.cost_per_day.units
 
   // Each has a walk home, and nobody else's changes.
-  more_porters_cost_more_to_send_home(more, party, trek, leg)
+  more_porters_cost_more_to_send_home(more, party, trek, stretch)
 
   // Fees go by heads, so they can't fall either.
   more_porters_pay_more_fees(more, party, trek.permits)
   more_porters_pay_more_fees(more, party, trek.transport)
 }
 
-proof fn more_porters_cost_more_to_send_home(more: Party, party: Party, trek: Trek, leg: Leg) {
+proof fn more_porters_cost_more_to_send_home(
+  more: Party,
+  party: Party,
+  trek: Trek,
+  stretch: Stretch,
+) {
   require adds_porters(more, party)
 
-  spec smaller = [Stage { leg, party }]
-  spec larger = [Stage { leg, party: more }]
+  spec smaller = [Stage { leg: stretch, party }]
+  spec larger = [Stage { leg: stretch, party: more }]
   claim cents_for_walks_home(trek, smaller) <= cents_for_walks_home(trek, larger)
 
   prove days_owed(trek, smaller, :porter, 1) <= days_owed(trek, larger, :porter, 1)

@@ -11,13 +11,13 @@ pub fn days_home(trek: Trek, stages: [Stage]) -> DaysHome {
   claim is_days_home(result, trek, stages, stages.size)
 
   var days = DaysHome { porters: 0, handlers: 0, animals: 0 }
-  for at, Stage { leg, party } in stages {
+  for at, Stage { leg: stretch, party } in stages {
     next = stages.get(at + 1)?.party
-    days.porters += leaving(party.porters, next?.porters) * trek.days[leg.end - 1].days_home
-    if leg.animal_days() > 0 {
+    days.porters += leaving(party.porters, next?.porters) * trek.days[stretch.end - 1].days_home
+    if stretch.animal_days() > 0 {
       // A ban sends them all home, even if the next stage hires others.
-      next_with_animals = if leg.animals_until == leg.end { next } else { none }
-      walk = trek.days[leg.animals_until - 1].days_home
+      next_with_animals = if stretch.animals_until == stretch.end { next } else { none }
+      walk = trek.days[stretch.animals_until - 1].days_home
       days.handlers += leaving(party.handlers, next_with_animals?.handlers) * walk
       days.animals += leaving(party.animals, next_with_animals?.animals) * walk
     }

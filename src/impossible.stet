@@ -1,6 +1,6 @@
 // Explains why no crew was found for a stretch, or why no animal can be used, so that the outfitter
 // knows what to change.
-import ./route { Leg }
+import ./route { Stretch }
 import ../trek { Equipment, Per, Trek }
 
 // `day` is counted from 0.
@@ -13,14 +13,14 @@ pub type Reason =
 
 // `stuck_on` is the day that the planner couldn't get past, which is blamed if there's no plainer
 // cause.
-pub fn explain(trek: Trek, leg: Leg, stuck_on: Size) -> ImpossibleLoad {
-  for day in leg.start..leg.end {
-    if obstacle(trek, leg, day) is some(reason) { return ImpossibleLoad { day, reason } }
+pub fn explain(trek: Trek, stretch: Stretch, stuck_on: Size) -> ImpossibleLoad {
+  for day in stretch.start..stretch.end {
+    if obstacle(trek, stretch, day) is some(reason) { return ImpossibleLoad { day, reason } }
   }
 
   // A piece per porter or per animal only rules out that kind of carrier, so it doesn't pick the
   // day.
-  has_animals = can_have_animals(trek, leg, stuck_on)
+  has_animals = can_have_animals(trek, stretch, stuck_on)
   piece = trek.equipment.first_where(item => {
     is_too_heavy(item, trek, has_animals)
       and ((item.per == :porter and trek.porters.available > 0)
@@ -46,8 +46,8 @@ pub fn piece_ruling_out_animals(trek: Trek) -> Text? {
 }
 
 // Returns a reason that hiring more wouldn't remove, if there's one on this day.
-fn obstacle(trek: Trek, leg: Leg, day: Size) -> Reason? {
-  has_animals = can_have_animals(trek, leg, day)
+fn obstacle(trek: Trek, stretch: Stretch, day: Size) -> Reason? {
+  has_animals = can_have_animals(trek, stretch, day)
   piece = trek.equipment.first_where(item => {
     is_too_heavy(item, trek, has_animals) and is_always_taken(item.per)
   })
@@ -55,14 +55,14 @@ fn obstacle(trek: Trek, leg: Leg, day: Size) -> Reason? {
   if piece is some(item) { return :too_heavy(item.name) }
 
   // An extra carrier could leave at the stretch's end, so their food is only counted that far.
-  porters_help = grams_per_porter(trek, leg.end - day) < trek.porters.limit_kg.units
-  animals_help =
-    has_animals and grams_per_animal(trek, leg.animals_until - day) < trek.animals.limit_kg.units
+  porters_help = grams_per_porter(trek, stretch.end - day) < trek.porters.limit_kg.units
+  animals_help = has_animals
+    and grams_per_animal(trek, stretch.animals_until - day) < trek.animals.limit_kg.units
   if porters_help or animals_help { none } else { :own_supplies }
 }
 
-fn can_have_animals(trek: Trek, leg: Leg, day: Size) -> Bool {
-  day < leg.animals_until and trek.animals.available > 0
+fn can_have_animals(trek: Trek, stretch: Stretch, day: Size) -> Bool {
+  day < stretch.animals_until and trek.animals.available > 0
 }
 
 fn is_too_heavy(item: Equipment, trek: Trek, has_animals: Bool) -> Bool {

@@ -1,5 +1,5 @@
 // Counts who is on the trail, and how many tents, permits or vehicles they need.
-import ./route { Leg }
+import ./route { Stretch }
 import ../trek { Count, Per, Positive, Trek }
 
 pub data Party {
@@ -11,8 +11,9 @@ pub data Party {
   animals: Size,
 }
 
-// A stretch, and the party that starts it.
-pub data Stage { leg: Leg, party: Party }
+// A stretch, and the party that starts it. Callers know the stretch as `leg`, so the field keeps
+// that name, though it's a whole leg only if no crew change is used there.
+pub data Stage { leg: Stretch, party: Party }
 
 // Returns the fewest tents, guides or the like that leave none of `heads` without one.
 fn enough_for(heads: Size, shared_by: Positive) -> Size {
@@ -53,11 +54,15 @@ pub spec fn is_staffed(party: Party, trek: Trek) -> Bool {
 }
 
 // Returns those who are still there on `day`, of the party that started the stretch.
-pub fn Party.on_day(self, leg: Leg, day: Int) -> Party {
+pub fn Party.on_day(self, stretch: Stretch, day: Int) -> Party {
   claim result == Party { ..self, handlers: result.handlers, animals: result.animals }
-  claim if day < leg.animals_until { result == self } else { result.handlers + result.animals == 0 }
+  claim if day < stretch.animals_until {
+    result == self
+  } else {
+    result.handlers + result.animals == 0
+  }
 
-  if day < leg.animals_until { self } else { Party { ..self, handlers: 0, animals: 0 } }
+  if day < stretch.animals_until { self } else { Party { ..self, handlers: 0, animals: 0 } }
 }
 
 // Returns those who keep their places when the crew changes to `next`. The last to join are the

@@ -17,9 +17,9 @@ test "shared things are counted for the right heads, and rounded up" {
 
 test "handlers leave with their animals" {
   party = Party(simple("aap"), 2, 3, 4)
-  leg = Leg { start: 0, animals_until: 2, end: 3 }
-  expect party.on_day(leg, 1) == party
-  expect party.on_day(leg, 2) == Party(simple("aap"), 2, 3, 0)
+  stretch = Stretch { start: 0, animals_until: 2, end: 3 }
+  expect party.on_day(stretch, 1) == party
+  expect party.on_day(stretch, 2) == Party(simple("aap"), 2, 3, 0)
 }
 
 test "those who join along the way are counted, and those who stay aren't counted again" {

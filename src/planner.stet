@@ -14,24 +14,28 @@ import ./room {
   smaller_next_crew_leaves_room, those_who_stay_have_room, would_take,
 }
 import ./route {
-  Leg, has_marks, without_marks, has_no_mark_inside, is_cut_in_two, is_just_before, is_leg_of,
-  is_stretch_of, is_unmarked, leg_from, stretch_before,
+  Leg, Stretch, is_whole_leg, has_marks, without_marks, has_no_mark_inside, is_cut_in_two,
+  is_just_before, ends_its_leg, is_stretch_of, is_unmarked, leg_from, stretch_before,
 }
 import ../trek { Animals, Count, Kg, Positive, Terms, Trek }
 
-// The plan for one stretch. `days` has the loads for each of its days, as they are in the morning.
+// The plan for one stretch, which isn't always a whole leg. `days` has the loads for each of its
+// days, as they are in the morning.
 pub data LegPlan { stage: Stage, days: List<List<Load>> }
 
-type Attempt = loaded(LegPlan) | left_behind(Cargo)
+// Callers know the record as `LegPlan`, which is also how it prints. Code here uses this name.
+pub type StretchPlan = LegPlan
 
-type Candidate { plan: LegPlan, cents: i128 }
+type Attempt = loaded(StretchPlan) | left_behind(Cargo)
+
+type Candidate { plan: StretchPlan, cents: i128 }
 
 // The plans for a stretch and the one just after it.
-type Pair { first: LegPlan, second: Candidate }
+type Pair { first: StretchPlan, second: Candidate }
 
 // Returns a plan for each stretch, in order, or fails with ImpossibleLoad. The animals are all left
 // out if that's cheaper, or is the only way found to carry the trek.
-pub fn plan(trek: Trek, clients: Positive) -> List<LegPlan> {
+pub fn plan(trek: Trek, clients: Positive) -> List<StretchPlan> {
   claim if succeeds { is_safe_plan(result, trek, clients) }
   claim if succeeds {
     is_thrifty_plan(result, trek, clients)
@@ -78,7 +82,7 @@ pub fn without_animals(trek: Trek) -> Trek {
 
 // The crew changes are used only if that's cheaper than ignoring them all, or is the only way found
 // to carry the trek.
-fn plan_with_optional_marks(trek: Trek, clients: Positive) -> List<LegPlan> {
+fn plan_with_optional_marks(trek: Trek, clients: Positive) -> List<StretchPlan> {
   claim if succeeds { is_safe_plan(result, trek, clients) }
   claim if succeeds { is_thrifty_plan(result, trek, clients) }
   claim if succeeds { uses_every_mark(result, trek) or uses_no_mark(result, trek) }
@@ -108,40 +112,42 @@ fn plan_with_optional_marks(trek: Trek, clients: Positive) -> List<LegPlan> {
   if plan_cents(trek, marked) < plan_cents(trek, unmarked) { marked } else { unmarked }
 }
 
-fn plan_cents(trek: Trek, legs: [LegPlan]) -> i128 {
-  costs.total_cents(trek, legs.map(leg => leg.stage))
+fn plan_cents(trek: Trek, plans: [StretchPlan]) -> i128 {
+  costs.total_cents(trek, plans.map(each => each.stage))
 }
 
-fn plan_as_marked(trek: Trek, clients: Positive) -> List<LegPlan> {
+fn plan_as_marked(trek: Trek, clients: Positive) -> List<StretchPlan> {
   claim if succeeds { is_safe_plan(result, trek, clients) }
   claim if succeeds {
     is_thrifty_plan(result, trek, clients) and uses_every_mark(result, trek)
   }
 
   claim if fails {
-    any leg: Leg { is_a_leg(leg, trek) and is_stuck_in(leg, trek, clients) }
+    any leg: Leg {
+      is_whole_leg(leg, trek.days) and is_stuck_in(leg, trek, clients)
+    }
   }
 
   claim if fails { lacks_crews_as_marked(trek, clients) }
   claim if fails and not has_marks(trek.days) { lacks_a_crew(trek, clients) }
 
-  var legs = List<LegPlan>(), start: Size = 0
+  var plans = List<StretchPlan>(), start: Size = 0
   while start < trek.days.size {
     invariant start <= trek.days.size
 
     leg = leg_from(trek.days, start)
     stretches = plan_leg(trek, clients, leg)
-    proof one_more_leg(legs, stretches, trek, clients, start, leg.end)
-    legs.append(stretches)
+    proof one_more_leg(plans, stretches, trek, clients, start, leg.end)
+    plans.append(stretches)
     start = leg.end
   }
 
-  legs
+  plans
 }
 
 // Goes from the last stretch to the first, since who stays on decides what food is carried.
-fn plan_leg(trek: Trek, clients: Positive, leg: Leg) -> List<LegPlan> {
-  proved require is_a_leg(leg, trek)
+fn plan_leg(trek: Trek, clients: Positive, leg: Leg) -> List<StretchPlan> {
+  proved require is_whole_leg(leg, trek.days)
   claim if succeeds { is_planned(result, trek, clients, leg.start, leg.end) }
   claim if fails { is_stuck_in(leg, trek, clients) }
   claim if fails { not two_crews_would_do(leg, trek, clients) } by {
@@ -150,7 +156,7 @@ fn plan_leg(trek: Trek, clients: Positive, leg: Leg) -> List<LegPlan> {
 
   claim if fails and has_no_mark_inside(leg, trek.days) { none_would_do(trek, clients, leg, []) }
 
-  var stretches = List<LegPlan>(), end = leg.end
+  var stretches = List<StretchPlan>(), end = leg.end
   while end > leg.start {
     // What's chosen stays right, since no stretch's loads depend on an earlier crew.
     invariant is_planned(stretches, trek, clients, end, leg.end)
@@ -183,48 +189,50 @@ fn plan_leg(trek: Trek, clients: Positive, leg: Leg) -> List<LegPlan> {
   stretches
 }
 
-fn plan_stretch(trek: Trek, clients: Positive, leg: Leg, later: [Stage]) -> LegPlan {
+fn plan_stretch(trek: Trek, clients: Positive, stretch: Stretch, later: [Stage]) -> StretchPlan {
   claim if succeeds {
-    result.stage.leg == leg and is_loaded(result, trek, clients, later)
+    result.stage.leg == stretch and is_loaded(result, trek, clients, later)
   }
 
   claim if succeeds { is_thrifty(result.stage, trek, clients, later) }
-  claim if fails { none_would_do(trek, clients, leg, later) }
+  claim if fails { none_would_do(trek, clients, stretch, later) }
 
   // No number of animals can help once they've turned back, so those days are tried first.
-  if leg.after_animals() is some(rest) and cheapest_crew(trek, clients, rest, later) is none {
-    proof none_would_do_the_whole_leg(trek, clients, leg, later, rest)
-    fail impossible.explain(trek, leg, stuck_on: rest.start)
+  if stretch.after_animals() is some(rest) and cheapest_crew(trek, clients, rest, later) is none {
+    proof none_would_do_the_whole_stretch(trek, clients, stretch, later, rest)
+    fail impossible.explain(trek, stretch, stuck_on: rest.start)
   }
 
-  cheapest_crew(trek, clients, leg, later)
-    else fail impossible.explain(trek, leg, stuck_on: leg.start)
+  cheapest_crew(trek, clients, stretch, later)
+    else fail impossible.explain(trek, stretch, stuck_on: stretch.start)
 }
 
 // Tries each number of animals. Crews are compared as if this stretch were the whole trek, and a
 // tie goes to the one with fewer animals.
-fn cheapest_crew(trek: Trek, clients: Positive, leg: Leg, later: [Stage]) -> LegPlan? {
+fn cheapest_crew(trek: Trek, clients: Positive, stretch: Stretch, later: [Stage]) -> StretchPlan? {
   claim if result is some(found) {
-    found.stage.leg == leg and is_loaded(found, trek, clients, later)
+    found.stage.leg == stretch and is_loaded(found, trek, clients, later)
   }
 
   claim if result is some(found) {
     is_thrifty(found.stage, trek, clients, later)
   } else {
-    none_would_do(trek, clients, leg, later)
+    none_would_do(trek, clients, stretch, later)
   }
 
   most_porters = trek.porters.available
   var best: Candidate? = none
-  for animals in 0..most_animals(trek, leg) + 1 {
+  for animals in 0..most_animals(trek, stretch) + 1 {
     invariant if best is some(found) { found.cents == cents_alone(trek, found.plan.stage) }
     invariant every other: Party {
-      if other.animals < animals and would_do(other, trek, clients, leg, later) {
-        best is some(found) and found.cents <= cents_alone(trek, Stage { leg, party: other })
+      if other.animals < animals and would_do(other, trek, clients, stretch, later) {
+        best is some(found)
+          and found.cents <= cents_alone(trek, Stage { leg: stretch, party: other })
       }
     }
 
-    if add_porters(trek, clients, leg, later, animals, most_porters, best?.cents) is some(cheaper) {
+    if add_porters(trek, clients, stretch, later, animals, most_porters, best?.cents)
+        is some(cheaper) {
       best = cheaper
     }
   }
@@ -232,12 +240,18 @@ fn cheapest_crew(trek: Trek, clients: Positive, leg: Leg, later: [Stage]) -> Leg
   best?.plan
 }
 
-// Gives `next` its cheapest crew that lets `leg`, the stretch just before it, be carried too. A tie
-// goes to the one with fewer animals. Here `later` is the stages that follow `next`.
-fn cheapest_pair(trek: Trek, clients: Positive, leg: Leg, next: Leg, later: [Stage]) -> Pair? {
+// Gives `next` its cheapest crew that lets `stretch`, the stretch just before it, be carried too. A
+// tie goes to the one with fewer animals. Here `later` is the stages that follow `next`.
+fn cheapest_pair(
+  trek: Trek,
+  clients: Positive,
+  stretch: Stretch,
+  next: Stretch,
+  later: [Stage],
+) -> Pair? {
   claim if result is some(pair) {
     second = pair.second.plan
-    pair.first.stage.leg == leg
+    pair.first.stage.leg == stretch
       and is_loaded(pair.first, trek, clients, [second.stage] + later)
       and is_thrifty(pair.first.stage, trek, clients, [second.stage] + later)
       and second.stage.leg == next
@@ -245,9 +259,9 @@ fn cheapest_pair(trek: Trek, clients: Positive, leg: Leg, next: Leg, later: [Sta
   }
 
   claim if result is some(pair) {
-    is_thrifty_after(leg, pair.second.plan.stage, trek, clients, later)
+    is_thrifty_after(stretch, pair.second.plan.stage, trek, clients, later)
   } else {
-    no_pair_would_do(trek, clients, leg, next, later)
+    no_pair_would_do(trek, clients, stretch, next, later)
   }
 
   var best: Pair? = none, most_porters: Int = trek.porters.available
@@ -257,7 +271,7 @@ fn cheapest_pair(trek: Trek, clients: Positive, leg: Leg, next: Leg, later: [Sta
     }
 
     invariant every other: Party {
-      if would_do_after(leg, other, trek, clients, next, later) {
+      if would_do_after(stretch, other, trek, clients, next, later) {
         if other.animals < animals {
           best is some(pair)
             and pair.second.cents <= cents_alone(trek, Stage { leg: next, party: other })
@@ -269,9 +283,9 @@ fn cheapest_pair(trek: Trek, clients: Positive, leg: Leg, next: Leg, later: [Sta
 
     second = add_porters(trek, clients, next, later, animals, most_porters, best?.second.cents)
       else continue
-    first = plan_stretch(trek, clients, leg, [second.plan.stage] + later) catch _ {
+    first = plan_stretch(trek, clients, stretch, [second.plan.stage] + later) catch _ {
       // With more animals and as many porters, there would be at least as much food to carry.
-      proof no_larger_crew_would_do(leg, second.plan.stage, trek, clients, later)
+      proof no_larger_crew_would_do(stretch, second.plan.stage, trek, clients, later)
       most_porters = second.plan.stage.party.porters - 1
       continue
     }
@@ -282,8 +296,8 @@ fn cheapest_pair(trek: Trek, clients: Positive, leg: Leg, next: Leg, later: [Sta
   best
 }
 
-fn most_animals(trek: Trek, leg: Leg) -> Count {
-  if leg.animal_days() > 0 { trek.animals.available } else { 0 }
+fn most_animals(trek: Trek, stretch: Stretch) -> Count {
+  if stretch.animal_days() > 0 { trek.animals.available } else { 0 }
 }
 
 // Hires porters for what's left behind, and then more for what those porters need, until
@@ -291,16 +305,16 @@ fn most_animals(trek: Trek, leg: Leg) -> Count {
 fn add_porters(
   trek: Trek,
   clients: Positive,
-  leg: Leg,
+  stretch: Stretch,
   later: [Stage],
   animals: Count,
   most_porters: Int,
   to_beat: i128?,
 ) -> Candidate? {
-  require animals <= trek.animals.available and (animals == 0 or leg.animal_days() > 0)
+  require animals <= trek.animals.available and (animals == 0 or stretch.animal_days() > 0)
   require most_porters <= trek.porters.available
   claim if result is some(found) {
-    found.plan.stage.leg == leg and is_loaded(found.plan, trek, clients, later)
+    found.plan.stage.leg == stretch and is_loaded(found.plan, trek, clients, later)
   }
 
   claim if result is some(found) {
@@ -311,16 +325,16 @@ fn add_porters(
   claim every other: Party {
     if other.animals == animals
         and other.porters <= most_porters
-        and would_do(other, trek, clients, leg, later) {
+        and would_do(other, trek, clients, stretch, later) {
       (result?.cents else to_beat) is some(lowest)
-        and lowest <= cents_alone(trek, Stage { leg, party: other })
+        and lowest <= cents_alone(trek, Stage { leg: stretch, party: other })
     }
   }
 
   claim if result is some(found) {
     party = found.plan.stage.party
     party.animals == animals and party.porters <= most_porters and every other: Party {
-      if other.animals == animals and would_do(other, trek, clients, leg, later) {
+      if other.animals == animals and would_do(other, trek, clients, stretch, later) {
         party.porters <= other.porters
       }
     }
@@ -330,19 +344,22 @@ fn add_porters(
   var porters: Size = 0
   while porters <= most_porters {
     invariant every other: Party {
-      if other.animals == animals and would_do(other, trek, clients, leg, later) {
+      if other.animals == animals and would_do(other, trek, clients, stretch, later) {
         porters <= other.porters
       }
     }
 
-    stage = Stage { leg, party: Party(trek, clients, porters, animals) }
+    stage = Stage { leg: stretch, party: Party(trek, clients, porters, animals) }
     cents = costs.total_cents(trek, [stage])
     prove every other: Party {
-      if other.animals == animals and would_do(other, trek, clients, leg, later) {
-        adds_porters(other, stage.party) and cents <= cents_alone(trek, Stage { leg, party: other })
+      if other.animals == animals and would_do(other, trek, clients, stretch, later) {
+        adds_porters(other, stage.party)
+          and cents <= cents_alone(trek, Stage { leg: stretch, party: other })
       }
     } by {
-      if adds_porters(other, stage.party) { more_porters_cost_more(other, stage.party, trek, leg) }
+      if adds_porters(other, stage.party) {
+        more_porters_cost_more(other, stage.party, trek, stretch)
+      }
     }
 
     if to_beat is some(lowest) and cents >= lowest { return none }
@@ -382,16 +399,16 @@ fn excess_on(trek: Trek, stage: Stage, later: [Stage], day: Size) -> Kg {
     }
   }
 
-  Stage { leg, party } = stage
-  present = party.on_day(leg, day)
-  cargo = cargo_on(trek, party, leg, later, day)
+  Stage { leg: stretch, party } = stage
+  present = party.on_day(stretch, day)
+  cargo = cargo_on(trek, party, stretch, later, day)
   prove every roomy: Party {
-    if adds_porters(roomy, party) and has_room(roomy, trek, leg, later) {
+    if adds_porters(roomy, party) and has_room(roomy, trek, stretch, later) {
       grams(cargo) <= capacity(trek, roomy.porters, present.animals)
     }
   } by {
-    if adds_porters(roomy, party) and has_room(roomy, trek, leg, later) {
-      more_porters_could_lift_it(roomy, party, trek, leg, later, day, cargo)
+    if adds_porters(roomy, party) and has_room(roomy, trek, stretch, later) {
+      more_porters_could_lift_it(roomy, party, trek, stretch, later, day, cargo)
     }
   }
 
@@ -412,30 +429,30 @@ fn try_loading(trek: Trek, stage: Stage, later: [Stage]) -> Attempt {
     }
   }
 
-  Stage { leg, party } = stage
+  Stage { leg: stretch, party } = stage
   var days = List<List<Load>>()
-  for day in leg.start..leg.end {
-    invariant days.size == day - leg.start
+  for day in stretch.start..stretch.end {
+    invariant days.size == day - stretch.start
     invariant every at, loads in days {
-      carries_everything(loads, trek, stage, later, leg.start + at)
+      carries_everything(loads, trek, stage, later, stretch.start + at)
     }
 
-    packed = pack(trek, cargo_on(trek, party, leg, later, day), party.on_day(leg, day))
+    packed = pack(trek, cargo_on(trek, party, stretch, later, day), party.on_day(stretch, day))
     if packed.left_behind.weight() > 0 {
       prove every roomy: Party {
-        if adds_porters(roomy, party) and has_room(roomy, trek, leg, later) {
+        if adds_porters(roomy, party) and has_room(roomy, trek, stretch, later) {
           would_take(roomy, party, packed.left_behind, trek)
         }
       } by {
-        if adds_porters(roomy, party) and has_room(roomy, trek, leg, later) {
+        if adds_porters(roomy, party) and has_room(roomy, trek, stretch, later) {
           extra_porters_would_take_what_is_left(
             roomy,
             party,
             trek,
-            leg,
+            stretch,
             later,
             day,
-            cargo_on(trek, party, leg, later, day),
+            cargo_on(trek, party, stretch, later, day),
             packed.left_behind,
           )
         }
@@ -448,82 +465,82 @@ fn try_loading(trek: Trek, stage: Stage, later: [Stage]) -> Attempt {
     days.push(packed.loads)
   }
 
-  :loaded(LegPlan { stage, days })
+  :loaded(StretchPlan { stage, days })
 }
 
-pub spec fn is_safe_plan(legs: [LegPlan], trek: Trek, clients: Int) -> Bool {
-  covers(legs, 0, trek.days.size) and every at, each in legs {
-    is_safe(each, trek, clients, rest_of_leg(legs[at + 1..], trek))
+pub spec fn is_safe_plan(plans: [StretchPlan], trek: Trek, clients: Int) -> Bool {
+  covers(plans, 0, trek.days.size) and every at, each in plans {
+    is_safe(each, trek, clients, rest_of_leg(plans[at + 1..], trek))
   }
 }
 
-pub spec fn is_thrifty_plan(legs: [LegPlan], trek: Trek, clients: Int) -> Bool {
-  every at, each in legs {
-    is_thrifty_or_gives_way(each.stage, trek, clients, rest_of_leg(legs[at + 1..], trek))
+pub spec fn is_thrifty_plan(plans: [StretchPlan], trek: Trek, clients: Int) -> Bool {
+  every at, each in plans {
+    is_thrifty_or_gives_way(each.stage, trek, clients, rest_of_leg(plans[at + 1..], trek))
   }
 }
 
 // The stages of `following` that come before the first resupply.
-spec fn rest_of_leg(following: [LegPlan], trek: Trek) -> [Stage] {
+spec fn rest_of_leg(following: [StretchPlan], trek: Trek) -> [Stage] {
   next = following.first() else return []
   if trek.days.get(next.stage.leg.start)?.resupply == true { return [] }
   [next.stage] + rest_of_leg(following[1..], trek)
 }
 
-pub spec fn uses_every_mark(legs: [LegPlan], trek: Trek) -> Bool {
-  every each in legs { has_no_mark_inside(each.stage.leg, trek.days) }
+pub spec fn uses_every_mark(plans: [StretchPlan], trek: Trek) -> Bool {
+  every each in plans { has_no_mark_inside(each.stage.leg, trek.days) }
 }
 
-pub spec fn uses_no_mark(legs: [LegPlan], trek: Trek) -> Bool {
-  every each in legs { is_leg_of(each.stage.leg, trek.days) }
+pub spec fn uses_no_mark(plans: [StretchPlan], trek: Trek) -> Bool {
+  every each in plans { ends_its_leg(each.stage.leg, trek.days) }
 }
 
 // The stretches follow one another from `start` up to `end`, with no gap or overlap.
-spec fn covers(legs: [LegPlan], start: Int, end: Int) -> Bool {
-  if legs.is_empty() { return end == start }
-  legs[0].stage.leg.start == start
-    and legs[legs.size - 1].stage.leg.end == end
-    and every at in 1..legs.size { legs[at].stage.leg.start == legs[at - 1].stage.leg.end }
+spec fn covers(plans: [StretchPlan], start: Int, end: Int) -> Bool {
+  if plans.is_empty() { return end == start }
+  plans[0].stage.leg.start == start
+    and plans[plans.size - 1].stage.leg.end == end
+    and every at in 1..plans.size { plans[at].stage.leg.start == plans[at - 1].stage.leg.end }
 }
 
-spec fn is_safe(planned: LegPlan, trek: Trek, clients: Int, later: [Stage]) -> Bool {
+spec fn is_safe(planned: StretchPlan, trek: Trek, clients: Int, later: [Stage]) -> Bool {
   is_stretch_of(planned.stage.leg, trek.days)
     and is_loaded(planned, trek, clients, later)
     and keeps_to_bans(planned, trek)
 }
 
-// This goes straight from the loads to the itinerary, whatever the leg says about its animals.
-spec fn keeps_to_bans(planned: LegPlan, trek: Trek) -> Bool {
+// This goes straight from the loads to the itinerary, whatever the stretch says about its animals.
+spec fn keeps_to_bans(planned: StretchPlan, trek: Trek) -> Bool {
   every at, loads in planned.days {
     trek.days.get(planned.stage.leg.start + at)?.animals_allowed == true
       or loads.count(load => load.carrier == :animal) == 0
   }
 }
 
-spec fn is_loaded(planned: LegPlan, trek: Trek, clients: Int, later: [Stage]) -> Bool {
+spec fn is_loaded(planned: StretchPlan, trek: Trek, clients: Int, later: [Stage]) -> Bool {
   can_be_hired(planned.stage.party, trek, clients, planned.stage.leg)
     and carries_every_day(planned, trek, later)
 }
 
-spec fn can_be_hired(party: Party, trek: Trek, clients: Int, leg: Leg) -> Bool {
+spec fn can_be_hired(party: Party, trek: Trek, clients: Int, stretch: Stretch) -> Bool {
   party.clients == clients
     and is_staffed(party, trek)
     and party.porters <= trek.porters.available
     and party.animals <= trek.animals.available
-    and (party.animals == 0 or leg.animals_until > leg.start)
+    and (party.animals == 0 or stretch.animals_until > stretch.start)
 }
 
 // Some leg of the trek has no crew that can be hired and that plainly has room.
 pub spec fn lacks_a_crew(trek: Trek, clients: Int) -> Bool {
   any leg: Leg {
-    is_a_leg(leg, trek) and none_would_do(trek, clients, leg, [])
+    is_whole_leg(leg, trek.days) and none_would_do(trek, clients, leg, [])
   }
 }
 
 // Some leg isn't carried by crews that plainly have room, either whole or cut at its only mark.
 pub spec fn lacks_crews_as_marked(trek: Trek, clients: Int) -> Bool {
   any leg: Leg {
-    is_a_leg(leg, trek)
+    is_whole_leg(leg, trek.days)
       and if has_no_mark_inside(leg, trek.days) {
         none_would_do(trek, clients, leg, [])
       } else {
@@ -536,23 +553,19 @@ pub spec fn lacks_crews_as_marked(trek: Trek, clients: Int) -> Bool {
 spec fn two_crews_would_do(leg: Leg, trek: Trek, clients: Int) -> Bool {
   opaque
 
-  any first: Leg {
-    any second: Leg {
+  any first: Stretch {
+    any second: Stretch {
       is_cut_in_two(leg, first, second, trek.days)
         and not no_pair_would_do(trek, clients, first, second, [])
     }
   }
 }
 
-spec fn is_a_leg(leg: Leg, trek: Trek) -> Bool {
-  is_leg_of(leg, trek.days) and (leg.start == 0 or trek.days[leg.start].resupply)
-}
-
 // Some stretch of the leg has no crew that would do, given those that were chosen after it, or with
 // any other for the next stretch.
 spec fn is_stuck_in(leg: Leg, trek: Trek, clients: Int) -> Bool {
-  any stretch: Leg {
-    any chosen: List<LegPlan> {
+  any stretch: Stretch {
+    any chosen: List<StretchPlan> {
       is_next_to_plan(stretch, chosen, leg, trek, clients)
         and none_would_do(trek, clients, stretch, rest_of_leg(chosen, trek))
         and if chosen.first() is some(next) {
@@ -563,8 +576,8 @@ spec fn is_stuck_in(leg: Leg, trek: Trek, clients: Int) -> Bool {
 }
 
 spec fn is_next_to_plan(
-  stretch: Leg,
-  chosen: [LegPlan],
+  stretch: Stretch,
+  chosen: [StretchPlan],
   leg: Leg,
   trek: Trek,
   clients: Int,
@@ -579,13 +592,13 @@ spec fn is_next_to_plan(
 }
 
 // The days start..end are planned as they're marked.
-spec fn is_planned(legs: [LegPlan], trek: Trek, clients: Int, start: Int, end: Int) -> Bool {
-  covers(legs, start, end) and every at, each in legs {
-    is_chosen(each, trek, clients, rest_of_leg(legs[at + 1..], trek))
+spec fn is_planned(plans: [StretchPlan], trek: Trek, clients: Int, start: Int, end: Int) -> Bool {
+  covers(plans, start, end) and every at, each in plans {
+    is_chosen(each, trek, clients, rest_of_leg(plans[at + 1..], trek))
   }
 }
 
-spec fn is_chosen(planned: LegPlan, trek: Trek, clients: Int, later: [Stage]) -> Bool {
+spec fn is_chosen(planned: StretchPlan, trek: Trek, clients: Int, later: [Stage]) -> Bool {
   opaque
 
   is_safe(planned, trek, clients, later)
@@ -593,25 +606,25 @@ spec fn is_chosen(planned: LegPlan, trek: Trek, clients: Int, later: [Stage]) ->
     and has_no_mark_inside(planned.stage.leg, trek.days)
 }
 
-spec fn none_would_do(trek: Trek, clients: Int, leg: Leg, later: [Stage]) -> Bool {
+spec fn none_would_do(trek: Trek, clients: Int, stretch: Stretch, later: [Stage]) -> Bool {
   opaque
 
-  every party: Party { not would_do(party, trek, clients, leg, later) }
+  every party: Party { not would_do(party, trek, clients, stretch, later) }
 }
 
-proof fn none_would_do_the_whole_leg(
+proof fn none_would_do_the_whole_stretch(
   trek: Trek,
   clients: Int,
-  leg: Leg,
+  stretch: Stretch,
   later: [Stage],
-  rest: Leg,
+  rest: Stretch,
 ) {
-  require leg.after_animals() == rest and none_would_do(trek, clients, rest, later)
-  claim none_would_do(trek, clients, leg, later)
+  require stretch.after_animals() == rest and none_would_do(trek, clients, rest, later)
+  claim none_would_do(trek, clients, stretch, later)
 
-  prove every party: Party { not would_do(party, trek, clients, leg, later) } by {
-    if would_do(party, trek, clients, leg, later) {
-      those_who_stay_have_room(party, trek, leg, later, rest)
+  prove every party: Party { not would_do(party, trek, clients, stretch, later) } by {
+    if would_do(party, trek, clients, stretch, later) {
+      those_who_stay_have_room(party, trek, stretch, later, rest)
     }
   }
 }
@@ -627,23 +640,23 @@ pub spec fn is_thrifty(stage: Stage, trek: Trek, clients: Int, later: [Stage]) -
   }
 }
 
-spec fn would_do(party: Party, trek: Trek, clients: Int, leg: Leg, later: [Stage]) -> Bool {
-  can_be_hired(party, trek, clients, leg) and has_room(party, trek, leg, later)
+spec fn would_do(party: Party, trek: Trek, clients: Int, stretch: Stretch, later: [Stage]) -> Bool {
+  can_be_hired(party, trek, clients, stretch) and has_room(party, trek, stretch, later)
 }
 
 // A stage has a dearer crew only if its cheapest leaves the stretch before it with none.
 spec fn is_thrifty_or_gives_way(stage: Stage, trek: Trek, clients: Int, later: [Stage]) -> Bool {
   opaque
 
-  is_thrifty(stage, trek, clients, later) or any before: Leg {
-    any cheapest: LegPlan { gives_way(stage, cheapest, before, trek, clients, later) }
+  is_thrifty(stage, trek, clients, later) or any before: Stretch {
+    any cheapest: StretchPlan { gives_way(stage, cheapest, before, trek, clients, later) }
   }
 }
 
 spec fn gives_way(
   stage: Stage,
-  cheapest: LegPlan,
-  before: Leg,
+  cheapest: StretchPlan,
+  before: Stretch,
   trek: Trek,
   clients: Int,
   later: [Stage],
@@ -658,7 +671,7 @@ spec fn gives_way(
 
 // As `is_thrifty`, but among the crews that leave `before` with one that would do.
 spec fn is_thrifty_after(
-  before: Leg,
+  before: Stretch,
   stage: Stage,
   trek: Trek,
   clients: Int,
@@ -673,29 +686,37 @@ spec fn is_thrifty_after(
   }
 }
 
-spec fn no_pair_would_do(trek: Trek, clients: Int, leg: Leg, next: Leg, later: [Stage]) -> Bool {
+spec fn no_pair_would_do(
+  trek: Trek,
+  clients: Int,
+  stretch: Stretch,
+  next: Stretch,
+  later: [Stage],
+) -> Bool {
   opaque
 
-  every party: Party { not would_do_after(leg, party, trek, clients, next, later) }
+  every party: Party {
+    not would_do_after(stretch, party, trek, clients, next, later)
+  }
 }
 
-// `party` would do for `leg`, and some crew would then do for the stretch before it.
+// `party` would do for `stretch`, and some crew would then do for the stretch before it.
 spec fn would_do_after(
-  before: Leg,
+  before: Stretch,
   party: Party,
   trek: Trek,
   clients: Int,
-  leg: Leg,
+  stretch: Stretch,
   later: [Stage],
 ) -> Bool {
-  would_do(party, trek, clients, leg, later)
-    and not none_would_do(trek, clients, before, [Stage { leg, party }] + later)
+  would_do(party, trek, clients, stretch, later)
+    and not none_would_do(trek, clients, before, [Stage { leg: stretch, party }] + later)
 }
 
-spec fn carries_every_day(planned: LegPlan, trek: Trek, later: [Stage]) -> Bool {
-  leg = planned.stage.leg
-  planned.days.size == leg.end - leg.start and every at, loads in planned.days {
-    carries_everything(loads, trek, planned.stage, later, leg.start + at)
+spec fn carries_every_day(planned: StretchPlan, trek: Trek, later: [Stage]) -> Bool {
+  stretch = planned.stage.leg
+  planned.days.size == stretch.end - stretch.start and every at, loads in planned.days {
+    carries_everything(loads, trek, planned.stage, later, stretch.start + at)
   }
 }
 

@@ -4,7 +4,7 @@ import ../trek { Equipment, Fee, Staff }
 
 // Returns the porters and the animals on each stretch.
 fn crews(trip: Trek, clients: Positive) -> List<(Int, Int)> {
-  plan(trip, clients).map(leg => (leg.stage.party.porters, leg.stage.party.animals))
+  plan(trip, clients).map(each => (each.stage.party.porters, each.stage.party.animals))
 }
 
 test "porters are added to carry the porters' own supplies" {

@@ -9,20 +9,20 @@ import ./packing {
   sure_grams,
 }
 import ./party { Party, Stage, adds_porters, fewest_for, includes, more_porters_need_more, users }
-import ./route { Leg }
+import ./route { Stretch }
 import ../trek { Equipment, Trek, Weight }
 
-pub spec fn has_room(party: Party, trek: Trek, leg: Leg, later: [Stage]) -> Bool {
+pub spec fn has_room(party: Party, trek: Trek, stretch: Stretch, later: [Stage]) -> Bool {
   opaque
 
-  every day in leg.start..leg.end { has_room_on(party, trek, leg, later, day) }
+  every day in stretch.start..stretch.end { has_room_on(party, trek, stretch, later, day) }
 }
 
 // The limits add up to the whole load. And the pieces of each weight, with all that are heavier,
 // would still fit if every carrier stopped a whole such piece short.
-spec fn has_room_on(party: Party, trek: Trek, leg: Leg, later: [Stage], day: Int) -> Bool {
-  present = party.on_day(leg, day)
-  equipment_grams(trek.equipment, present, 0) + grams_needed(trek, party, leg, later, day)
+spec fn has_room_on(party: Party, trek: Trek, stretch: Stretch, later: [Stage], day: Int) -> Bool {
+  present = party.on_day(stretch, day)
+  equipment_grams(trek.equipment, present, 0) + grams_needed(trek, party, stretch, later, day)
       <= capacity(trek, present.porters, present.animals)
     and every item in trek.equipment {
       users(present, item.per) == 0
@@ -46,19 +46,21 @@ spec fn equipment_grams(equipment: [Equipment], party: Party, piece: Int) -> Int
 pub proof fn a_piece_to_spare_is_room(
   party: Party,
   trek: Trek,
-  leg: Leg,
+  stretch: Stretch,
   later: [Stage],
   heaviest: Weight,
 ) {
   require every item in trek.equipment { item.kg <= heaviest }
-  require every day in leg.start..leg.end {
-    has_to_spare(party, trek, leg, later, day, heaviest.units)
+  require every day in stretch.start..stretch.end {
+    has_to_spare(party, trek, stretch, later, day, heaviest.units)
   }
 
-  claim has_room(party, trek, leg, later)
+  claim has_room(party, trek, stretch, later)
 
-  prove every day in leg.start..leg.end { has_room_on(party, trek, leg, later, day) } by {
-    present = party.on_day(leg, day)
+  prove every day in stretch.start..stretch.end {
+    has_room_on(party, trek, stretch, later, day)
+  } by {
+    present = party.on_day(stretch, day)
     prove every item in trek.equipment {
       equipment_grams(trek.equipment, present, item.kg.units)
         <= equipment_grams(trek.equipment, present, 0)
@@ -69,13 +71,14 @@ pub proof fn a_piece_to_spare_is_room(
 spec fn has_to_spare(
   party: Party,
   trek: Trek,
-  leg: Leg,
+  stretch: Stretch,
   later: [Stage],
   day: Int,
   spare: Int,
 ) -> Bool {
-  present = party.on_day(leg, day)
-  load = equipment_grams(trek.equipment, present, 0) + grams_needed(trek, party, leg, later, day)
+  present = party.on_day(stretch, day)
+  load =
+    equipment_grams(trek.equipment, present, 0) + grams_needed(trek, party, stretch, later, day)
   load
     <= present.porters * (trek.porters.limit_kg.units - spare)
       + present.animals * (trek.animals.limit_kg.units - spare)
@@ -84,13 +87,13 @@ spec fn has_to_spare(
 pub proof fn those_who_stay_have_room(
   party: Party,
   trek: Trek,
-  leg: Leg,
+  stretch: Stretch,
   later: [Stage],
-  rest: Leg,
+  rest: Stretch,
 ) {
-  spec staying = party.on_day(leg, rest.start)
+  spec staying = party.on_day(stretch, rest.start)
 
-  require leg.after_animals() == rest and has_room(party, trek, leg, later)
+  require stretch.after_animals() == rest and has_room(party, trek, stretch, later)
 
   claim has_room(staying, trek, rest, later)
 }
@@ -98,17 +101,17 @@ pub proof fn those_who_stay_have_room(
 pub proof fn smaller_next_crew_leaves_room(
   party: Party,
   trek: Trek,
-  leg: Leg,
+  stretch: Stretch,
   next: Stage,
   larger: Party,
   later: [Stage],
 ) {
   require includes(larger, next.party)
-  claim if has_room(party, trek, leg, [Stage { leg: next.leg, party: larger }] + later) {
-    has_room(party, trek, leg, [next] + later)
+  claim if has_room(party, trek, stretch, [Stage { leg: next.leg, party: larger }] + later) {
+    has_room(party, trek, stretch, [next] + later)
   }
 
-  larger_next_crew_needs_more_food(party, trek, leg, next, larger, later)
+  larger_next_crew_needs_more_food(party, trek, stretch, next, larger, later)
 }
 
 // A crew that has room could lift the cargo of one with fewer porters.
@@ -116,21 +119,21 @@ pub proof fn more_porters_could_lift_it(
   roomy: Party,
   party: Party,
   trek: Trek,
-  leg: Leg,
+  stretch: Stretch,
   later: [Stage],
   day: Int,
   whole: Cargo,
 ) {
-  spec present = party.on_day(leg, day)
+  spec present = party.on_day(stretch, day)
 
-  require leg.start <= day < leg.end
-  require adds_porters(roomy, party) and has_room(roomy, trek, leg, later)
-  require provides_for(whole, trek, party, leg, later, day)
+  require stretch.start <= day < stretch.end
+  require adds_porters(roomy, party) and has_room(roomy, trek, stretch, later)
+  require provides_for(whole, trek, party, stretch, later, day)
 
   claim grams(whole) <= capacity(trek, roomy.porters, present.animals)
 
-  more_porters_bring_more(trek.equipment, whole.lots, present, roomy.on_day(leg, day), 0)
-  more_mouths_need_more_food(roomy, party, trek, leg, later, day)
+  more_porters_bring_more(trek.equipment, whole.lots, present, roomy.on_day(stretch, day), 0)
+  more_mouths_need_more_food(roomy, party, trek, stretch, later, day)
 }
 
 // `roomy` has more porters than `party`, and the extra ones could lift and carry all of `left`.
@@ -146,24 +149,24 @@ pub proof fn extra_porters_would_take_what_is_left(
   roomy: Party,
   party: Party,
   trek: Trek,
-  leg: Leg,
+  stretch: Stretch,
   later: [Stage],
   day: Int,
   whole: Cargo,
   left: Cargo,
 ) {
-  spec present = party.on_day(leg, day)
+  spec present = party.on_day(stretch, day)
 
-  require leg.start <= day < leg.end
-  require adds_porters(roomy, party) and has_room(roomy, trek, leg, later)
-  require provides_for(whole, trek, party, leg, later, day)
+  require stretch.start <= day < stretch.end
+  require adds_porters(roomy, party) and has_room(roomy, trek, stretch, later)
+  require provides_for(whole, trek, party, stretch, later, day)
   require has_same_items(left, whole) and grams(left) > 0
   require every at, lot in whole.lots { left.lots[at].count <= lot.count }
   require did_their_share(left, whole, trek, present.porters, present.animals)
 
   claim would_take(roomy, party, left, trek)
 
-  spec more = roomy.on_day(leg, day)
+  spec more = roomy.on_day(stretch, day)
   spec extra = roomy.porters - party.porters
   spec limit = trek.porters.limit_kg.units
   prove every piece: Int {
@@ -181,7 +184,7 @@ pub proof fn extra_porters_would_take_what_is_left(
   }
 
   // If food is left then every carrier is full. If not, the lightest piece's bound covers them all.
-  more_mouths_need_more_food(roomy, party, trek, leg, later, day)
+  more_mouths_need_more_food(roomy, party, trek, stretch, later, day)
   if left.food == 0 {
     if left.lots.filter(lot => lot.count > 0).min_by(lot => lot.kg_each.units) is some(lightest) {
       all_are_heavy(left.lots, lightest.kg_each.units)

@@ -2,23 +2,26 @@
 // a leg into stretches, each of which has its own crew.
 import ../trek { Day, Trek }
 
-// A whole leg, or one stretch of it. Days are counted from 0. It's start..end, and animals may walk
-// start..animals_until.
+// The days start..end, counted from 0, of which animals may walk start..animals_until. Code says
+// `Leg` where those are a whole leg, and `Stretch` where they're one crew's part of it. The two are
+// one type, since a leg with no crew change is its own only stretch.
 pub data Leg { start: Size, animals_until: Size, end: Size }
   where start <= animals_until <= end and start < end
+
+pub type Stretch = Leg
 
 pub fn Leg.days(self) -> Int { @end - @start }
 
 pub fn Leg.animal_days(self) -> Int { @animals_until - @start }
 
 // Returns the days that are left once the animals have turned back, if they do so partway.
-internal fn Leg.after_animals(self) -> Leg? {
-  if @start < @animals_until < @end { Leg { ..self, start: @animals_until } } else { none }
+internal fn Leg.after_animals(self) -> Stretch? {
+  if @start < @animals_until < @end { Stretch { ..self, start: @animals_until } } else { none }
 }
 
 pub fn leg_from(days: [Day], start: Size) -> Leg {
   require start < days.size
-  claim result.start == start and is_leg_of(result, days)
+  claim result.start == start and ends_its_leg(result, days)
 
   var end = start + 1
   while end < days.size and not days[end].resupply { end += 1 }
@@ -27,7 +30,7 @@ pub fn leg_from(days: [Day], start: Size) -> Leg {
 }
 
 // Returns the stretch of `leg` that comes just before the day `end`.
-pub fn stretch_before(days: [Day], leg: Leg, end: Size) -> Leg {
+pub fn stretch_before(days: [Day], leg: Leg, end: Size) -> Stretch {
   require leg.start < end <= leg.end <= days.size
   claim leg.start <= result.start and result.end == end and is_within(result, days)
   claim result.start == leg.start or days[result.start].crew_change
@@ -41,12 +44,12 @@ pub fn stretch_before(days: [Day], leg: Leg, end: Size) -> Leg {
 
 pub fn has_marks(days: [Day]) -> Bool { days.any(day => day.crew_change) }
 
-// Says whether any of the leg's days but its first is a crew change.
-pub fn passes_a_mark(leg: Leg, days: [Day]) -> Bool {
-  require leg.end <= days.size
-  claim result != has_no_mark_inside(leg, days)
+// Says whether any of the stretch's days but its first is a crew change.
+pub fn passes_a_mark(stretch: Stretch, days: [Day]) -> Bool {
+  require stretch.end <= days.size
+  claim result != has_no_mark_inside(stretch, days)
 
-  has_marks(days[leg.start + 1..leg.end])
+  has_marks(days[stretch.start + 1..stretch.end])
 }
 
 pub fn without_marks(trek: Trek) -> Trek {
@@ -57,39 +60,44 @@ pub fn without_marks(trek: Trek) -> Trek {
 
 // Animals turn back at the first day that bans them. They'd be no use later in the stretch, because
 // the porters who got through that day can manage the lighter days after it.
-fn between(days: [Day], start: Size, end: Size) -> Leg {
+fn between(days: [Day], start: Size, end: Size) -> Stretch {
   require start < end <= days.size
   claim result.start == start and result.end == end and is_within(result, days)
 
   var animals_until = start
   while animals_until < end and days[animals_until].animals_allowed { animals_until += 1 }
 
-  Leg { start, animals_until, end }
+  Stretch { start, animals_until, end }
 }
 
-// The leg ends as soon as there's food again.
-pub spec fn is_leg_of(leg: Leg, days: [Day]) -> Bool {
-  is_stretch_of(leg, days) and (leg.end == days.size or days[leg.end].resupply)
+// It runs from the first day or a resupply, up to the next resupply or the trek's end.
+pub spec fn is_whole_leg(leg: Leg, days: [Day]) -> Bool {
+  ends_its_leg(leg, days) and (leg.start == 0 or days[leg.start].resupply)
+}
+
+// It runs up to the next resupply or the trek's end, wherever it starts.
+pub spec fn ends_its_leg(stretch: Stretch, days: [Day]) -> Bool {
+  is_stretch_of(stretch, days) and (stretch.end == days.size or days[stretch.end].resupply)
 }
 
 // It ends where the crew may change, and no later than its leg does.
-pub spec fn is_stretch_of(leg: Leg, days: [Day]) -> Bool {
-  is_within(leg, days)
-    and (leg.end == days.size or days[leg.end].resupply or days[leg.end].crew_change)
-    and every day in leg.start + 1..leg.end { not days[day].resupply }
+pub spec fn is_stretch_of(stretch: Stretch, days: [Day]) -> Bool {
+  is_within(stretch, days)
+    and (stretch.end == days.size or days[stretch.end].resupply or days[stretch.end].crew_change)
+    and every day in stretch.start + 1..stretch.end { not days[day].resupply }
 }
 
-// `before` is the whole stretch that ends where `leg` starts, with no resupply between them.
-pub spec fn is_just_before(before: Leg, leg: Leg, days: [Day]) -> Bool {
-  before.end == leg.start < days.size
-    and not days[leg.start].resupply
+// `before` is the whole stretch that ends where `stretch` starts, with no resupply between them.
+pub spec fn is_just_before(before: Stretch, stretch: Stretch, days: [Day]) -> Bool {
+  before.end == stretch.start < days.size
+    and not days[stretch.start].resupply
     and is_stretch_of(before, days)
     and has_no_mark_inside(before, days)
     and (before.start == 0 or days[before.start].resupply or days[before.start].crew_change)
 }
 
 // The leg has just one mark after its first day, and these are its stretches.
-pub spec fn is_cut_in_two(leg: Leg, first: Leg, second: Leg, days: [Day]) -> Bool {
+pub spec fn is_cut_in_two(leg: Leg, first: Stretch, second: Stretch, days: [Day]) -> Bool {
   first.start == leg.start
     and is_just_before(first, second, days)
     and is_stretch_of(second, days)
@@ -104,13 +112,14 @@ pub spec fn is_unmarked(plain: Trek, trek: Trek) -> Bool {
     and every at, day in trek.days { plain.days[at] == Day { ..day, crew_change: false } }
 }
 
-pub spec fn has_no_mark_inside(leg: Leg, days: [Day]) -> Bool {
-  leg.end <= days.size and every day in leg.start + 1..leg.end { not days[day].crew_change }
+pub spec fn has_no_mark_inside(stretch: Stretch, days: [Day]) -> Bool {
+  stretch.end <= days.size
+    and every day in stretch.start + 1..stretch.end { not days[day].crew_change }
 }
 
 // Its days are in the itinerary, and its animals walk just until one bans them.
-spec fn is_within(leg: Leg, days: [Day]) -> Bool {
-  leg.end <= days.size
-    and (leg.animals_until == leg.end or not days[leg.animals_until].animals_allowed)
-    and every day in leg.start..leg.animals_until { days[day].animals_allowed }
+spec fn is_within(stretch: Stretch, days: [Day]) -> Bool {
+  stretch.end <= days.size
+    and (stretch.animals_until == stretch.end or not days[stretch.animals_until].animals_allowed)
+    and every day in stretch.start..stretch.animals_until { days[day].animals_allowed }
 }

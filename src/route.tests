@@ -16,9 +16,9 @@ test "marks cut a leg into stretches, each with its own animals" {
   days = itinerary("p|aap|aPp")
   leg = leg_from(days, 0)
   expect leg == Leg { start: 0, animals_until: 0, end: 5 }
-  expect stretch_before(days, leg, 5) == Leg { start: 4, animals_until: 5, end: 5 }
-  expect stretch_before(days, leg, 4) == Leg { start: 1, animals_until: 3, end: 4 }
-  expect stretch_before(days, leg, 1) == Leg { start: 0, animals_until: 0, end: 1 }
+  expect stretch_before(days, leg, 5) == Stretch { start: 4, animals_until: 5, end: 5 }
+  expect stretch_before(days, leg, 4) == Stretch { start: 1, animals_until: 3, end: 4 }
+  expect stretch_before(days, leg, 1) == Stretch { start: 0, animals_until: 0, end: 1 }
 }
 
 test "a leg with no mark after its first day is one stretch" {

@@ -1,7 +1,7 @@
 // The treks and stages that the tests share. A test's trek is either the example,
 // examples/salkantay.json, or `simple`, with the changes that the test makes.
 import ./party { Party, Stage }
-import ./route { Leg }
+import ./route { Stretch }
 import ../trek {
   Animals, Count, Day, Equipment, GroupSizes, Handlers, Per, Porters, Positive, PriceStep, Ration,
   Staff, Terms, Trek, Weight,
@@ -85,7 +85,7 @@ pub fn stage_of(
 ) -> Stage {
   allowed = trip.days[start..end].find_where(day => not day.animals_allowed) else end - start
   Stage {
-    leg: Leg { start, animals_until: start + allowed, end },
+    leg: Stretch { start, animals_until: start + allowed, end },
     party: Party(trip, clients, porters, animals),
   }
 }

@@ -1,42 +1,48 @@
 // Lemmas for putting the stretches' plans together, and for ignoring a trek's marks.
 part of planner
 
-proof fn one_more_stretch(first: LegPlan, rest: [LegPlan], trek: Trek, clients: Int, end: Int) {
-  spec leg = first.stage.leg
+proof fn one_more_stretch(
+  first: StretchPlan,
+  rest: [StretchPlan],
+  trek: Trek,
+  clients: Int,
+  end: Int,
+) {
+  spec stretch = first.stage.leg
 
-  require is_stretch_of(leg, trek.days) and has_no_mark_inside(leg, trek.days)
+  require is_stretch_of(stretch, trek.days) and has_no_mark_inside(stretch, trek.days)
   require is_loaded(first, trek, clients, rest_of_leg(rest, trek))
   require is_thrifty(first.stage, trek, clients, rest_of_leg(rest, trek))
-  require is_planned(rest, trek, clients, leg.end, end)
+  require is_planned(rest, trek, clients, stretch.end, end)
 
-  claim is_planned([first] + rest, trek, clients, leg.start, end)
+  claim is_planned([first] + rest, trek, clients, stretch.start, end)
 
   prove keeps_to_bans(first, trek)
 }
 
 // No stretch's loads depend on an earlier crew, so the first can be given another.
 proof fn another_first_crew(
-  first: LegPlan,
-  legs: [LegPlan],
+  first: StretchPlan,
+  plans: [StretchPlan],
   trek: Trek,
   clients: Int,
   start: Int,
   end: Int,
 ) {
-  require legs.size > 0 and first.stage.leg == legs[0].stage.leg
-  require is_planned(legs, trek, clients, start, end)
-  require is_loaded(first, trek, clients, rest_of_leg(legs[1..], trek))
-  require is_thrifty_or_gives_way(first.stage, trek, clients, rest_of_leg(legs[1..], trek))
+  require plans.size > 0 and first.stage.leg == plans[0].stage.leg
+  require is_planned(plans, trek, clients, start, end)
+  require is_loaded(first, trek, clients, rest_of_leg(plans[1..], trek))
+  require is_thrifty_or_gives_way(first.stage, trek, clients, rest_of_leg(plans[1..], trek))
 
-  claim is_planned([first] + legs[1..], trek, clients, start, end)
+  claim is_planned([first] + plans[1..], trek, clients, start, end)
 
-  prove is_chosen(legs[0], trek, clients, rest_of_leg(legs[1..], trek))
+  prove is_chosen(plans[0], trek, clients, rest_of_leg(plans[1..], trek))
   prove keeps_to_bans(first, trek)
 }
 
 // If `stage` leaves the stretch before it with no crew, then so does any crew that's no smaller.
 proof fn no_larger_crew_would_do(
-  before: Leg,
+  before: Stretch,
   stage: Stage,
   trek: Trek,
   clients: Int,
@@ -66,54 +72,54 @@ proof fn no_larger_crew_would_do(
 }
 
 proof fn two_crews_are_never_stuck(leg: Leg, trek: Trek, clients: Int) {
-  require is_a_leg(leg, trek) and is_stuck_in(leg, trek, clients)
+  require is_whole_leg(leg, trek.days) and is_stuck_in(leg, trek, clients)
   claim not two_crews_would_do(leg, trek, clients)
 }
 
 proof fn one_more_leg(
-  legs: [LegPlan],
-  next: [LegPlan],
+  plans: [StretchPlan],
+  next: [StretchPlan],
   trek: Trek,
   clients: Int,
   start: Int,
   end: Int,
 ) {
-  require is_planned(legs, trek, clients, 0, start) and is_planned(next, trek, clients, start, end)
-  require start < end and (legs.is_empty() or trek.days.get(start)?.resupply == true)
-  claim is_planned(legs + next, trek, clients, 0, end)
+  require is_planned(plans, trek, clients, 0, start) and is_planned(next, trek, clients, start, end)
+  require start < end and (plans.is_empty() or trek.days.get(start)?.resupply == true)
+  claim is_planned(plans + next, trek, clients, 0, end)
 
-  spec all = legs + next
+  spec all = plans + next
   prove every at, each in all {
     is_chosen(each, trek, clients, rest_of_leg(all[at + 1..], trek))
   } by {
-    if at < legs.size { a_resupply_ends_the_leg(legs[at + 1..], next, trek) }
+    if at < plans.size { a_resupply_ends_the_leg(plans[at + 1..], next, trek) }
   }
 }
 
-proof fn a_resupply_ends_the_leg(legs: [LegPlan], next: [LegPlan], trek: Trek) {
+proof fn a_resupply_ends_the_leg(plans: [StretchPlan], next: [StretchPlan], trek: Trek) {
   require next.size > 0 and trek.days.get(next[0].stage.leg.start)?.resupply == true
-  decreases legs.size
-  claim rest_of_leg(legs + next, trek) == rest_of_leg(legs, trek)
+  decreases plans.size
+  claim rest_of_leg(plans + next, trek) == rest_of_leg(plans, trek)
 
-  if legs.size > 0 { a_resupply_ends_the_leg(legs[1..], next, trek) }
+  if plans.size > 0 { a_resupply_ends_the_leg(plans[1..], next, trek) }
 }
 
 // A plan for the trek with no marks is just as good for the trek itself.
-proof fn marks_can_be_ignored(plain: Trek, trek: Trek, clients: Int, legs: [LegPlan]) {
+proof fn marks_can_be_ignored(plain: Trek, trek: Trek, clients: Int, plans: [StretchPlan]) {
   require is_unmarked(plain, trek)
-  require is_safe_plan(legs, plain, clients) and is_thrifty_plan(legs, plain, clients)
-  claim is_safe_plan(legs, trek, clients) and is_thrifty_plan(legs, trek, clients)
-  claim uses_no_mark(legs, trek)
+  require is_safe_plan(plans, plain, clients) and is_thrifty_plan(plans, plain, clients)
+  claim is_safe_plan(plans, trek, clients) and is_thrifty_plan(plans, trek, clients)
+  claim uses_no_mark(plans, trek)
 
-  prove every at, each in legs {
-    later = rest_of_leg(legs[at + 1..], trek)
+  prove every at, each in plans {
+    later = rest_of_leg(plans[at + 1..], trek)
     is_safe(each, trek, clients, later)
       and is_thrifty(each.stage, trek, clients, later)
-      and is_leg_of(each.stage.leg, trek.days)
+      and ends_its_leg(each.stage.leg, trek.days)
   } by {
-    marks_keep_it_safe(plain, trek, clients, each, rest_of_leg(legs[at + 1..], trek))
-    prove every before: Leg { not is_just_before(before, each.stage.leg, plain.days) }
-    marks_keep_it_thrifty(plain, trek, clients, each.stage, rest_of_leg(legs[at + 1..], trek))
+    marks_keep_it_safe(plain, trek, clients, each, rest_of_leg(plans[at + 1..], trek))
+    prove every before: Stretch { not is_just_before(before, each.stage.leg, plain.days) }
+    marks_keep_it_thrifty(plain, trek, clients, each.stage, rest_of_leg(plans[at + 1..], trek))
   }
 }
 
@@ -121,11 +127,11 @@ proof fn marks_keep_it_safe(
   plain: Trek,
   trek: Trek,
   clients: Int,
-  planned: LegPlan,
+  planned: StretchPlan,
   later: [Stage],
 ) {
   require is_unmarked(plain, trek) and is_safe(planned, plain, clients, later)
-  claim is_safe(planned, trek, clients, later) and is_leg_of(planned.stage.leg, trek.days)
+  claim is_safe(planned, trek, clients, later) and ends_its_leg(planned.stage.leg, trek.days)
 }
 
 proof fn marks_keep_it_thrifty(
@@ -154,7 +160,7 @@ proof fn marks_leave_the_legs_alone(plain: Trek, trek: Trek, clients: Int) {
   claim lacks_a_crew(trek, clients)
 
   prove every leg: Leg {
-    if is_a_leg(leg, plain) { is_a_leg(leg, trek) }
+    if is_whole_leg(leg, plain.days) { is_whole_leg(leg, trek.days) }
   }
 
   prove every leg: Leg {
@@ -196,8 +202,8 @@ pub proof fn marks_only_help(plain: Trek, trek: Trek, clients: Positive) {
 
 proof fn terms_change_no_marks(trek: Trek, clients: Positive, terms: Terms) {
   spec other = Trek { ..trek, terms }
-  claim if plan_with_optional_marks(trek, clients) returns legs {
-    plan_with_optional_marks(other, clients) returns same and same == legs
+  claim if plan_with_optional_marks(trek, clients) returns plans {
+    plan_with_optional_marks(other, clients) returns same and same == plans
   }
 
   claim if plan_with_optional_marks(trek, clients) fails load {
@@ -207,7 +213,7 @@ proof fn terms_change_no_marks(trek: Trek, clients: Positive, terms: Terms) {
 
 pub proof fn terms_change_no_plan(trek: Trek, clients: Positive, terms: Terms) {
   spec other = Trek { ..trek, terms }
-  claim if plan(trek, clients) returns legs { plan(other, clients) returns same and same == legs }
+  claim if plan(trek, clients) returns plans { plan(other, clients) returns same and same == plans }
   claim if plan(trek, clients) fails load { plan(other, clients) fails load }
 
   terms_change_no_marks(trek, clients, terms)

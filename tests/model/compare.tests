@@ -17,10 +17,11 @@ fn as_walkers(found: Party) -> Walkers {
 fn expect_priced(trip: Trek, clients: Clients, modeled: Schedule) {
   Schedule { days, cargo, starts } = modeled
   found = trek_price.quote(trip, clients)
-  expect found.legs.map(leg => Int(leg.stage.leg.start)) == starts
-  expect found.legs.map(leg => as_walkers(leg.stage.party)) == starts.map(start => days[start])
+  expect found.legs.map(planned => Int(planned.stage.leg.start)) == starts
+  expect found.legs.map(planned => as_walkers(planned.stage.party))
+    == starts.map(start => days[start])
   expect found.legs.flat_map(
-    leg => leg.days.map(loads => loads.sum(load => load.cargo.weight().units))
+    planned => planned.days.map(loads => loads.sum(load => load.cargo.weight().units))
   ) == cargo
 
   marks = cut(trip, 0, trip.days.size, day => day.crew_change).map(each => each.0)
