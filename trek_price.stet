@@ -4,16 +4,19 @@ pub module
 
 import printf
 import ./src/cargo
+import ./src/choice {
+  are_cheapest_or_give_way, lacks_room_following_marks, lacks_room_ignoring_marks,
+}
 import ./src/costs { cents_spent, costs_of, is_costed, marks_cost_nothing, max_cost }
 import ./src/impossible
 import ./src/packing
 import ./src/party { everyone_in, is_everyone }
 import ./src/planner {
-  is_safe_plan, is_thrifty_plan, lacks_a_crew, lacks_crews_as_marked, marks_only_help,
-  terms_change_no_plan, plan, uses_every_mark, uses_no_mark, without_animals,
+  marks_only_help, plan, terms_change_no_plan, uses_every_mark, uses_no_mark, without_animals,
 }
 import ./src/pricing { follows_terms, pays_for }
 import ./src/route { is_unmarked, passes_a_mark }
+import ./src/safety { is_safe_plan }
 import ./trek { Animals, Kg, Positive, PriceStep, Terms, Trek }
 
 // The parts of an answer. These types and their `pub` methods are all that a caller sees of src/.
@@ -94,12 +97,12 @@ pub fn quote(trek: Trek, clients: Positive) -> Quote fails Refusal {
 
   // A trek isn't refused, or given a dearer crew, when there's one that plainly has room.
   claim if succeeds {
-    is_thrifty_plan(result.legs, trek, clients)
-      or is_thrifty_plan(result.legs, without_animals(trek), clients)
+    are_cheapest_or_give_way(result.legs, trek, clients)
+      or are_cheapest_or_give_way(result.legs, without_animals(trek), clients)
   }
 
-  claim if fails Refusal.impossible(_) { lacks_a_crew(trek, clients) }
-  claim if fails Refusal.impossible(_) { lacks_crews_as_marked(trek, clients) }
+  claim if fails Refusal.impossible(_) { lacks_room_ignoring_marks(trek, clients) }
+  claim if fails Refusal.impossible(_) { lacks_room_following_marks(trek, clients) }
   claim if fails Refusal.too_costly { is_too_costly(trek, clients) }
   claim if is_too_costly(trek, clients) { fails Refusal.too_costly }
   claim if fails Refusal.impossible(load) { plan(trek, clients) fails cause and cause == load }

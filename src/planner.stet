@@ -2,20 +2,27 @@
 // `later` is the stages that follow the stretch before the next resupply.
 part proofs/planner
 
-import ./cargo { Cargo, cargo_on, grams_needed, nothing_weighs_anything }
-import ./costs { cents_alone, cents_spent, marks_cost_nothing, more_porters_cost_more }
-import ./impossible
-import ./packing {
-  Load, capacity, food_grams, grams, has_a_load_each, is_within_limit, pack, pieces,
+import ./cargo { Cargo, cargo_on, nothing_weighs_anything }
+import ./choice {
+  are_cheapest_or_give_way, gives_way, has_cheapest_crew, has_no_roomy_crew, has_no_roomy_pair,
+  is_cheapest_of_pairs, is_cheapest_or_gives_way, is_in_roomy_pair, is_roomy_crew,
+  is_two_stretches_with_room, lacks_room_following_marks, lacks_room_ignoring_marks,
 }
-import ./party { Party, Stage, adds_porters, everyone_in, fewest_for, includes, is_staffed, users }
+import ./costs { cents_alone, marks_cost_nothing, more_porters_cost_more }
+import ./impossible
+import ./packing { Load, capacity, grams, pack }
+import ./party { Party, Stage, adds_porters }
 import ./room {
   extra_porters_would_take_what_is_left, has_room, more_porters_could_lift_it,
   smaller_next_crew_leaves_room, those_who_stay_have_room, would_take,
 }
 import ./route {
-  Leg, Stretch, is_whole_leg, has_marks, without_marks, has_no_mark_inside, is_cut_in_two,
-  is_just_before, ends_its_leg, is_stretch_of, is_unmarked, leg_from, stretch_before,
+  Leg, Stretch, ends_its_leg, has_marks, has_no_mark_inside, is_just_before, is_stretch_of,
+  is_unmarked, is_whole_leg, leg_from, stretch_before, without_marks,
+}
+import ./safety {
+  can_be_hired, carries_every_day, carries_everything, covers, is_loaded, is_safe, is_safe_plan,
+  keeps_to_bans, rest_of_leg,
 }
 import ../trek { Animals, Count, Kg, Positive, Terms, Trek }
 
@@ -38,13 +45,13 @@ type Pair { first: StretchPlan, second: Candidate }
 pub fn plan(trek: Trek, clients: Positive) -> List<StretchPlan> {
   claim if succeeds { is_safe_plan(result, trek, clients) }
   claim if succeeds {
-    is_thrifty_plan(result, trek, clients)
-      or is_thrifty_plan(result, without_animals(trek), clients)
+    are_cheapest_or_give_way(result, trek, clients)
+      or are_cheapest_or_give_way(result, without_animals(trek), clients)
   }
 
   claim if succeeds { uses_every_mark(result, trek) or uses_no_mark(result, trek) }
   claim if fails {
-    lacks_a_crew(trek, clients) and lacks_crews_as_marked(trek, clients)
+    lacks_room_ignoring_marks(trek, clients) and lacks_room_following_marks(trek, clients)
   }
 
   claim if plan_as_marked(trek, clients) returns marked {
@@ -84,10 +91,10 @@ pub fn without_animals(trek: Trek) -> Trek {
 // to carry the trek.
 fn plan_with_optional_marks(trek: Trek, clients: Positive) -> List<StretchPlan> {
   claim if succeeds { is_safe_plan(result, trek, clients) }
-  claim if succeeds { is_thrifty_plan(result, trek, clients) }
+  claim if succeeds { are_cheapest_or_give_way(result, trek, clients) }
   claim if succeeds { uses_every_mark(result, trek) or uses_no_mark(result, trek) }
   claim if fails {
-    lacks_a_crew(trek, clients) and lacks_crews_as_marked(trek, clients)
+    lacks_room_ignoring_marks(trek, clients) and lacks_room_following_marks(trek, clients)
   }
 
   // Marks that would save money aren't ignored, and those that would cost money aren't used.
@@ -119,7 +126,7 @@ fn plan_cents(trek: Trek, plans: [StretchPlan]) -> i128 {
 fn plan_as_marked(trek: Trek, clients: Positive) -> List<StretchPlan> {
   claim if succeeds { is_safe_plan(result, trek, clients) }
   claim if succeeds {
-    is_thrifty_plan(result, trek, clients) and uses_every_mark(result, trek)
+    are_cheapest_or_give_way(result, trek, clients) and uses_every_mark(result, trek)
   }
 
   claim if fails {
@@ -128,8 +135,8 @@ fn plan_as_marked(trek: Trek, clients: Positive) -> List<StretchPlan> {
     }
   }
 
-  claim if fails { lacks_crews_as_marked(trek, clients) }
-  claim if fails and not has_marks(trek.days) { lacks_a_crew(trek, clients) }
+  claim if fails { lacks_room_following_marks(trek, clients) }
+  claim if fails and not has_marks(trek.days) { lacks_room_ignoring_marks(trek, clients) }
 
   var plans = List<StretchPlan>(), start: Size = 0
   while start < trek.days.size {
@@ -150,11 +157,13 @@ fn plan_leg(trek: Trek, clients: Positive, leg: Leg) -> List<StretchPlan> {
   proved require is_whole_leg(leg, trek.days)
   claim if succeeds { is_planned(result, trek, clients, leg.start, leg.end) }
   claim if fails { is_stuck_in(leg, trek, clients) }
-  claim if fails { not two_crews_would_do(leg, trek, clients) } by {
-    two_crews_are_never_stuck(leg, trek, clients)
+  claim if fails { not is_two_stretches_with_room(leg, trek, clients) } by {
+    two_stretches_with_room_are_not_stuck(leg, trek, clients)
   }
 
-  claim if fails and has_no_mark_inside(leg, trek.days) { none_would_do(trek, clients, leg, []) }
+  claim if fails and has_no_mark_inside(leg, trek.days) {
+    has_no_roomy_crew(trek, clients, leg, [])
+  }
 
   var stretches = List<StretchPlan>(), end = leg.end
   while end > leg.start {
@@ -163,7 +172,7 @@ fn plan_leg(trek: Trek, clients: Positive, leg: Leg) -> List<StretchPlan> {
     invariant end == leg.start or end == leg.end or trek.days[end].crew_change
     invariant end == leg.start or rest_of_leg(stretches, trek) == stretches.map(each => each.stage)
     invariant if stretches.first() is some(newest) {
-      is_thrifty(newest.stage, trek, clients, rest_of_leg(stretches[1..], trek))
+      has_cheapest_crew(newest.stage, trek, clients, rest_of_leg(stretches[1..], trek))
     }
 
     stretch = stretch_before(trek.days, leg, end)
@@ -194,12 +203,12 @@ fn plan_stretch(trek: Trek, clients: Positive, stretch: Stretch, later: [Stage])
     result.stage.leg == stretch and is_loaded(result, trek, clients, later)
   }
 
-  claim if succeeds { is_thrifty(result.stage, trek, clients, later) }
-  claim if fails { none_would_do(trek, clients, stretch, later) }
+  claim if succeeds { has_cheapest_crew(result.stage, trek, clients, later) }
+  claim if fails { has_no_roomy_crew(trek, clients, stretch, later) }
 
   // No number of animals can help once they've turned back, so those days are tried first.
   if stretch.after_animals() is some(rest) and cheapest_crew(trek, clients, rest, later) is none {
-    proof none_would_do_the_whole_stretch(trek, clients, stretch, later, rest)
+    proof no_crew_for_the_rest_means_none_at_all(trek, clients, stretch, later, rest)
     fail impossible.explain(trek, stretch, stuck_on: rest.start)
   }
 
@@ -215,9 +224,9 @@ fn cheapest_crew(trek: Trek, clients: Positive, stretch: Stretch, later: [Stage]
   }
 
   claim if result is some(found) {
-    is_thrifty(found.stage, trek, clients, later)
+    has_cheapest_crew(found.stage, trek, clients, later)
   } else {
-    none_would_do(trek, clients, stretch, later)
+    has_no_roomy_crew(trek, clients, stretch, later)
   }
 
   most_porters = trek.porters.available
@@ -225,7 +234,7 @@ fn cheapest_crew(trek: Trek, clients: Positive, stretch: Stretch, later: [Stage]
   for animals in 0..most_animals(trek, stretch) + 1 {
     invariant if best is some(found) { found.cents == cents_alone(trek, found.plan.stage) }
     invariant every other: Party {
-      if other.animals < animals and would_do(other, trek, clients, stretch, later) {
+      if other.animals < animals and is_roomy_crew(other, trek, clients, stretch, later) {
         best is some(found)
           and found.cents <= cents_alone(trek, Stage { leg: stretch, party: other })
       }
@@ -253,15 +262,15 @@ fn cheapest_pair(
     second = pair.second.plan
     pair.first.stage.leg == stretch
       and is_loaded(pair.first, trek, clients, [second.stage] + later)
-      and is_thrifty(pair.first.stage, trek, clients, [second.stage] + later)
+      and has_cheapest_crew(pair.first.stage, trek, clients, [second.stage] + later)
       and second.stage.leg == next
       and is_loaded(second, trek, clients, later)
   }
 
   claim if result is some(pair) {
-    is_thrifty_after(stretch, pair.second.plan.stage, trek, clients, later)
+    is_cheapest_of_pairs(stretch, pair.second.plan.stage, trek, clients, later)
   } else {
-    no_pair_would_do(trek, clients, stretch, next, later)
+    has_no_roomy_pair(trek, clients, stretch, next, later)
   }
 
   var best: Pair? = none, most_porters: Int = trek.porters.available
@@ -271,7 +280,7 @@ fn cheapest_pair(
     }
 
     invariant every other: Party {
-      if would_do_after(stretch, other, trek, clients, next, later) {
+      if is_in_roomy_pair(stretch, other, trek, clients, next, later) {
         if other.animals < animals {
           best is some(pair)
             and pair.second.cents <= cents_alone(trek, Stage { leg: next, party: other })
@@ -285,7 +294,7 @@ fn cheapest_pair(
       else continue
     first = plan_stretch(trek, clients, stretch, [second.plan.stage] + later) catch _ {
       // With more animals and as many porters, there would be at least as much food to carry.
-      proof no_larger_crew_would_do(stretch, second.plan.stage, trek, clients, later)
+      proof no_larger_crew_is_in_a_pair(stretch, second.plan.stage, trek, clients, later)
       most_porters = second.plan.stage.party.porters - 1
       continue
     }
@@ -325,7 +334,7 @@ fn add_porters(
   claim every other: Party {
     if other.animals == animals
         and other.porters <= most_porters
-        and would_do(other, trek, clients, stretch, later) {
+        and is_roomy_crew(other, trek, clients, stretch, later) {
       (result?.cents else to_beat) is some(lowest)
         and lowest <= cents_alone(trek, Stage { leg: stretch, party: other })
     }
@@ -334,7 +343,7 @@ fn add_porters(
   claim if result is some(found) {
     party = found.plan.stage.party
     party.animals == animals and party.porters <= most_porters and every other: Party {
-      if other.animals == animals and would_do(other, trek, clients, stretch, later) {
+      if other.animals == animals and is_roomy_crew(other, trek, clients, stretch, later) {
         party.porters <= other.porters
       }
     }
@@ -344,7 +353,7 @@ fn add_porters(
   var porters: Size = 0
   while porters <= most_porters {
     invariant every other: Party {
-      if other.animals == animals and would_do(other, trek, clients, stretch, later) {
+      if other.animals == animals and is_roomy_crew(other, trek, clients, stretch, later) {
         porters <= other.porters
       }
     }
@@ -352,7 +361,7 @@ fn add_porters(
     stage = Stage { leg: stretch, party: Party(trek, clients, porters, animals) }
     cents = costs.total_cents(trek, [stage])
     prove every other: Party {
-      if other.animals == animals and would_do(other, trek, clients, stretch, later) {
+      if other.animals == animals and is_roomy_crew(other, trek, clients, stretch, later) {
         adds_porters(other, stage.party)
           and cents <= cents_alone(trek, Stage { leg: stretch, party: other })
       }
@@ -468,25 +477,6 @@ fn try_loading(trek: Trek, stage: Stage, later: [Stage]) -> Attempt {
   :loaded(StretchPlan { stage, days })
 }
 
-pub spec fn is_safe_plan(plans: [StretchPlan], trek: Trek, clients: Int) -> Bool {
-  covers(plans, 0, trek.days.size) and every at, each in plans {
-    is_safe(each, trek, clients, rest_of_leg(plans[at + 1..], trek))
-  }
-}
-
-pub spec fn is_thrifty_plan(plans: [StretchPlan], trek: Trek, clients: Int) -> Bool {
-  every at, each in plans {
-    is_thrifty_or_gives_way(each.stage, trek, clients, rest_of_leg(plans[at + 1..], trek))
-  }
-}
-
-// The stages of `following` that come before the first resupply.
-spec fn rest_of_leg(following: [StretchPlan], trek: Trek) -> [Stage] {
-  next = following.first() else return []
-  if trek.days.get(next.stage.leg.start)?.resupply == true { return [] }
-  [next.stage] + rest_of_leg(following[1..], trek)
-}
-
 pub spec fn uses_every_mark(plans: [StretchPlan], trek: Trek) -> Bool {
   every each in plans { has_no_mark_inside(each.stage.leg, trek.days) }
 }
@@ -495,81 +485,15 @@ pub spec fn uses_no_mark(plans: [StretchPlan], trek: Trek) -> Bool {
   every each in plans { ends_its_leg(each.stage.leg, trek.days) }
 }
 
-// The stretches follow one another from `start` up to `end`, with no gap or overlap.
-spec fn covers(plans: [StretchPlan], start: Int, end: Int) -> Bool {
-  if plans.is_empty() { return end == start }
-  plans[0].stage.leg.start == start
-    and plans[plans.size - 1].stage.leg.end == end
-    and every at in 1..plans.size { plans[at].stage.leg.start == plans[at - 1].stage.leg.end }
-}
-
-spec fn is_safe(planned: StretchPlan, trek: Trek, clients: Int, later: [Stage]) -> Bool {
-  is_stretch_of(planned.stage.leg, trek.days)
-    and is_loaded(planned, trek, clients, later)
-    and keeps_to_bans(planned, trek)
-}
-
-// This goes straight from the loads to the itinerary, whatever the stretch says about its animals.
-spec fn keeps_to_bans(planned: StretchPlan, trek: Trek) -> Bool {
-  every at, loads in planned.days {
-    trek.days.get(planned.stage.leg.start + at)?.animals_allowed == true
-      or loads.count(load => load.carrier == :animal) == 0
-  }
-}
-
-spec fn is_loaded(planned: StretchPlan, trek: Trek, clients: Int, later: [Stage]) -> Bool {
-  can_be_hired(planned.stage.party, trek, clients, planned.stage.leg)
-    and carries_every_day(planned, trek, later)
-}
-
-spec fn can_be_hired(party: Party, trek: Trek, clients: Int, stretch: Stretch) -> Bool {
-  party.clients == clients
-    and is_staffed(party, trek)
-    and party.porters <= trek.porters.available
-    and party.animals <= trek.animals.available
-    and (party.animals == 0 or stretch.animals_until > stretch.start)
-}
-
-// Some leg of the trek has no crew that can be hired and that plainly has room.
-pub spec fn lacks_a_crew(trek: Trek, clients: Int) -> Bool {
-  any leg: Leg {
-    is_whole_leg(leg, trek.days) and none_would_do(trek, clients, leg, [])
-  }
-}
-
-// Some leg isn't carried by crews that plainly have room, either whole or cut at its only mark.
-pub spec fn lacks_crews_as_marked(trek: Trek, clients: Int) -> Bool {
-  any leg: Leg {
-    is_whole_leg(leg, trek.days)
-      and if has_no_mark_inside(leg, trek.days) {
-        none_would_do(trek, clients, leg, [])
-      } else {
-        not two_crews_would_do(leg, trek, clients)
-      }
-  }
-}
-
-// The leg has just two stretches, and there's a pair of crews that would do for them.
-spec fn two_crews_would_do(leg: Leg, trek: Trek, clients: Int) -> Bool {
-  opaque
-
-  any first: Stretch {
-    any second: Stretch {
-      is_cut_in_two(leg, first, second, trek.days)
-        and not no_pair_would_do(trek, clients, first, second, [])
-    }
-  }
-}
-
-// Some stretch of the leg has no crew that would do, given those that were chosen after it, or with
-// any other for the next stretch.
+// Some stretch of the leg has no roomy crew, given those that were chosen after it, or with any
+// other for the next stretch.
 spec fn is_stuck_in(leg: Leg, trek: Trek, clients: Int) -> Bool {
   any stretch: Stretch {
     any chosen: List<StretchPlan> {
       is_next_to_plan(stretch, chosen, leg, trek, clients)
-        and none_would_do(trek, clients, stretch, rest_of_leg(chosen, trek))
+        and has_no_roomy_crew(trek, clients, stretch, rest_of_leg(chosen, trek))
         and if chosen.first() is some(next) {
-          no_pair_would_do(trek, clients, stretch, next.stage.leg, rest_of_leg(chosen[1..], trek))
+          has_no_roomy_pair(trek, clients, stretch, next.stage.leg, rest_of_leg(chosen[1..], trek))
         }
     }
   }
@@ -602,141 +526,6 @@ spec fn is_chosen(planned: StretchPlan, trek: Trek, clients: Int, later: [Stage]
   opaque
 
   is_safe(planned, trek, clients, later)
-    and is_thrifty_or_gives_way(planned.stage, trek, clients, later)
+    and is_cheapest_or_gives_way(planned.stage, trek, clients, later)
     and has_no_mark_inside(planned.stage.leg, trek.days)
-}
-
-spec fn none_would_do(trek: Trek, clients: Int, stretch: Stretch, later: [Stage]) -> Bool {
-  opaque
-
-  every party: Party { not would_do(party, trek, clients, stretch, later) }
-}
-
-proof fn none_would_do_the_whole_stretch(
-  trek: Trek,
-  clients: Int,
-  stretch: Stretch,
-  later: [Stage],
-  rest: Stretch,
-) {
-  require stretch.after_animals() == rest and none_would_do(trek, clients, rest, later)
-  claim none_would_do(trek, clients, stretch, later)
-
-  prove every party: Party { not would_do(party, trek, clients, stretch, later) } by {
-    if would_do(party, trek, clients, stretch, later) {
-      those_who_stay_have_room(party, trek, stretch, later, rest)
-    }
-  }
-}
-
-// No crew that can be hired, and that plainly has room, would be cheaper for this stretch.
-pub spec fn is_thrifty(stage: Stage, trek: Trek, clients: Int, later: [Stage]) -> Bool {
-  opaque
-
-  every party: Party {
-    if would_do(party, trek, clients, stage.leg, later) {
-      cents_alone(trek, stage) <= cents_alone(trek, Stage { leg: stage.leg, party })
-    }
-  }
-}
-
-spec fn would_do(party: Party, trek: Trek, clients: Int, stretch: Stretch, later: [Stage]) -> Bool {
-  can_be_hired(party, trek, clients, stretch) and has_room(party, trek, stretch, later)
-}
-
-// A stage has a dearer crew only if its cheapest leaves the stretch before it with none.
-spec fn is_thrifty_or_gives_way(stage: Stage, trek: Trek, clients: Int, later: [Stage]) -> Bool {
-  opaque
-
-  is_thrifty(stage, trek, clients, later) or any before: Stretch {
-    any cheapest: StretchPlan { gives_way(stage, cheapest, before, trek, clients, later) }
-  }
-}
-
-spec fn gives_way(
-  stage: Stage,
-  cheapest: StretchPlan,
-  before: Stretch,
-  trek: Trek,
-  clients: Int,
-  later: [Stage],
-) -> Bool {
-  is_just_before(before, stage.leg, trek.days)
-    and cheapest.stage.leg == stage.leg
-    and is_loaded(cheapest, trek, clients, later)
-    and is_thrifty(cheapest.stage, trek, clients, later)
-    and none_would_do(trek, clients, before, [cheapest.stage] + later)
-    and is_thrifty_after(before, stage, trek, clients, later)
-}
-
-// As `is_thrifty`, but among the crews that leave `before` with one that would do.
-spec fn is_thrifty_after(
-  before: Stretch,
-  stage: Stage,
-  trek: Trek,
-  clients: Int,
-  later: [Stage],
-) -> Bool {
-  opaque
-
-  every party: Party {
-    if would_do_after(before, party, trek, clients, stage.leg, later) {
-      cents_alone(trek, stage) <= cents_alone(trek, Stage { leg: stage.leg, party })
-    }
-  }
-}
-
-spec fn no_pair_would_do(
-  trek: Trek,
-  clients: Int,
-  stretch: Stretch,
-  next: Stretch,
-  later: [Stage],
-) -> Bool {
-  opaque
-
-  every party: Party {
-    not would_do_after(stretch, party, trek, clients, next, later)
-  }
-}
-
-// `party` would do for `stretch`, and some crew would then do for the stretch before it.
-spec fn would_do_after(
-  before: Stretch,
-  party: Party,
-  trek: Trek,
-  clients: Int,
-  stretch: Stretch,
-  later: [Stage],
-) -> Bool {
-  would_do(party, trek, clients, stretch, later)
-    and not none_would_do(trek, clients, before, [Stage { leg: stretch, party }] + later)
-}
-
-spec fn carries_every_day(planned: StretchPlan, trek: Trek, later: [Stage]) -> Bool {
-  stretch = planned.stage.leg
-  planned.days.size == stretch.end - stretch.start and every at, loads in planned.days {
-    carries_everything(loads, trek, planned.stage, later, stretch.start + at)
-  }
-}
-
-// Nobody is overloaded, and the loads have just the food and equipment for those who are there.
-// What weighs nothing needs no carrier, though it's in the loads if there are any.
-spec fn carries_everything(
-  loads: [Load],
-  trek: Trek,
-  stage: Stage,
-  later: [Stage],
-  day: Int,
-) -> Bool {
-  present = stage.party.on_day(stage.leg, day)
-  has_a_load_each(loads, present)
-    and (every load in loads { is_within_limit(load, trek) })
-    and (every load in loads { load.cargo.lots.size == trek.equipment.size })
-    and food_grams(loads) == grams_needed(trek, stage.party, stage.leg, later, day)
-    and every at, item in trek.equipment {
-      (pieces(loads, at) == fewest_for(users(present, item.per), item.shared_by)
-          or (item.kg == 0 and loads.is_empty()))
-        and every load in loads { load.cargo.lots.get(at)?.kg_each == item.kg }
-    }
 }

@@ -12,7 +12,7 @@ proof fn one_more_stretch(
 
   require is_stretch_of(stretch, trek.days) and has_no_mark_inside(stretch, trek.days)
   require is_loaded(first, trek, clients, rest_of_leg(rest, trek))
-  require is_thrifty(first.stage, trek, clients, rest_of_leg(rest, trek))
+  require has_cheapest_crew(first.stage, trek, clients, rest_of_leg(rest, trek))
   require is_planned(rest, trek, clients, stretch.end, end)
 
   claim is_planned([first] + rest, trek, clients, stretch.start, end)
@@ -32,7 +32,7 @@ proof fn another_first_crew(
   require plans.size > 0 and first.stage.leg == plans[0].stage.leg
   require is_planned(plans, trek, clients, start, end)
   require is_loaded(first, trek, clients, rest_of_leg(plans[1..], trek))
-  require is_thrifty_or_gives_way(first.stage, trek, clients, rest_of_leg(plans[1..], trek))
+  require is_cheapest_or_gives_way(first.stage, trek, clients, rest_of_leg(plans[1..], trek))
 
   claim is_planned([first] + plans[1..], trek, clients, start, end)
 
@@ -41,7 +41,7 @@ proof fn another_first_crew(
 }
 
 // If `stage` leaves the stretch before it with no crew, then so does any crew that's no smaller.
-proof fn no_larger_crew_would_do(
+proof fn no_larger_crew_is_in_a_pair(
   before: Stretch,
   stage: Stage,
   trek: Trek,
@@ -49,15 +49,15 @@ proof fn no_larger_crew_would_do(
   later: [Stage],
 ) {
   require can_be_hired(stage.party, trek, clients, stage.leg)
-  require none_would_do(trek, clients, before, [stage] + later)
+  require has_no_roomy_crew(trek, clients, before, [stage] + later)
   claim every larger: Party {
     if larger.porters >= stage.party.porters and larger.animals >= stage.party.animals {
-      not would_do_after(before, larger, trek, clients, stage.leg, later)
+      not is_in_roomy_pair(before, larger, trek, clients, stage.leg, later)
     }
   } by {
     if can_be_hired(larger, trek, clients, stage.leg) {
       prove every party: Party {
-        not would_do(
+        not is_roomy_crew(
           party,
           trek,
           clients,
@@ -71,9 +71,9 @@ proof fn no_larger_crew_would_do(
   }
 }
 
-proof fn two_crews_are_never_stuck(leg: Leg, trek: Trek, clients: Int) {
+proof fn two_stretches_with_room_are_not_stuck(leg: Leg, trek: Trek, clients: Int) {
   require is_whole_leg(leg, trek.days) and is_stuck_in(leg, trek, clients)
-  claim not two_crews_would_do(leg, trek, clients)
+  claim not is_two_stretches_with_room(leg, trek, clients)
 }
 
 proof fn one_more_leg(
@@ -107,19 +107,19 @@ proof fn a_resupply_ends_the_leg(plans: [StretchPlan], next: [StretchPlan], trek
 // A plan for the trek with no marks is just as good for the trek itself.
 proof fn marks_can_be_ignored(plain: Trek, trek: Trek, clients: Int, plans: [StretchPlan]) {
   require is_unmarked(plain, trek)
-  require is_safe_plan(plans, plain, clients) and is_thrifty_plan(plans, plain, clients)
-  claim is_safe_plan(plans, trek, clients) and is_thrifty_plan(plans, trek, clients)
+  require is_safe_plan(plans, plain, clients) and are_cheapest_or_give_way(plans, plain, clients)
+  claim is_safe_plan(plans, trek, clients) and are_cheapest_or_give_way(plans, trek, clients)
   claim uses_no_mark(plans, trek)
 
   prove every at, each in plans {
     later = rest_of_leg(plans[at + 1..], trek)
     is_safe(each, trek, clients, later)
-      and is_thrifty(each.stage, trek, clients, later)
+      and has_cheapest_crew(each.stage, trek, clients, later)
       and ends_its_leg(each.stage.leg, trek.days)
   } by {
     marks_keep_it_safe(plain, trek, clients, each, rest_of_leg(plans[at + 1..], trek))
     prove every before: Stretch { not is_just_before(before, each.stage.leg, plain.days) }
-    marks_keep_it_thrifty(plain, trek, clients, each.stage, rest_of_leg(plans[at + 1..], trek))
+    marks_keep_it_cheapest(plain, trek, clients, each.stage, rest_of_leg(plans[at + 1..], trek))
   }
 }
 
@@ -134,37 +134,37 @@ proof fn marks_keep_it_safe(
   claim is_safe(planned, trek, clients, later) and ends_its_leg(planned.stage.leg, trek.days)
 }
 
-proof fn marks_keep_it_thrifty(
+proof fn marks_keep_it_cheapest(
   plain: Trek,
   trek: Trek,
   clients: Int,
   stage: Stage,
   later: [Stage],
 ) {
-  require is_unmarked(plain, trek) and is_thrifty(stage, plain, clients, later)
-  claim is_thrifty(stage, trek, clients, later)
+  require is_unmarked(plain, trek) and has_cheapest_crew(stage, plain, clients, later)
+  claim has_cheapest_crew(stage, trek, clients, later)
 
   marks_cost_nothing(plain, trek, [stage], stage.party)
   prove every party: Party {
-    if would_do(party, trek, clients, stage.leg, later) {
+    if is_roomy_crew(party, trek, clients, stage.leg, later) {
       cents_alone(trek, stage) <= cents_alone(trek, Stage { leg: stage.leg, party })
     }
   } by {
-    prove would_do(party, plain, clients, stage.leg, later)
+    prove is_roomy_crew(party, plain, clients, stage.leg, later)
     marks_cost_nothing(plain, trek, [Stage { leg: stage.leg, party }], party)
   }
 }
 
 proof fn marks_leave_the_legs_alone(plain: Trek, trek: Trek, clients: Int) {
-  require is_unmarked(plain, trek) and lacks_a_crew(plain, clients)
-  claim lacks_a_crew(trek, clients)
+  require is_unmarked(plain, trek) and lacks_room_ignoring_marks(plain, clients)
+  claim lacks_room_ignoring_marks(trek, clients)
 
   prove every leg: Leg {
     if is_whole_leg(leg, plain.days) { is_whole_leg(leg, trek.days) }
   }
 
   prove every leg: Leg {
-    if none_would_do(plain, clients, leg, []) { none_would_do(trek, clients, leg, []) }
+    if has_no_roomy_crew(plain, clients, leg, []) { has_no_roomy_crew(trek, clients, leg, []) }
   }
 }
 
@@ -200,7 +200,7 @@ pub proof fn marks_only_help(plain: Trek, trek: Trek, clients: Positive) {
   optional_marks_only_help(without_animals(plain), without_animals(trek), clients)
 }
 
-proof fn terms_change_no_marks(trek: Trek, clients: Positive, terms: Terms) {
+proof fn terms_change_no_plan_with_optional_marks(trek: Trek, clients: Positive, terms: Terms) {
   spec other = Trek { ..trek, terms }
   claim if plan_with_optional_marks(trek, clients) returns plans {
     plan_with_optional_marks(other, clients) returns same and same == plans
@@ -216,6 +216,23 @@ pub proof fn terms_change_no_plan(trek: Trek, clients: Positive, terms: Terms) {
   claim if plan(trek, clients) returns plans { plan(other, clients) returns same and same == plans }
   claim if plan(trek, clients) fails load { plan(other, clients) fails load }
 
-  terms_change_no_marks(trek, clients, terms)
-  terms_change_no_marks(without_animals(trek), clients, terms)
+  terms_change_no_plan_with_optional_marks(trek, clients, terms)
+  terms_change_no_plan_with_optional_marks(without_animals(trek), clients, terms)
+}
+
+proof fn no_crew_for_the_rest_means_none_at_all(
+  trek: Trek,
+  clients: Int,
+  stretch: Stretch,
+  later: [Stage],
+  rest: Stretch,
+) {
+  require stretch.after_animals() == rest and has_no_roomy_crew(trek, clients, rest, later)
+  claim has_no_roomy_crew(trek, clients, stretch, later)
+
+  prove every party: Party { not is_roomy_crew(party, trek, clients, stretch, later) } by {
+    if is_roomy_crew(party, trek, clients, stretch, later) {
+      those_who_stay_have_room(party, trek, stretch, later, rest)
+    }
+  }
 }
