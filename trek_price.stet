@@ -9,6 +9,7 @@ import ./src/choice {
 }
 import ./src/costs { cents_spent, costs_of, is_costed, marks_cost_nothing, max_cost }
 import ./src/impossible
+import ./src/loading
 import ./src/packing
 import ./src/party { everyone_in, is_everyone }
 import ./src/planner {
@@ -23,7 +24,7 @@ import ./trek { Animals, Kg, Positive, PriceStep, Terms, Trek }
 pub type Party = party.Party
 pub type Stretch = route.Stretch
 pub type Stage = party.Stage
-pub type StretchPlan = planner.StretchPlan
+pub type StretchPlan = loading.StretchPlan
 pub type Load = packing.Load
 pub type Carrier = packing.Carrier
 pub type Cargo = cargo.Cargo
@@ -37,7 +38,7 @@ pub type Reason = impossible.Reason
 // A leg runs from one resupply to the next, and the crew changes that are used cut it into
 // stretches. In an answer, a `Leg` is always a stretch, and a `LegPlan` is the plan for one.
 pub type Leg = route.Leg
-pub type LegPlan = planner.LegPlan
+pub type LegPlan = loading.LegPlan
 
 pub data Quote {
   clients: Positive,

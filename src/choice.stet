@@ -1,8 +1,8 @@
 // Says which crew a stretch should get, and when a trek may be refused. Only claims use this.
 // Throughout, `later` is the stages that follow the stretch before the next resupply.
 import ./costs { cents_alone }
+import ./loading { StretchPlan }
 import ./party { Party, Stage }
-import ./planner { StretchPlan }
 import ./room { has_room }
 import ./route { Leg, Stretch, has_no_mark_inside, is_cut_in_two, is_just_before, is_whole_leg }
 import ./safety { can_be_hired, is_loaded, rest_of_leg }

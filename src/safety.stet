@@ -2,9 +2,9 @@
 // to the bans. Only claims use this. Throughout, `later` is the stages that follow the stretch
 // before the next resupply.
 import ./cargo { grams_needed }
+import ./loading { StretchPlan }
 import ./packing { Load, food_grams, has_a_load_each, is_within_limit, pieces }
 import ./party { Party, Stage, fewest_for, is_staffed, users }
-import ./planner { StretchPlan }
 import ./route { Stretch, is_stretch_of }
 import ../trek { Trek }
 
