@@ -12,12 +12,10 @@ import ./src/impossible
 import ./src/loading
 import ./src/packing
 import ./src/party { everyone_in, is_everyone }
-import ./src/planner {
-  marks_only_help, plan, terms_change_no_plan, uses_every_mark, uses_no_mark, without_animals,
-}
+import ./src/planner { marks_only_help, plan, terms_change_no_plan, without_animals }
 import ./src/pricing { follows_terms, pays_for }
 import ./src/route { is_unmarked, passes_a_mark }
-import ./src/safety { is_safe_plan }
+import ./src/safety { is_safe_plan, uses_every_mark, uses_no_mark }
 import ./trek { Animals, Kg, Positive, PriceStep, Terms, Trek }
 
 // The parts of an answer. These types and their `pub` methods are all that a caller sees of src/.

@@ -5,7 +5,7 @@ import ./cargo { grams_needed }
 import ./loading { StretchPlan }
 import ./packing { Load, food_grams, has_a_load_each, is_within_limit, pieces }
 import ./party { Party, Stage, fewest_for, is_staffed, users }
-import ./route { Stretch, is_stretch_of }
+import ./route { Stretch, ends_its_leg, has_no_mark_inside, is_stretch_of }
 import ../trek { Trek }
 
 pub spec fn is_safe_plan(plans: [StretchPlan], trek: Trek, clients: Int) -> Bool {
@@ -83,4 +83,12 @@ pub spec fn carries_everything(
           or (item.kg == 0 and loads.is_empty()))
         and every load in loads { load.cargo.lots.get(at)?.kg_each == item.kg }
     }
+}
+
+pub spec fn uses_every_mark(plans: [StretchPlan], trek: Trek) -> Bool {
+  every each in plans { has_no_mark_inside(each.stage.leg, trek.days) }
+}
+
+pub spec fn uses_no_mark(plans: [StretchPlan], trek: Trek) -> Bool {
+  every each in plans { ends_its_leg(each.stage.leg, trek.days) }
 }

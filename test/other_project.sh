@@ -35,7 +35,7 @@ expect_rejected() {
   fi
 }
 
-for module in planner crew loading packing; do
+for module in planner legs crew loading packing; do
   expect_rejected "isn't public" "import local/trek_price/src/$module\nfn main() {}"
 done
 
