@@ -3,15 +3,15 @@ part proofs/legs
 
 import ./choice {
   are_cheapest_or_give_way, gives_way, has_cheapest_crew, has_no_roomy_crew, has_no_roomy_pair,
-  is_cheapest_or_gives_way, is_two_stretches_with_room, lacks_room_following_marks,
-  lacks_room_ignoring_marks,
+  is_cheapest_of_pairs, is_cheapest_or_gives_way, is_two_stretches_with_room,
+  lacks_room_following_marks, lacks_room_ignoring_marks,
 }
 import ./crew { cheapest_pair, plan_stretch }
-import ./loading { StretchPlan }
+import ./loading { StretchPlan, stages_of }
 import ./party { Stage }
 import ./route {
-  Leg, Stretch, has_marks, has_no_mark_inside, is_stretch_of, is_whole_leg, leg_from,
-  stretch_before,
+  Leg, Stretch, has_marks, has_no_mark_inside, is_just_before, is_stretch_of, is_whole_leg,
+  leg_from, stretch_before,
 }
 import ./safety {
   covers, is_loaded, is_safe, is_safe_plan, keeps_to_bans, rest_of_leg, uses_every_mark,
@@ -67,23 +67,11 @@ fn plan_leg(trek: Trek, clients: Positive, leg: Leg) -> List<StretchPlan> {
     invariant is_planned(stretches, trek, clients, end, leg.end)
     invariant end == leg.start or end == leg.end or trek.days[end].crew_change
     invariant end == leg.start or rest_of_leg(stretches, trek) == stretches.map(each => each.stage)
-    invariant if stretches.first() is some(newest) {
-      has_cheapest_crew(newest.stage, trek, clients, rest_of_leg(stretches[1..], trek))
-    }
+    invariant starts_with_cheapest_crew(stretches, trek, clients)
 
     stretch = stretch_before(trek.days, leg, end)
-    later = stretches.map(each => each.stage)
-    planned = plan_stretch(trek, clients, stretch, later) catch load {
-      // Another crew for the next stretch may leave less food to carry in this one.
-      next = later.first() else fail load
-      pair = cheapest_pair(trek, clients, stretch, next.leg, later[1..]) else fail load
-      prove later[1..] == rest_of_leg(stretches[1..], trek)
-
-      // The crew that's replaced was the cheapest, and is what allows a dearer one.
-      prove gives_way(pair.second.plan.stage, stretches[0], stretch, trek, clients, later[1..])
-      proof another_first_crew(pair.second.plan, stretches, trek, clients, end, leg.end)
-      stretches[0] = pair.second.plan
-      pair.first
+    planned = plan_stretch(trek, clients, stretch, stages_of(stretches)) catch load {
+      step_back(edit stretches, trek, clients, stretch) else fail load
     }
 
     proof one_more_stretch(planned, stretches, trek, clients, leg.end)
@@ -92,6 +80,53 @@ fn plan_leg(trek: Trek, clients: Positive, leg: Leg) -> List<StretchPlan> {
   }
 
   stretches
+}
+
+// When `stretch` has no crew, another for the one just after it may leave less food to carry. If
+// so, this gives that crew to the first of `chosen`, and returns the plan for `stretch`. The rest
+// of `chosen` keep their crews.
+fn step_back(
+  edit chosen: List<StretchPlan>,
+  trek: Trek,
+  clients: Positive,
+  stretch: Stretch,
+) -> StretchPlan? {
+  spec end = (old chosen).last()?.stage.leg.end else stretch.end
+
+  proved require is_planned(chosen, trek, clients, stretch.end, end)
+  proved require starts_with_cheapest_crew(chosen, trek, clients)
+  proved require rest_of_leg(chosen, trek) == chosen.map(each => each.stage)
+  proved require has_no_roomy_crew(trek, clients, stretch, rest_of_leg(chosen, trek))
+  proved require if chosen.first() is some(next) {
+    is_just_before(stretch, next.stage.leg, trek.days)
+  }
+
+  claim if result is some(planned) {
+    planned.stage.leg == stretch
+      and is_loaded(planned, trek, clients, rest_of_leg(chosen, trek))
+      and has_cheapest_crew(planned.stage, trek, clients, rest_of_leg(chosen, trek))
+      and is_planned(chosen, trek, clients, stretch.end, end)
+      and rest_of_leg(chosen, trek) == chosen.map(each => each.stage)
+  }
+
+  claim if result is none {
+    chosen == old chosen
+      and if chosen.first() is some(next) {
+        has_no_roomy_pair(trek, clients, stretch, next.stage.leg, rest_of_leg(chosen[1..], trek))
+      }
+  }
+
+  next = try chosen.first()
+  pair = try cheapest_pair(trek, clients, stretch, next.stage.leg, stages_of(chosen[1..]))
+  proof another_first_crew(pair.second.plan, chosen, stretch, trek, clients, end)
+  chosen[0] = pair.second.plan
+  pair.first
+}
+
+spec fn starts_with_cheapest_crew(plans: [StretchPlan], trek: Trek, clients: Int) -> Bool {
+  if plans.first() is some(first) {
+    has_cheapest_crew(first.stage, trek, clients, rest_of_leg(plans[1..], trek))
+  }
 }
 
 // The days start..end are planned as they're marked.

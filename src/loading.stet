@@ -18,6 +18,12 @@ pub type StretchPlan = LegPlan
 
 pub type Attempt = loaded(StretchPlan) | left_behind(Cargo)
 
+pub fn stages_of(plans: [StretchPlan]) -> List<Stage> {
+  claim result.size == plans.size and every at, each in plans { result[at] == each.stage }
+
+  plans.map(each => each.stage)
+}
+
 // Packs each day of the stretch, and stops at the first on which any weight is left behind.
 pub fn try_loading(trek: Trek, stage: Stage, later: [Stage]) -> Attempt {
   claim if result is :loaded(loaded) {

@@ -7,7 +7,7 @@ import ./choice {
 }
 import ./costs { cents_alone, marks_cost_nothing }
 import ./legs { plan_as_marked }
-import ./loading { StretchPlan }
+import ./loading { StretchPlan, stages_of }
 import ./party { Party, Stage }
 import ./route {
   Leg, Stretch, ends_its_leg, has_marks, is_just_before, is_unmarked, is_whole_leg, without_marks,
@@ -95,5 +95,5 @@ fn plan_with_optional_marks(trek: Trek, clients: Positive) -> List<StretchPlan> 
 }
 
 fn plan_cents(trek: Trek, plans: [StretchPlan]) -> i128 {
-  costs.total_cents(trek, plans.map(each => each.stage))
+  costs.total_cents(trek, stages_of(plans))
 }

@@ -24,19 +24,27 @@ proof fn one_more_stretch(
 proof fn another_first_crew(
   first: StretchPlan,
   plans: [StretchPlan],
+  before: Stretch,
   trek: Trek,
   clients: Int,
-  start: Int,
   end: Int,
 ) {
+  spec later = rest_of_leg(plans[1..], trek)
+
   require plans.size > 0 and first.stage.leg == plans[0].stage.leg
-  require is_planned(plans, trek, clients, start, end)
-  require is_loaded(first, trek, clients, rest_of_leg(plans[1..], trek))
-  require is_cheapest_or_gives_way(first.stage, trek, clients, rest_of_leg(plans[1..], trek))
+  require is_planned(plans, trek, clients, before.end, end)
+  require starts_with_cheapest_crew(plans, trek, clients)
+  require is_just_before(before, first.stage.leg, trek.days)
+  require has_no_roomy_crew(trek, clients, before, [plans[0].stage] + later)
+  require is_loaded(first, trek, clients, later)
+  require is_cheapest_of_pairs(before, first.stage, trek, clients, later)
 
-  claim is_planned([first] + plans[1..], trek, clients, start, end)
+  claim is_planned([first] + plans[1..], trek, clients, before.end, end)
 
-  prove is_chosen(plans[0], trek, clients, rest_of_leg(plans[1..], trek))
+  prove is_chosen(plans[0], trek, clients, later)
+
+  // The crew that's replaced was the cheapest, and is what allows a dearer one.
+  prove gives_way(first.stage, plans[0], before, trek, clients, later)
   prove keeps_to_bans(first, trek)
 }
 
