@@ -52,12 +52,6 @@ pub fn passes_a_mark(stretch: Stretch, days: [Day]) -> Bool {
   has_marks(days[stretch.start + 1..stretch.end])
 }
 
-pub fn without_marks(trek: Trek) -> Trek {
-  claim is_unmarked(result, trek)
-
-  Trek { ..trek, days: trek.days.map(day => Day { ..day, crew_change: false }) }
-}
-
 // Animals turn back at the first day that bans them. They'd be no use later in the stretch, because
 // the porters who got through that day can manage the lighter days after it.
 fn between(days: [Day], start: Size, end: Size) -> Stretch {

@@ -1,6 +1,25 @@
 // Lemmas on how a trek's marks and terms bear on its plan.
 part of planner
 
+// Whether the trek with no marks gets a plan or not, what's known of that holds for the trek
+// itself.
+proof fn an_unmarked_answer_holds(plain: Trek, trek: Trek, clients: Positive) {
+  require is_unmarked(plain, trek)
+  claim if plan_as_marked(plain, clients) returns plans {
+    is_safe_plan(plans, trek, clients)
+      and are_cheapest_or_give_way(plans, trek, clients)
+      and uses_no_mark(plans, trek)
+  }
+
+  claim if plan_as_marked(plain, clients) fails _ { lacks_room_ignoring_marks(trek, clients) }
+
+  if plan_as_marked(plain, clients) returns plans {
+    marks_can_be_ignored(plain, trek, clients, plans)
+  }
+
+  if plan_as_marked(plain, clients) fails _ { marks_leave_the_legs_alone(plain, trek, clients) }
+}
+
 // A plan for the trek with no marks is just as good for the trek itself.
 proof fn marks_can_be_ignored(plain: Trek, trek: Trek, clients: Int, plans: [StretchPlan]) {
   require is_unmarked(plain, trek)
