@@ -126,8 +126,9 @@ proof fn eaten_in_closed_form(trek: Trek, party: Party, stretch: Stretch, day: I
   if day < stretch.end { eaten_in_closed_form(trek, party, stretch, day + 1) }
 }
 
-// Whoever else joins or leaves, any of those who are there on `day` and go on through the next
-// `count` stages have all their meals for those days in that morning's cargo.
+// This guards `grams_needed`, on which the claims about food rest. Whoever else joins or leaves,
+// any of those who are there on `day` and go on through the next `count` stages have all their
+// meals for those days in that morning's cargo.
 pub proof fn nobody_goes_hungry(
   stayers: Party,
   count: Int,

@@ -59,8 +59,9 @@ pub spec fn walk_from(trek: Trek, stage: Stage, role: Role) -> Int {
   if stage.leg.start < until <= trek.days.size { trek.days[until - 1].days_home } else { 0 }
 }
 
-// Nobody is missed or paid twice: where every walk home is as long, there's one for each of those
-// who take part, however they come and go.
+// This guards `days_owed`, on which the claims about walks home rest. Nobody is missed or paid
+// twice: where every walk home is as long, there's one for each of those who take part, however
+// they come and go.
 pub proof fn everyone_walks_home_once(trek: Trek, stages: [Stage], role: Role, walk: Int) {
   require is_always_as_far(trek, stages, role, walk)
   claim days_owed(trek, stages, role, stages.size) == walk * taking_part(stages, role)

@@ -142,13 +142,16 @@ pub spec fn filling(party: Party, role: Role) -> Int {
   }
 }
 
-// However the rest of the crew changes, those who go all the way are counted once.
+// This and the next lemma guard `taking_part`, on which the claims about permits and transport
+// rest. However the rest of the crew changes, those who go all the way are counted, and only once.
 pub proof fn those_who_stay_count_once(stages: [Stage], role: Role, heads: Int) {
   require stages.size > 0 and role is :client | :guide | :cook | :porter
   require every stage in stages { filling(stage.party, role) == heads }
   claim taking_part(stages, role) == heads
 }
 
+// Where the numbers do change, the clients never pay for more heads than if every stage had new
+// people.
 pub proof fn nobody_counts_more_than_once_a_stage(stages: [Stage], role: Role) {
   claim taking_part(stages, role) <= stages.sum(stage => filling(stage.party, role))
 }

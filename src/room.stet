@@ -42,7 +42,8 @@ spec fn equipment_grams(equipment: [Equipment], party: Party, piece: Int) -> Int
   })
 }
 
-// `has_room` doesn't ask too much: it's enough that each carrier has the heaviest piece to spare.
+// This guards `has_room`, since the claims about refusals would be empty if it asked too much. It's
+// enough that each carrier has the heaviest piece to spare.
 pub proof fn a_piece_to_spare_is_room(
   party: Party,
   trek: Trek,
