@@ -37,11 +37,11 @@ pub fn plan_stretch(
   // No number of animals can help once they've turned back, so those days are tried first.
   if stretch.after_animals() is some(rest) and cheapest_crew(trek, clients, rest, later) is none {
     proof no_crew_for_the_rest_means_none_at_all(trek, clients, stretch, later, rest)
-    fail impossible.explain(trek, stretch, stuck_on: rest.start)
+    fail impossible.explain_refusal(trek, stretch, stuck_on: rest.start)
   }
 
   cheapest_crew(trek, clients, stretch, later)
-    else fail impossible.explain(trek, stretch, stuck_on: stretch.start)
+    else fail impossible.explain_refusal(trek, stretch, stuck_on: stretch.start)
 }
 
 // Tries each number of animals. Crews are compared as if this stretch were the whole trek, and a

@@ -1,7 +1,7 @@
 // Explains why no crew was found for a stretch, or why no animal can be used, so that the outfitter
 // knows what to change.
 import ./route { Stretch }
-import ../trek { Equipment, Per, Trek }
+import ../trek { Per, Trek }
 
 // `day` is counted from 0.
 pub data ImpossibleLoad { day: Size, reason: Reason }
@@ -11,67 +11,70 @@ pub type Reason =
   | own_supplies     // each carrier's own food and shelter fills their whole load
   | too_few          // the packing left something behind, with any crew that's available
 
-// `stuck_on` is the day that the planner couldn't get past, which is blamed if there's no plainer
-// cause.
-pub fn explain(trek: Trek, stretch: Stretch, stuck_on: Size) -> ImpossibleLoad {
+// The pieces that can be blamed for being too heavy.
+type Suspects = always_taken | carriers_gear | animals_gear
+
+// A carrier's gear is only taken if there could be such a carrier.
+table is_suspect(suspects: Suspects, per: Per, has_porters: Bool, has_animals: Bool) -> Bool {
+  :always_taken                   | :group or :client or :crew or :person | _    | _    => true
+  :carriers_gear                  | :porter                               | true | _    => true
+  :carriers_gear or :animals_gear | :animal                               | _    | true => true
+  _                               | _                                     | _    | _    => false
+}
+
+// Returns the day and the reason to give for a stretch that got no crew. `stuck_on` is the day that
+// the planner couldn't get past. The reasons are tried in order, and the first that applies wins.
+pub fn explain_refusal(trek: Trek, stretch: Stretch, stuck_on: Size) -> ImpossibleLoad {
+  // First comes the earliest day that no number of carriers could get through.
   for day in stretch.start..stretch.end {
-    if obstacle(trek, stretch, day) is some(reason) { return ImpossibleLoad { day, reason } }
+    if first_too_heavy(trek, :always_taken, can_have_animals(trek, stretch, day)) is some(name) {
+      return ImpossibleLoad { day, reason: :too_heavy(name) }
+    }
+
+    if own_supplies_fill_every_load(trek, stretch, day) {
+      return ImpossibleLoad { day, reason: :own_supplies }
+    }
   }
 
   // A piece per porter or per animal only rules out that kind of carrier, so it doesn't pick the
   // day.
-  has_animals = can_have_animals(trek, stretch, stuck_on)
-  piece = trek.equipment.first_where(item => {
-    is_too_heavy(item, trek, has_animals)
-      and ((item.per == :porter and trek.porters.available > 0)
-        or (item.per == :animal and has_animals))
-  })
-
-  ImpossibleLoad {
-    day: stuck_on,
-    reason: if piece is some(item) { :too_heavy(item.name) } else { :too_few },
+  if first_too_heavy(trek, :carriers_gear, can_have_animals(trek, stretch, stuck_on))
+      is some(name) {
+    return ImpossibleLoad { day: stuck_on, reason: :too_heavy(name) }
   }
+
+  ImpossibleLoad { day: stuck_on, reason: :too_few }
 }
 
 // Returns the name of the first piece per animal that nobody can carry, if the trek could otherwise
 // have animals.
 pub fn piece_ruling_out_animals(trek: Trek) -> Text? {
-  if trek.animals.available == 0 or not trek.days.any(day => day.animals_allowed) { return none }
+  has_animals = trek.animals.available > 0 and trek.days.any(day => day.animals_allowed)
+  first_too_heavy(trek, :animals_gear, has_animals)
+}
 
+// Returns the name of the first suspect that nobody can lift. The porters' limit counts even if
+// none are available.
+fn first_too_heavy(trek: Trek, suspects: Suspects, has_animals: Bool) -> Text? {
+  limit = max(trek.porters.limit_kg, if has_animals { trek.animals.limit_kg } else { 0 })
+  has_porters = trek.porters.available > 0
   piece = try trek.equipment.first_where(item => {
-    item.per == :animal and is_too_heavy(item, trek, has_animals: true)
+    item.kg > limit and is_suspect(suspects, item.per, has_porters, has_animals)
   })
 
   piece.name
 }
 
-// Returns a reason that hiring more wouldn't remove, if there's one on this day.
-fn obstacle(trek: Trek, stretch: Stretch, day: Size) -> Reason? {
-  has_animals = can_have_animals(trek, stretch, day)
-  piece = trek.equipment.first_where(item => {
-    is_too_heavy(item, trek, has_animals) and is_always_taken(item.per)
-  })
-
-  if piece is some(item) { return :too_heavy(item.name) }
-
-  // An extra carrier could leave at the stretch's end, so their food is only counted that far.
+// An extra carrier could leave at the stretch's end, so their food is only counted that far.
+fn own_supplies_fill_every_load(trek: Trek, stretch: Stretch, day: Size) -> Bool {
   porters_help = grams_per_porter(trek, stretch.end - day) < trek.porters.limit_kg.units
-  animals_help = has_animals
+  animals_help = can_have_animals(trek, stretch, day)
     and grams_per_animal(trek, stretch.animals_until - day) < trek.animals.limit_kg.units
-  if porters_help or animals_help { none } else { :own_supplies }
+  not porters_help and not animals_help
 }
 
 fn can_have_animals(trek: Trek, stretch: Stretch, day: Size) -> Bool {
   day < stretch.animals_until and trek.animals.available > 0
-}
-
-fn is_too_heavy(item: Equipment, trek: Trek, has_animals: Bool) -> Bool {
-  item.kg > max(trek.porters.limit_kg, if has_animals { trek.animals.limit_kg } else { 0 })
-}
-
-table is_always_taken(per: Per) -> Bool {
-  :group or :client or :crew or :person => true
-  :porter or :animal                    => false
 }
 
 // These round shares down, so that a carrier who could help is never said to be useless.

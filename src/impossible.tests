@@ -3,7 +3,7 @@ import ./samples { simple }
 import ../trek { Equipment }
 
 fn why(trip: Trek) -> (Int, Reason) {
-  ImpossibleLoad { day, reason } = explain(trip, leg_from(trip.days, 0), stuck_on: 0)
+  ImpossibleLoad { day, reason } = explain_refusal(trip, leg_from(trip.days, 0), stuck_on: 0)
   (day, reason)
 }
 
@@ -27,7 +27,7 @@ test "a piece per porter is named only for the day that the planner was stuck on
   var trip = simple("aap")
   trip.equipment.push(Equipment { name: "big tent", kg: 21, per: :porter, shared_by: 10 })
   expect why(trip) == (0, :too_few)
-  expect explain(trip, leg_from(trip.days, 0), stuck_on: 2)
+  expect explain_refusal(trip, leg_from(trip.days, 0), stuck_on: 2)
     == ImpossibleLoad { day: 2, reason: :too_heavy("big tent") }
 
   // With one each, it's their own shelter that fills their load.
