@@ -27,6 +27,9 @@ examples=$(dirname "$0")/../examples
 expect_exit 0 "$PROGRAM" "$examples/salkantay.json"
 diff "$examples/salkantay.prices.txt" out
 
+# README.md shows just what that prints.
+sed -n '/^```text$/,/^```$/p' "$examples/../README.md" | grep -v '^```' | diff - out
+
 expect_exit 2 "$PROGRAM" missing
 expect_text err 'no such file or folder'
 
