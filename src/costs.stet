@@ -286,7 +286,6 @@ proof fn more_porters_cost_more_to_send_home(
   prove days_owed(trek, smaller, :porter, 1) <= days_owed(trek, larger, :porter, 1)
   prove days_owed(trek, smaller, :handler, 1) == days_owed(trek, larger, :handler, 1)
   prove days_owed(trek, smaller, :animal, 1) == days_owed(trek, larger, :animal, 1)
-  prove wages_home(trek, smaller) <= wages_home(trek, larger)
 }
 
 proof fn more_porters_pay_more_fees(more: Party, party: Party, fees: [Fee]) {
@@ -306,5 +305,7 @@ pub proof fn marks_cost_nothing(plain: Trek, trek: Trek, stages: [Stage], everyo
   // Only the walks home are read from the itinerary.
   marks_change_no_walk(plain, trek, stages, :porter, stages.size)
   marks_change_no_walk(plain, trek, stages, :handler, stages.size)
+
+  // The animals' are no different.
   marks_change_no_walk(plain, trek, stages, :animal, stages.size)
 }

@@ -67,6 +67,8 @@ fn plan_leg(trek: Trek, clients: Positive, leg: Leg) -> List<StretchPlan> {
     invariant is_planned(stretches, trek, clients, end, leg.end)
     invariant end == leg.start or end == leg.end or trek.days[end].crew_change
     invariant end == leg.start or rest_of_leg(stretches, trek) == stretches.map(each => each.stage)
+
+    // Only stepping back gives a stretch a dearer crew, and it puts another stretch in front.
     invariant starts_with_cheapest_crew(stretches, trek, clients)
 
     stretch = stretch_before(trek.days, leg, end)
