@@ -53,16 +53,13 @@ pub spec fn is_staffed(party: Party, trek: Trek) -> Bool {
     and party.handlers == fewest_for(party.animals, trek.animals.handlers.animals_each)
 }
 
-// Returns those who are still there on `day`, of the party that started the stretch.
-pub fn Party.on_day(self, stretch: Stretch, day: Int) -> Party {
+// Returns those who are still there on `day`, of the party that started a stretch. That's a stage's
+// `leg`, and callers may pass it by that name.
+pub fn Party.on_day(self, leg: Stretch, day: Int) -> Party {
   claim result == Party { ..self, handlers: result.handlers, animals: result.animals }
-  claim if day < stretch.animals_until {
-    result == self
-  } else {
-    result.handlers + result.animals == 0
-  }
+  claim if day < leg.animals_until { result == self } else { result.handlers + result.animals == 0 }
 
-  if day < stretch.animals_until { self } else { Party { ..self, handlers: 0, animals: 0 } }
+  if day < leg.animals_until { self } else { Party { ..self, handlers: 0, animals: 0 } }
 }
 
 // Returns those who keep their places when the crew changes to `next`. The last to join are the

@@ -1,10 +1,10 @@
 // The calls that another project makes. Like all the tests in this folder, these import the package
 // by name, so they see only what a caller can.
-import trek_price { ImpossibleLoad, Refusal, price_list, quote, refusal_text }
+import trek_price { ImpossibleLoad, Leg, LegPlan, Refusal, price_list, quote, refusal_text }
 import trek_price/trek {
   Count, Day, Equipment, GroupSizes, Limit, Porters, Ration, Staff, Terms, Trek,
 }
-import ../src/samples { salkantay, salkantay_json }
+import ../src/samples { salkantay, salkantay_json, salkantay_over }
 import ./answers { porters }
 
 fn built_in_code() -> Trek {
@@ -52,6 +52,16 @@ test "a quote has its costs, its price, and each day's crew and loads" {
   expect fourth.cargo_kg() == 237.1
   expect trip.equipment[0].name == "duffel"
   expect fourth.loads.sum(load => load.cargo.lots[0].count) == 6
+}
+
+test "a quote's legs are its stretches, under the names that callers use" {
+  plans: List<LegPlan> = quote(salkantay_over("p|aaaaaa"), 6).legs
+  expect plans.map(planned => planned.stage.leg)
+    == [Leg { start: 0, animals_until: 0, end: 1 }, Leg { start: 1, animals_until: 7, end: 7 }]
+
+  stage = plans[1].stage
+  expect stage.party.on_day(leg: stage.leg, day: 6).animals == 6
+  expect "{plans[0]}".starts_with(`LegPlan { stage: Stage { leg: Leg { start: 0,`)
 }
 
 test "a trek that's built in code is priced" {
