@@ -66,8 +66,8 @@ A crew *plainly has room* if, on each day, its carriers' limits add up to the wh
 any one piece's weight taken off every limit, they must still add up to all the pieces that are at
 least that heavy.
 
-`stet prove --list-claims` lists the exact claims, which also cover each heading of the costs and
-the multiple that a price is rounded to.
+`stet prove --list-claims` lists the exact claims. They also cover each heading of the costs, the
+multiple that a price is rounded to, and that a quote's `days()` has every day just as it's planned.
 
 ### Where the proofs stop
 
